@@ -1,0 +1,13 @@
+// Who may do what. A server belongs to one chain, so everyone with an account may read all of it.
+import server/verbs
+
+// Each role includes those above it.
+pub table Role | rank: Int {
+  viewer       | 0  // Reads menus and reports. A kiosk is one.
+  editor       | 1  // Uploads batches.
+  manager      | 2  // Commits batches, and sets up restaurants.
+  owner        | 3  // Manages accounts.
+}
+
+// A handler takes one of these to require that role.
+pub type Manager = verbs.HasRole<Text, 2>

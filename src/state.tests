@@ -1,0 +1,26 @@
+// These tests break each rule in `State.rules` on purpose. The routes never do, so nothing else
+// would notice if a rule were weakened or removed.
+
+fn is_allowed(before: State, role: Role, make_edit: fn(edit State)) -> Bool {
+  var after = copy before, tx = saved_state.fake_tx("ann", Moment.epoch(), role: role.rank)
+  make_edit(edit after)
+  saved_state.run_rules(before, after, edit tx)
+  tx.broken_rule is none
+}
+
+fn add_restaurants(edit state: State, count: Int) {
+  setup = Frozen.of(Setup { equipment: [], excluded: [] })
+  for number in 0..count {
+    state.put_restaurant("r{number}", Restaurant { name: "R", setup })
+  }
+}
+
+test "only a manager changes a restaurant" {
+  expect is_allowed(State {}, :manager, state => add_restaurants(edit state, 1))
+  expect not is_allowed(State {}, :editor, state => add_restaurants(edit state, 1))
+}
+
+test "there are at most 5,000 restaurants" {
+  expect is_allowed(State {}, :manager, state => add_restaurants(edit state, 5_000))
+  expect not is_allowed(State {}, :manager, state => add_restaurants(edit state, 5_001))
+}
