@@ -1,4 +1,5 @@
 // Who may do what. A server belongs to one chain, so everyone with an account may read all of it.
+import server/http
 import server/verbs
 
 // Each role includes those above it.
@@ -9,5 +10,10 @@ pub table Role | rank: Int {
   owner        | 3  // Manages accounts.
 }
 
+pub fn Role.of_rank(rank: Int) -> Role {
+  Role.all.first_where(role => role.rank == rank) else panic("every account is given a Role")
+}
+
 // A handler takes one of these to require that role.
 pub type Manager = verbs.HasRole<Text, 2>
+pub type Owner = http.Staff<Text>  // main makes the owner's role the staff role.
