@@ -1,0 +1,51 @@
+import ./samples { catalog_after }
+
+fn prices_after(change: Str) -> (Int?, Int?) {
+  meal = catalog_after([change]).items["meal"]
+  (meal.price_cents, meal.advertised_cents)
+}
+
+test "a new price keeps, replaces or withdraws the advertised one" {
+  start = `{"op":"set_price","id":"meal","price_cents":800`
+  expect prices_after(start + `}`) == (800, 700)
+  expect prices_after(start + `,"advertised_cents":801}`) == (800, 801)
+  expect prices_after(start + `,"advertised_cents":null}`) == (800, none)
+}
+
+test "a removed item is still named by its groups" {
+  after = catalog_after([`{"op":"remove_item","id":"bbq"}`])
+  expect not after.items.has("bbq")
+  expect after.groups["sauce"].options.map(option => option.item) == ["bbq", "mustard"]
+}
+
+test "a group can only be removed along with its uses" {
+  removal = `{"op":"remove_group","id":"sauce"}`
+  expect catalog_after([removal]) fails Rejection.unknown_group("sauce")
+  after = catalog_after([removal, `{"op":"put_item","id":"nuggets","name":"Nuggets"}`])
+  expect after.groups.keys() == ["side"]
+}
+
+test "a change can't name something that doesn't exist" {
+  change = each(
+    `{"op":"remove_item","id":"x"}`,
+    `{"op":"set_price","id":"x","price_cents":1}`,
+    `{"op":"put_group","id":"g","name":"G","min":0,"max":1,"options":[{"item":"x"}]}`,
+  )
+  expect catalog_after([change]) fails Rejection.unknown_item("x")
+  expect catalog_after([`{"op":"remove_group","id":"x"}`]) fails Rejection.unknown_group("x")
+}
+
+test "a change that contradicts itself isn't read" {
+  group = `{"op":"put_group","id":"g","name":"G",`
+  change = each(
+    group + `"min":2,"max":1,"options":[]}`,
+    group + `"min":0,"max":0,"options":[]}`,
+    group + `"min":0,"max":1,"options":[{"item":"bbq"},{"item":"bbq"}]}`,
+    group + `"min":0,"max":1,"options":[{"item":"bbq","extra_cents":-1}]}`,
+    group + `"min":0,"max":2,"options":[{"item":"bbq"}],"defaults":["bbq","bbq"]}`,
+    `{"op":"put_item","id":"i","name":"I","groups":["side","side"]}`,
+    `{"op":"put_item","id":"i","name":"I","advertised_cents":1}`,
+    `{"op":"put_item","id":"i","name":"I","price_cents":1.5}`,
+  )
+  expect catalog_after([change]) fails json.Error { .. }
+}
