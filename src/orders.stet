@@ -64,18 +64,33 @@ pub spec fn is_cheapest(graph: Graph, offered: [Bool], at: Int, found: Cheapest?
     }
 }
 
+// Too few of the screen's links lead to a complete order.
+pub spec fn lacks_priced_links(screen: Screen, found: [Cheapest?]) -> Bool {
+  screen.links.count(link => found.get(link.to) is some(some(_))) < screen.min
+}
+
 // Returns the cheapest complete order from each screen.
 pub fn cheapest_orders(graph: Graph, offered: [Bool]) -> List<Cheapest?> {
   require offered.size == graph.screens.size
   claim result.size == graph.screens.size
   claim every at in 0..result.size { is_cheapest(graph, offered, at, result[at]) }
+  claim every at in 0..result.size {
+    not offered[at] or result[at] is not none or lacks_priced_links(graph.screens[at], result)
+  }
 
   var found = List<Cheapest?>()
   for at in 0..graph.screens.size {
     invariant found.size == at
     invariant every i in 0..at { is_cheapest(graph, offered, i, found[i]) }
+    invariant every i in 0..at {
+      not offered[i] or found[i] is not none or lacks_priced_links(graph.screens[i], found)
+    }
 
+    spec before = found
     found.push(if offered[at] { next_cheapest(graph, offered, found) } else { none })
+    prove every i in 0..=at {
+      lacks_priced_links(graph.screens[i], found) == lacks_priced_links(graph.screens[i], before)
+    }
   }
 
   found
@@ -86,6 +101,7 @@ fn next_cheapest(graph: Graph, offered: [Bool], found: [Cheapest?]) -> Cheapest?
   proved require found.size < graph.screens.size and offered.get(found.size) == true
   proved require every i in 0..found.size { is_cheapest(graph, offered, i, found[i]) }
   claim is_cheapest(graph, offered, found.size, result)
+  claim result is not none or lacks_priced_links(graph.screens[found.size], found)
 
   screen = graph.screens[found.size]
   costs = screen.links.map(link => cost_through(link, found))

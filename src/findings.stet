@@ -1,0 +1,230 @@
+// The check itself: the dead ends, invalid defaults and wrong prices in one restaurant's menu.
+import ./orders { Cheapest, Graph, Order, Screen, cost, is_cheapest, is_complete }
+import ./reach { Arrival }
+
+// An item on the kiosk's front page.
+pub data Listing { at: Size, price_cents: Size, advertised_cents: Size? }
+
+// The screens of a group's defaults. One that isn't among the group's options is none.
+pub data Preset { at: Size, picks: List<Size?> }
+
+// All that the check needs to know of a catalog.
+pub data Layout { graph: Graph, listings: List<Listing>, presets: List<Preset> }
+  where (every listing in listings { listing.at < graph.screens.size })
+    and every preset in presets { preset.at < graph.screens.size }
+
+pub data Findings {
+  arrivals: List<Arrival?>,
+  cheapest: List<Cheapest?>,
+  dead_ends: List<Size>,
+  invalid_defaults: List<Preset>,
+  wrong_prices: List<Listing>,
+}
+
+pub fn Findings.count(self) -> Size {
+  @dead_ends.size + @invalid_defaults.size + @wrong_prices.size
+}
+
+// A customer can tap along `path` from the front page, and so be shown the screen `at`.
+spec fn leads_to(layout: Layout, offered: [Bool], path: [Size], at: Int) -> Bool {
+  reach.can_tap(layout.graph, offered, layout.listings.map(listing => listing.at), path)
+    and path[path.size - 1] == at
+}
+
+// Wherever a customer's taps lead, there's a complete order from there.
+pub spec fn can_always_finish(layout: Layout, offered: [Bool]) -> Bool {
+  every at in 0..layout.graph.screens.size {
+    every path: List<Size> {
+      if leads_to(layout, offered, path, at) {
+        any order: Order { is_complete(layout.graph, offered, at, order) }
+      }
+    }
+  }
+}
+
+// Some complete order of the item costs exactly `cents`, and none costs less.
+pub spec fn starts_at(graph: Graph, offered: [Bool], listing: Listing, cents: Int) -> Bool {
+  (any order: Order {
+    is_complete(graph, offered, listing.at, order)
+      and listing.price_cents + cost(graph, listing.at, order) == cents
+  })
+    and every order: Order {
+      if is_complete(graph, offered, listing.at, order) {
+        cents <= listing.price_cents + cost(graph, listing.at, order)
+      }
+    }
+}
+
+pub spec fn advertises_truly(layout: Layout, offered: [Bool]) -> Bool {
+  every listing in layout.listings {
+    if offered.get(listing.at) == true and listing.advertised_cents is some(cents) {
+      starts_at(layout.graph, offered, listing, cents)
+    }
+  }
+}
+
+// The defaults are all offered, and a customer who accepts them has filled the group.
+spec fn fills_its_group(graph: Graph, offered: [Bool], preset: Preset) -> Bool {
+  graph.screens.get(preset.at) is some(screen)
+    and screen.min <= preset.picks.size <= screen.max
+    and every pick in preset.picks { pick is some(at) and offered.get(at) == true }
+}
+
+pub spec fn shows_valid_defaults(layout: Layout, offered: [Bool]) -> Bool {
+  every preset in layout.presets {
+    every path: List<Size> {
+      if leads_to(layout, offered, path, preset.at) {
+        fills_its_group(layout.graph, offered, preset)
+      }
+    }
+  }
+}
+
+pub fn examine(layout: Layout, offered: [Bool]) -> Findings {
+  require offered.size == layout.graph.screens.size
+
+  // No problem is missed.
+  claim if result.dead_ends.is_empty() { can_always_finish(layout, offered) }
+  claim if result.dead_ends.is_empty() and result.wrong_prices.is_empty() {
+    advertises_truly(layout, offered)
+  }
+
+  claim if result.invalid_defaults.is_empty() { shows_valid_defaults(layout, offered) }
+
+  // No problem is made up.
+  claim every at in result.dead_ends {
+    result.arrivals.get(at) is some(some(_))
+      and every order: Order { not is_complete(layout.graph, offered, at, order) }
+  }
+
+  claim every listing in result.wrong_prices {
+    offered.get(listing.at) == true
+      and listing.advertised_cents is some(cents)
+      and not starts_at(layout.graph, offered, listing, cents)
+  }
+
+  claim every preset in result.invalid_defaults {
+    result.arrivals.get(preset.at) is some(some(_))
+      and not fills_its_group(layout.graph, offered, preset)
+  }
+
+  claim result.cheapest.size == offered.size
+  claim every at in 0..offered.size { is_cheapest(layout.graph, offered, at, result.cheapest[at]) }
+
+  graph = layout.graph
+  starts = layout.listings.map(listing => listing.at)
+  arrivals = reach.explore(graph, offered, starts)
+  cheapest = orders.cheapest_orders(graph, offered)
+
+  var dead_ends = List<Size>()
+  for at, screen in graph.screens {
+    invariant every i in 0..at {
+      if arrivals[i] is not none
+          and offered_count(graph.screens[i], offered) < graph.screens[i].min {
+        not dead_ends.is_empty()
+      }
+    }
+
+    invariant every i in dead_ends {
+      i < at
+        and arrivals[i] is not none
+        and offered_count(graph.screens[i], offered) < graph.screens[i].min
+    }
+
+    if arrivals[at] is not none and offered_count(screen, offered) < screen.min {
+      dead_ends.push(at)
+    }
+  }
+
+  invalid_defaults = layout.presets.filter(preset => {
+    arrivals[preset.at] is not none and not is_valid(preset, graph.screens[preset.at], offered)
+  })
+
+  // An item with no complete order has a dead end, and no price to compare with.
+  wrong_prices = layout.listings.filter(listing => {
+    listing.advertised_cents is some(advertised)
+      and cheapest[listing.at] is some(best)
+      and advertised != listing.price_cents + best.cents
+  })
+
+  prove every at in dead_ends {
+    every order: Order { not is_complete(graph, offered, at, order) }
+  } by {
+    needs_its_minimum(graph, offered, at, order)
+  }
+
+  prove if dead_ends.is_empty() {
+    every at in 0..offered.size { arrivals[at] is none or cheapest[at] is not none }
+  } by {
+    all_are_priced(graph, offered, starts, arrivals, cheapest, offered.size)
+  }
+
+  prove every path: List<Size> {
+    if reach.can_tap(graph, offered, starts, path) {
+      arrivals.get(path[path.size - 1]) is some(some(_))
+    }
+  } by {
+    reach.every_tap_is_reached(graph, offered, starts, arrivals, path, path.size - 1)
+  }
+
+  Findings { arrivals, cheapest, dead_ends, invalid_defaults, wrong_prices }
+}
+
+fn offered_count(screen: Screen, offered: [Bool]) -> Size {
+  screen.links.count(link => offered.get(link.to) == true)
+}
+
+fn is_valid(preset: Preset, screen: Screen, offered: [Bool]) -> Bool {
+  screen.min <= preset.picks.size <= screen.max
+    and preset.picks.all(pick => pick is some(at) and offered.get(at) == true)
+}
+
+proof fn needs_its_minimum(graph: Graph, offered: [Bool], at: Int, order: Order) {
+  claim if is_complete(graph, offered, at, order) {
+    graph.screens[at].links.count(link => offered.get(link.to) == true) >= graph.screens[at].min
+  }
+
+  if is_complete(graph, offered, at, order) {
+    takes_only_offered(graph.screens[at].links, offered, order.picks)
+  }
+}
+
+proof fn takes_only_offered(links: [orders.Link], offered: [Bool], taken: [Frozen<Order>?]) {
+  require links.size == taken.size
+  require every i in 0..links.size { taken[i] is none or offered.get(links[i].to) == true }
+  claim taken.count(pick => pick is not none) <= links.count(link => offered.get(link.to) == true)
+}
+
+// If every screen that's reached offers its minimum, then each of the first `count` has a price.
+proof fn all_are_priced(
+  graph: Graph,
+  offered: [Bool],
+  starts: [Size],
+  arrivals: [Arrival?],
+  cheapest: [Cheapest?],
+  count: Int,
+) {
+  require reach.misses_nothing(graph, offered, starts, arrivals), 0 <= count <= offered.size
+  require cheapest.size == offered.size
+  require every at in 0..offered.size {
+    if arrivals[at] is not none {
+      offered[at]
+        and graph.screens[at].links.count(link => offered.get(link.to) == true)
+          >= graph.screens[at].min
+        and (cheapest[at] is not none or orders.lacks_priced_links(graph.screens[at], cheapest))
+    }
+  }
+
+  claim every at in 0..count { arrivals[at] is none or cheapest[at] is not none }
+
+  if count > 0 {
+    all_are_priced(graph, offered, starts, arrivals, cheapest, count - 1)
+    if arrivals[count - 1] is not none {
+      prove every link in graph.screens[count - 1].links {
+        offered.get(link.to) != true or cheapest.get(link.to) is some(some(_))
+      }
+
+      prove not orders.lacks_priced_links(graph.screens[count - 1], cheapest)
+    }
+  }
+}
