@@ -2,6 +2,12 @@
 import json { Json }
 import ./names { Id, Name }
 
+pub const max_items = 5_000
+pub const max_groups = 5_000
+pub const max_options = 50_000  // in all groups together
+pub const max_levels = 16
+pub const max_taps = 200
+
 pub type Cents = Int where 0 <= it <= 100_000_000
 
 pub type Requirements = List<Id> where it.size <= 10, "can have at most 10 entries"
@@ -51,11 +57,21 @@ pub data Catalog { items: Map<Id, Item> = Map(), groups: Map<Id, Group> = Map() 
 fn has_no_repeats(ids: [Id]) -> Bool { Set.of(ids).size == ids.size }
 
 // Why a batch is refused outright, whatever the restaurants are like.
-pub type Rejection = unknown_item(Text) | unknown_group(Text)
+pub type Rejection =
+  | unknown_item(Text)
+  | unknown_group(Text)
+  | contains_itself(Text)
+  | too_deep(Text)
+  | too_many_taps(Text)
+  | too_large
 
 pub fn Rejection.message(self) -> Text {
   match self {
     :unknown_item(id) => "There's no item {id}."
     :unknown_group(id) => "There's no group {id}."
+    :contains_itself(id) => "Item {id} is one of its own choices."
+    :too_deep(id) => "Item {id} has more than {max_levels} levels of groups."
+    :too_many_taps(id) => "Item {id} could need more than {max_taps} taps to order."
+    :too_large => "There can be {max_items} items, {max_groups} groups and {max_options} options."
   }
 }
