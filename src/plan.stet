@@ -57,10 +57,18 @@ pub fn Plan.offered(self, setup: Setup) -> List<Bool> {
   }
 
   for id in setup.excluded {
-    if @item_screens.get(id) is some(at) { offered[at] = false }
+    if @screen_of(id) is some(at) { offered[at] = false }
   }
 
   offered
+}
+
+// Returns none if the catalog has no such item.
+pub fn Plan.screen_of(self, item: Id) -> Size? { @item_screens.get(item) }
+
+pub fn Plan.item_at(self, at: Size) -> read Item {
+  :item(id) = @subjects[at] else panic("only groups and the front page link to items")
+  @catalog.items[id]
 }
 
 // How many levels of groups a screen opens, and the most taps that it could demand anywhere.

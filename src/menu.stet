@@ -1,0 +1,83 @@
+// One restaurant's menu, as its kiosks get it.
+import json { Json }
+import ./catalog { Group }
+import ./findings { Findings, Listing }
+import ./names { Id }
+import ./orders
+import ./plan { Plan }
+import ./setup { Setup }
+
+// A catalog that has been checked for one restaurant.
+pub type Inspection {
+  pub readonly plan: read Plan,
+  pub readonly setup: read Setup,
+  pub readonly offered: List<Bool>,
+  pub readonly found: Findings,
+}
+  claim @found.count() > 0 or is_sound(@plan, @offered)
+  claim every at, best in @found.cheapest {
+    orders.is_cheapest(@plan.layout.graph, @offered, at, best)
+  }
+
+spec fn is_sound(plan: Plan, offered: [Bool]) -> Bool {
+  findings.can_always_finish(plan.layout, offered)
+    and findings.advertises_truly(plan.layout, offered)
+    and findings.shows_valid_defaults(plan.layout, offered)
+}
+
+pub fn inspect(plan: Plan, setup: Setup) -> Inspection {
+  offered = plan.offered(setup)
+  found = findings.examine(plan.layout, offered)
+  Inspection { plan, setup, offered, found }
+}
+
+pub data Listed { item: Id, price_cents: Int, starting_cents: Int }
+pub data ShownItem { id: Id, name: Text, groups: List<Id> }
+
+// The front page, and every item and group that can be reached from it.
+pub data Menu { listed: List<Listed>, items: List<ShownItem>, groups: List<Group> }
+pub Menu is Json
+
+// Returns none if the restaurant has a problem.
+pub fn Inspection.menu(self) -> Menu? {
+  claim (result is none) == (@found.count() > 0)
+  claim result is none or is_sound(@plan, @offered)
+
+  if @found.count() > 0 { return none }
+  var menu = Menu { listed: [], items: [], groups: [] }
+  for listing in @plan.layout.listings {
+    if @offered[listing.at] { menu.listed.push(@listed(listing)) }
+  }
+
+  for at, subject in @plan.subjects {
+    if @found.arrivals[at] is none { continue }
+    match subject {
+      :item(id) => {
+        item = @plan.catalog.items[id]
+        menu.items.push(ShownItem { id, name: item.name, groups: item.groups })
+      }
+      :group(id) => {
+        group = @plan.catalog.groups[id]
+        options = group.options.filter(option => @offers(option.item))
+        menu.groups.push(Group { ..group, options })
+      }
+    }
+  }
+
+  menu
+}
+
+fn Inspection.listed(self, listing: Listing) -> Listed {
+  claim findings.starts_at(@plan.layout.graph, @offered, listing, result.starting_cents)
+
+  best = @found.cheapest[listing.at] else panic("a menu with no dead ends has every price")
+  Listed {
+    item: @plan.item_at(listing.at).id,
+    price_cents: listing.price_cents,
+    starting_cents: listing.price_cents + best.cents,
+  }
+}
+
+pub fn Inspection.offers(self, item: Id) -> Bool {
+  @plan.screen_of(item) is some(at) and @offered[at]
+}
