@@ -71,6 +71,11 @@ pub fn Plan.item_at(self, at: Size) -> read Item {
   @catalog.items[id]
 }
 
+pub fn Plan.group_at(self, at: Size) -> read Group {
+  :group(id) = @subjects[at] else panic("only a group has defaults, or can lack an option")
+  @catalog.groups[id]
+}
+
 // How many levels of groups a screen opens, and the most taps that it could demand anywhere.
 data Extent { levels: Int, taps: Int }
 

@@ -1,0 +1,80 @@
+import ./plan { Plan }
+import ./samples { catalog_after }
+import ./setup { Setup }
+
+fn page_for(setup: Setup, edits: [Str], skip: Size, limit: Size) -> List<Problem> {
+  plan = Plan.of(Frozen.of(catalog_after(edits)))
+  list(menu.inspect(plan, setup), skip, limit)
+}
+
+fn problems_for(equipment: List<Id>, excluded: List<Id>, edits: [Str]) -> List<Problem> {
+  page_for(Setup { equipment, excluded }, edits, 0, 100)
+}
+
+const meal = Tap { level: 0, group: none, item: "meal", name: "Meal", cents: 700 }
+const nuggets = Tap { level: 1, group: "side", item: "nuggets", name: "Nuggets", cents: 50 }
+
+fn side_with_defaults(defaults: Str, min: Int) -> Text {
+  `{"op":"put_group","id":"side","name":"Side","options":[{"item":"fries"},{"item":"bbq"}],`
+    + "\"min\":{min},\"max\":{min},\"defaults\":{defaults}}"
+}
+
+test "removing the last sauce is a dead end, two taps in" {
+  found = problems_for(["grill", "fryer"], ["bbq"], [`{"op":"remove_item","id":"mustard"}`])
+  expect found == [
+    :dead_end(GroupProblem {
+      message: "Sauce needs 1 choice, and offers 0.",
+      taps: [meal, nuggets],
+      group: "sauce",
+      unavailable: [
+        Unavailable { item: "bbq", why: :excluded },
+        Unavailable { item: "mustard", why: :removed },
+      ],
+    }),
+  ]
+}
+
+test "a wrong price comes with the cheapest order" {
+  mustard = Tap { level: 2, group: "sauce", item: "mustard", name: "Mustard", cents: 25 }
+  expect problems_for(["grill"], [], []) == [
+    :wrong_price(WrongPrice {
+      message: "Meal is advertised at 700 cents, and starts at 775.",
+      taps: [meal, nuggets, mustard],
+      advertised_cents: 700,
+      cheapest_cents: 775,
+    }),
+  ]
+}
+
+test "a default that can't be made says what equipment it needs" {
+  found = problems_for(["grill"], [], [side_with_defaults(`["fries"]`, 1)])
+  expect found == [
+    :invalid_default(GroupProblem {
+      message: "Side defaults to fries, which it doesn't offer.",
+      taps: [meal],
+      group: "side",
+      unavailable: [Unavailable { item: "fries", why: :no_equipment, equipment: ["fryer"] }],
+    }),
+  ]
+}
+
+test "defaults have to be options, and to fill their group" {
+  (defaults, min, message) = each(
+    (`["mustard"]`, 1, "Side defaults to mustard, which it doesn't offer."),
+    (`["fries","bbq"]`, 1, "Side has 2 defaults, and takes 1 to 1."),
+    (`["fries"]`, 2, "Side has 1 default, and takes 2 to 2."),
+  )
+  found = problems_for(["grill", "fryer"], [], [side_with_defaults(defaults, min)])
+  expect found is [:invalid_default(problem)] and problem.message == message
+}
+
+test "problems of each kind are listed together, a page at a time" {
+  edits: List<Str> = [
+    `{"op":"put_group","id":"sauce","name":"Sauce","min":1,"max":1,"options":[],"defaults":["x"]}`,
+    `{"op":"set_price","id":"fries","price_cents":250,"advertised_cents":249}`,
+  ]
+  setup = Setup { equipment: ["grill", "fryer"], excluded: [] }
+  expect page_for(setup, edits, 0, 9) is [:dead_end(_), :invalid_default(_), :wrong_price(_)]
+  expect page_for(setup, edits, 1, 1) is [:invalid_default(_)]
+  expect page_for(setup, edits, 9, 1).is_empty()
+}
