@@ -1,3 +1,5 @@
+import ./catalog { Cents, Option }
+import ./model { Kiosk }
 import ./plan { Plan }
 import ./samples { catalog_after }
 import ./setup { Setup }
@@ -77,4 +79,76 @@ test "problems of each kind are listed together, a page at a time" {
   expect page_for(setup, edits, 0, 9) is [:dead_end(_), :invalid_default(_), :wrong_price(_)]
   expect page_for(setup, edits, 1, 1) is [:invalid_default(_)]
   expect page_for(setup, edits, 9, 1).is_empty()
+}
+
+// Returns what the taps cost. Each has to be a tap that the model's kiosk would take.
+fn replay(kiosk: Kiosk, taps: [Tap]) -> Int {
+  first = kiosk.catalog.items[taps[0].item]
+  expect kiosk.has(first.id) and first.price_cents == taps[0].cents and taps[0].level == 0
+
+  var open: List<Id> = [first.id]
+  for tap in taps[1..] {
+    open.truncate(Size(tap.level))
+    group = kiosk.catalog.groups[tap.group else panic("it's in a group")]
+    expect kiosk.catalog.items[open[tap.level - 1]].groups.has(group.id)
+    expect kiosk.options(group).has(Option { item: tap.item, extra_cents: Cents(tap.cents) })
+    open.push(tap.item)
+  }
+
+  taps.sum(tap => tap.cents)
+}
+
+fn opens(kiosk: Kiosk, problem: GroupProblem) -> Bool {
+  _ = replay(kiosk, problem.taps)
+  kiosk.catalog.items[problem.taps[problem.taps.size - 1].item].groups.has(problem.group)
+}
+
+// Returns the kinds of problem that the kiosk had.
+fn compare_with_model(kiosk: Kiosk) -> List<Text> {
+  plan = Plan.of(Frozen.of(kiosk.catalog))
+  inspection = menu.inspect(plan, kiosk.setup)
+  var named = List<Text>()
+  for problem in list(inspection, 0, 1_000) {
+    match problem {
+      :dead_end(found) => {
+        expect opens(kiosk, found)
+        named.push("dead_end {found.group}")
+      }
+      :invalid_default(found) => {
+        expect opens(kiosk, found)
+        named.push("invalid_default {found.group}")
+      }
+      :wrong_price(found) => {
+        expect replay(kiosk, found.taps) == found.cheapest_cents
+        expect kiosk.totals(found.taps[0].item).min() == found.cheapest_cents - found.taps[0].cents
+        named.push("wrong_price {found.taps[0].item}")
+      }
+    }
+  }
+
+  expect named.sorted() == kiosk.problems()
+  shown = inspection.menu()
+  expect (shown is none) == not named.is_empty()
+  if shown is some(passed) {
+    expect passed.listed.map(it => (it.item, it.starting_cents)) == kiosk.starting_prices()
+    expect passed.groups.map(it => it.id).sorted() == kiosk.open_groups()
+    expect passed.groups.all(it => it.options == kiosk.options(kiosk.catalog.groups[it.id]))
+  }
+
+  named.map(name => name.cut(' ').0)
+}
+
+test "the check agrees with trying every order" (seed: u64) {
+  _ = compare_with_model(model.random_kiosk(seed))
+}
+
+test "the model's menus pass, and fail in each way" {
+  var seen = Map<Text, Int>()
+  for seed in 0..1_000 {
+    kinds = compare_with_model(model.random_kiosk(u64(seed)))
+    for kind in kinds { seen.increment(kind) }
+    if kinds.is_empty() { seen.increment("passed") }
+  }
+
+  expect seen.size == 4 and seen.all((_, count) => count >= 100)
 }
