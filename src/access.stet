@@ -15,5 +15,6 @@ pub fn Role.of_rank(rank: Int) -> Role {
 }
 
 // A handler takes one of these to require that role.
+pub type Editor = verbs.HasRole<Text, 1>
 pub type Manager = verbs.HasRole<Text, 2>
 pub type Owner = http.Staff<Text>  // main makes the owner's role the staff role.

@@ -4,7 +4,7 @@ import ./names { Id, Name }
 
 pub const max_items = 5_000
 pub const max_groups = 5_000
-pub const max_options = 50_000  // in all groups together
+pub const max_options = 50_000  // in all groups together, counting their defaults too
 pub const max_levels = 16
 pub const max_taps = 200
 

@@ -52,7 +52,7 @@ fn apply_one(edit next: Catalog, change: Change) {
         item.advertised_cents
       }
 
-      next.items[new.id] = Item { ..item, price_cents: new.price_cents, advertised_cents }
+      next.items[new.id] = Item { ..copy item, price_cents: new.price_cents, advertised_cents }
     }
     :remove_item(Target { id }) => {
       if next.items.swap_remove(id) is none { fail Rejection.unknown_item(id) }

@@ -1,6 +1,7 @@
 // These tests run the real server on a simulated network, disk and clock.
 import json
 import server/scenarios { Reply, TestClient, anonymous, as_user, kill, start }
+import ./samples { opening_changes }
 
 fn with_server(scenario: fn()) {
   scenarios.run(main, settings: ["OWNER_NAME=olga", "OWNER_PASSWORD=olga password"], scenario)
@@ -19,6 +20,15 @@ fn add_account(owner: TestClient, name: Str, role: Str) -> Reply {
 fn hire(owner: TestClient, name: Str, role: Str) -> TestClient {
   expect add_account(owner, name, role).status() == 201
   log_in(name)
+}
+
+fn try_upload(client: TestClient, changes: Str) -> Reply {
+  client.post("/batches", `{"title":"Spring","changes":` + changes + "}")
+}
+
+// Returns the new batch's path.
+fn upload(client: TestClient, changes: Str) -> Text {
+  "/batches/{try_upload(client, changes).text_at("id")}"
 }
 
 const full_kitchen = `{"name":"Main Street","equipment":["fryer","grill"],"excluded":[]}`
@@ -61,5 +71,44 @@ test "a new password replaces the one that the owner chose" with scenarios {
     expect editor.post("/password", passwords).status() == 200
     expect anonymous().post("/login", "name=eve&password=eve+password", :form).status() == 401
     expect anonymous().post("/login", "name=eve&password=something-secret", :form).status() == 200
+  })
+}
+
+test "an editor uploads a draft, and can discard it" with scenarios {
+  with_server(() => {
+    owner = log_in("olga")
+    (editor, viewer) = (hire(owner, "eve", "editor"), hire(owner, "val", "viewer"))
+    expect try_upload(viewer, opening_changes).status() == 403
+    batch = upload(editor, opening_changes)
+
+    kill()
+    start([])
+    expect viewer.get(batch).text_at("status") == "draft"
+    expect viewer.get("{batch}/catalog").text_at("items.0.id") == "bbq"
+    expect viewer.get("/batches").int_at("batches.size") == 1
+    expect viewer.delete(batch).status() == 403
+    expect editor.delete(batch).status() == 204
+    expect viewer.get("{batch}/catalog").status() == 404
+  })
+}
+
+test "a batch that can't be applied is refused with the reason" with scenarios {
+  with_server(() => {
+    owner = log_in("olga")
+    unknown = try_upload(owner, `[{"op":"remove_item","id":"bbq"}]`)
+    expect unknown.status() == 422 and unknown.text_at("message") == "There's no item bbq."
+    looped = try_upload(owner, opening_changes.replace(`"BBQ"`, `"BBQ","groups":["sauce"]`))
+    expect looped.text_at("message") == "Item bbq is one of its own choices."
+    expect try_upload(owner, opening_changes.replace(`"min":1`, `"min":3`)).status() == 400
+    expect try_upload(owner, opening_changes.replace("requires", "require")).status() == 400
+    expect owner.get("/batches").int_at("batches.size") == 0
+  })
+}
+
+test "there are at most 50 drafts" with scenarios {
+  with_server(() => {
+    owner = log_in("olga")
+    for _ in 0..50 { expect try_upload(owner, "[]").status() == 201 }
+    expect try_upload(owner, "[]").text_at("error") == "too_many_drafts"
   })
 }

@@ -38,7 +38,7 @@ pub fn Plan.of(source: Frozen<Catalog>) -> Plan {
 
 fn check_size(source: Catalog) {
   var option_count = 0
-  for _, group in source.groups { option_count += group.options.size }
+  for _, group in source.groups { option_count += group.options.size + group.defaults.size }
   fits = source.items.size <= catalog.max_items
     and source.groups.size <= catalog.max_groups
     and option_count <= catalog.max_options

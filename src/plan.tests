@@ -61,3 +61,14 @@ test "a catalog can have 5,000 items" {
   expect plan_of(tower(0, 5_000, 0, 1, 1)) succeeds
   expect plan_of(tower(0, 5_001, 0, 1, 1)) fails Rejection.too_large
 }
+
+test "a catalog can have 50,000 options and defaults" {
+  var built = tower(1, 200, 0, 1, 1)
+  for number in 3..252 {
+    built.groups["g{number}"] = Group { ..built.groups["g2"], id: "g{number}" }
+  }
+
+  expect plan_of(built) succeeds
+  built.groups["g2"] = Group { ..built.groups["g2"], defaults: ["i2-0"] }
+  expect plan_of(built) fails Rejection.too_large
+}

@@ -1,15 +1,36 @@
 // The stored data, and the rules that every change to it follows.
+import error
 import server/saved_state { Tx }
 import server/store
 import ./access { Role }
+import ./catalog { Catalog }
+import ./changes { Change }
 import ./names { Id, Name }
+import ./plan { Plan }
 import ./setup { Setup }
 
 pub const max_restaurants = 5_000
+pub const max_drafts = 50
 
 pub data Restaurant { name: Name, setup: Frozen<Setup> }
 
-pub type State { pub readonly restaurants: store.Table<Text, Restaurant> = store.Table() }
+// Who did something, by their account's id, and when.
+pub data Stamp { by: Text, at: Moment }
+
+// `base` is the batch that was the latest when this one was uploaded.
+pub data Batch { title: Name, base: Text?, uploaded: Stamp, committed: Stamp? = none }
+
+pub type State {
+  pub readonly restaurants: store.Table<Text, Restaurant> = store.Table(),
+  pub readonly batches: store.Table<Text, Batch> = store.Table(),
+
+  // By batch, the whole catalog as it is once that batch is applied.
+  catalogs: store.Table<Text, Frozen<Catalog>> = store.Table(),
+
+  // The last batch to be committed anywhere. New batches build on it.
+  pub readonly latest: Text? = none,
+}
+
 pub State is store.Tables
 
 pub const database = saved_state.Database<State>.new()
@@ -19,11 +40,18 @@ pub State is saved_state.Stored {
 
   fn rules(before: State, after: State, edit tx: Tx) {
     // A new table won't compile until it's listed here.
-    State { restaurants } = after
+    State { restaurants, batches, catalogs, latest: _ } = after
 
     is_manager = tx.role >= Role.manager.rank
     by_manager = restaurants.all_changes(before.restaurants, (_, _, _) => is_manager)
     tx.guard_rule("only a manager changes what a restaurant shows", by_manager)
+
+    is_editor = tx.role >= Role.editor.rank
+    by_editor = batches.all_changes(before.batches, (_, _, _) => is_editor)
+    tx.guard_rule("a viewer can't change a batch", by_editor)
+
+    is_fixed = catalogs.all_changes(before.catalogs, (_, was, now) => was is none or now is none)
+    tx.guard_rule("a batch's catalog never changes", is_fixed)
 
     tx.guard_rule(
       "there are at most 5,000 restaurants",
@@ -35,4 +63,60 @@ pub State is saved_state.Stored {
 
 pub fn State.put_restaurant(edit self, id: Id, take restaurant: Restaurant) {
   @restaurants.put(id, restaurant)
+}
+
+// A stale batch was never committed, and now can't be, since that would undo the one that was.
+pub type Status = draft | stale | latest | superseded
+
+pub fn State.status(self, id: Str, batch: Batch) -> Status {
+  if batch.committed is none {
+    if batch.base == @latest { :draft } else { :stale }
+  } else {
+    if @latest == id { :latest } else { :superseded }
+  }
+}
+
+// Returns the catalog of a batch that can still be committed.
+pub fn State.open_catalog(self, id: Str) -> Frozen<Catalog> {
+  if @status(id, error.found(@batches.get(id))) is :stale | :superseded {
+    fail error.conflict("Another batch has been committed since.", code: "out_of_date")
+  }
+
+  @catalog_of(id)
+}
+
+fn State.catalog_of(self, batch: Str) -> Frozen<Catalog> {
+  @catalogs.get(batch) else panic("a catalog is kept for as long as it may be used")
+}
+
+// Saves a draft, and returns its id. Fails with a Rejection if the changes can't be made.
+pub fn State.upload(edit self, edit tx: Tx, title: Name, edits: [Change]) -> Text {
+  if @drafts().size >= max_drafts {
+    fail error.conflict("There can be at most {max_drafts} drafts.", code: "too_many_drafts")
+  }
+
+  base = if @latest is some(id) { @catalog_of(id) } else { Frozen.of(Catalog {}) }
+  plan = Plan.of(Frozen.of(changes.apply(base.value, edits)))
+  id = tx.new_id()
+  @batches.insert(id, Batch {
+    title,
+    base: @latest,
+    uploaded: Stamp { by: tx.user_id, at: tx.now },
+  })
+
+  @catalogs.insert(id, plan.catalog)
+  id
+}
+
+fn State.drafts(self) -> List<Text> {
+  @catalogs.all().keys().filter(id => @batches.get(id) is some(batch) and batch.committed is none)
+}
+
+pub fn State.discard(edit self, id: Str) {
+  if error.found(@batches.get(id)).committed is not none {
+    fail error.conflict("A committed batch can't be discarded.", code: "committed")
+  }
+
+  @batches.remove(id)
+  @catalogs.remove(id)
 }

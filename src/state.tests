@@ -1,5 +1,6 @@
 // These tests break each rule in `State.rules` on purpose. The routes never do, so nothing else
 // would notice if a rule were weakened or removed.
+import ./samples
 
 fn is_allowed(before: State, role: Role, make_edit: fn(edit State)) -> Bool {
   var after = copy before, tx = saved_state.fake_tx("ann", Moment.epoch(), role: role.rank)
@@ -23,4 +24,22 @@ test "only a manager changes a restaurant" {
 test "there are at most 5,000 restaurants" {
   expect is_allowed(State {}, :manager, state => add_restaurants(edit state, 5_000))
   expect not is_allowed(State {}, :manager, state => add_restaurants(edit state, 5_001))
+}
+
+fn add_draft(edit state: State) {
+  uploaded = Stamp { by: "ann", at: Moment.epoch() }
+  state.batches.put("b", Batch { title: "B", base: none, uploaded })
+  state.catalogs.put("b", Frozen.of(Catalog {}))
+}
+
+test "a viewer can't change a batch" {
+  expect is_allowed(State {}, :editor, state => add_draft(edit state))
+  expect not is_allowed(State {}, :viewer, state => add_draft(edit state))
+}
+
+test "a batch's catalog never changes" {
+  var before = State {}
+  add_draft(edit before)
+  other = Frozen.of(samples.catalog_after([]))
+  expect not is_allowed(before, :owner, state => state.catalogs.put("b", other))
 }

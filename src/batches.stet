@@ -1,0 +1,84 @@
+// The routes for batches of changes.
+import error
+import json { Json }
+import server/http { Created, Reply, Request, Response, SignedIn }
+import server/verbs { Verbs }
+import ./access { Editor }
+import ./catalog { Group, Item, Rejection }
+import ./changes { Change }
+import ./names { Name }
+import ./paging { Wanted }
+import ./state { database, Batch, Stamp, State, Status }
+
+pub fn add_routes(edit router: http.Router<Text>) {
+  router.read("GET /batches", list)
+  router.read("GET /batches/:id", show)
+  router.read("GET /batches/:id/catalog", show_catalog)
+  router.write("DELETE /batches/:id", discard)
+  router.with(http.Options { max_body: 16 << 20, cpu: 3s }, group => {
+    group.write("POST /batches", upload)
+  })
+}
+
+data BatchView is Json {
+  id: Text,
+  title: Text,
+  status: Status,
+  base: Text?,
+  uploaded: Stamp,
+  committed: Stamp?,
+}
+
+fn view(state: State, id: Str, batch: Batch) -> BatchView {
+  Batch { title, base, uploaded, committed } = batch
+  BatchView { id, title, status: state.status(id, batch), base, uploaded, committed }
+}
+
+data BatchList is Json { batches: List<BatchView>, next: Text? }
+
+fn list(_: SignedIn<Text>, request: Request, wanted: Wanted) -> BatchList {
+  database.read(request, state => {
+    newest_first = state.batches.all().reversed()
+    page = newest_first.page(wanted.from, wanted.limit, (id, batch) => view(state, id, batch))
+    BatchList { batches: page.items, next: page.next }
+  })
+}
+
+fn show(_: SignedIn<Text>, request: Request, id: Str) -> BatchView {
+  database.read(request, state => view(state, id, error.found(state.batches.get(id))))
+}
+
+data CatalogView is Json { items: List<Item>, groups: List<Group> }
+
+fn show_catalog(_: SignedIn<Text>, request: Request, id: Str) -> Response {
+  database.read(request, state => {
+    whole = state.open_catalog(id)
+    items = whole.items.values().sorted_by(item => item.id)
+    groups = whole.groups.values().sorted_by(group => group.id)
+    http.json_of(200, CatalogView { items, groups })
+  })
+}
+
+type Changes = List<Change> where it.size <= 20_000, "can have at most 20,000 entries"
+data NewBatch is Json { title: Name, changes: Changes }
+
+// The library's errors can't carry an id that the client sent, so this has their shape.
+data Refusal is Json { error: Text, message: Text }
+
+fn upload(editor: Editor, request: Request, new: NewBatch) -> Response {
+  database.write(request, editor.caller, (state, tx) => {
+    id = state.upload(edit tx, new.title, new.changes) catch Rejection(why) {
+      return http.json(422, json.encode(Refusal { error: "bad_batch", message: why.message() }))
+    }
+
+    batch = state.batches.get(id) else panic("it has just been saved")
+    Created(view(state, id, batch)).respond()
+  })
+}
+
+fn discard(editor: Editor, request: Request, id: Str) -> Response {
+  database.write(request, editor.caller, (state, _) => {
+    state.discard(id)
+    http.empty(204)
+  })
+}
