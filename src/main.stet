@@ -12,12 +12,14 @@ import server/saved_state
 import ./access { Role }
 import ./accounts
 import ./batches
+import ./reports
 import ./restaurants
 import ./state { database }
 
 fn add_routes(edit router: http.Router<Text>) {
   accounts.add_routes(edit router)
   batches.add_routes(edit router)
+  reports.add_routes(edit router)
   restaurants.add_routes(edit router)
   router.health("/healthz", () => true)
 }

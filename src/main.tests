@@ -32,6 +32,13 @@ fn upload(client: TestClient, changes: Str) -> Text {
 }
 
 const full_kitchen = `{"name":"Main Street","equipment":["fryer","grill"],"excluded":[]}`
+const no_fryer = `{"name":"Mall","equipment":["grill"],"excluded":[]}`
+const no_bbq = `{"name":"Airport","equipment":["fryer","grill"],"excluded":["bbq"]}`
+const no_sauce = `{"name":"Airport","equipment":["fryer","grill"],"excluded":["bbq","mustard"]}`
+
+fn set_up(manager: TestClient, id: Str, details: Str) {
+  expect manager.put("/restaurants/{id}", details).status() is 200 | 201
+}
 
 test "a restaurant is saved, and survives a crash" with scenarios {
   with_server(() => {
@@ -110,5 +117,29 @@ test "there are at most 50 drafts" with scenarios {
     owner = log_in("olga")
     for _ in 0..50 { expect try_upload(owner, "[]").status() == 201 }
     expect try_upload(owner, "[]").text_at("error") == "too_many_drafts"
+  })
+}
+
+test "a report has each restaurant's problems, for its setup as it is now" with scenarios {
+  with_server(() => {
+    owner = log_in("olga")
+    set_up(owner, "airport", no_sauce)
+    set_up(owner, "main", full_kitchen)
+    set_up(owner, "mall", no_fryer)
+    batch = upload(owner, opening_changes)
+
+    first = owner.get("{batch}/report?limit=2")
+    expect first.text_at("restaurants.0.problems.0.kind") == "dead_end"
+    expect first.text_at("restaurants.0.problems.0.taps.1.item") == "nuggets"
+    expect first.json_at("restaurants.1")
+      == `{"restaurant":"main","passes":true,"problem_count":0,"problems":[]}`
+    second = owner.get("{batch}/report?from={first.text_at("next")}")
+    expect second.int_at("restaurants.0.problems.0.cheapest_cents") == 775
+
+    expect owner.get("{batch}/report/airport").json_at("passes") == "false"
+    expect owner.get("{batch}/report/airport?skip=1").int_at("problems.size") == 0
+    set_up(owner, "airport", no_bbq)
+    expect owner.get("{batch}/report/airport").json_at("passes") == "true"
+    expect owner.get("{batch}/report/pier").status() == 404
   })
 }

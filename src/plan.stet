@@ -36,6 +36,10 @@ pub fn Plan.of(source: Frozen<Catalog>) -> Plan {
   Plan { catalog: source, layout, subjects, item_screens, screens_needing }
 }
 
+pub fn Plan.of_saved(source: Frozen<Catalog>) -> Plan {
+  Plan.of(source) catch Rejection(_) { panic("a catalog is only saved once it has been laid out") }
+}
+
 fn check_size(source: Catalog) {
   var option_count = 0
   for _, group in source.groups { option_count += group.options.size + group.defaults.size }

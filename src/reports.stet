@@ -1,0 +1,59 @@
+// The routes that check a batch. A report isn't stored, so it's always for each restaurant's setup
+// as it is now.
+import error
+import json { Json }
+import server/http { Request, SignedIn }
+import server/verbs { Verbs }
+import ./menu
+import ./names { Id }
+import ./paging { Wanted }
+import ./plan { Plan }
+import ./problems { Problem }
+import ./state { database, Restaurant }
+
+pub fn add_routes(edit router: http.Router<Text>) {
+  router.read("GET /batches/:id/report", show_all)
+  router.read("GET /batches/:id/report/:restaurant", show_one)
+}
+
+const problems_in_a_list = 5
+const problems_on_a_page = 100
+
+// `problems` is part of the `problem_count` that there are.
+data Report is Json { restaurant: Text, passes: Bool, problem_count: Int, problems: List<Problem> }
+
+fn report(plan: Plan, id: Str, restaurant: Restaurant, skip: Size, limit: Size) -> Report {
+  inspection = menu.inspect(plan, restaurant.setup.value)
+  problem_count = inspection.found.count()
+  listed = problems.list(inspection, skip, limit)
+  Report { restaurant: id, passes: problem_count == 0, problem_count, problems: listed }
+}
+
+data Reports is Json { restaurants: List<Report>, next: Text? }
+
+fn show_all(_: SignedIn<Text>, request: Request, id: Str, wanted: Wanted) -> Reports {
+  database.read(request, state => {
+    plan = Plan.of_saved(state.open_catalog(id))
+    page = state.restaurants.all().page(wanted.from, wanted.limit, (key, restaurant) => {
+      report(plan, key, restaurant, 0, problems_in_a_list)
+    })
+
+    Reports { restaurants: page.items, next: page.next }
+  })
+}
+
+data Offset is http.Query { skip: Size = 0 }
+
+fn show_one(
+  _: SignedIn<Text>,
+  request: Request,
+  id: Str,
+  restaurant: Id,
+  offset: Offset,
+) -> Report {
+  database.read(request, state => {
+    found = error.found(state.restaurants.get(restaurant))
+    plan = Plan.of_saved(state.open_catalog(id))
+    report(plan, restaurant, found, offset.skip, problems_on_a_page)
+  })
+}
