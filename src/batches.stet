@@ -3,7 +3,7 @@ import error
 import json { Json }
 import server/http { Created, Reply, Request, Response, SignedIn }
 import server/verbs { Verbs }
-import ./access { Editor }
+import ./access { Editor, Manager }
 import ./catalog { Group, Item, Rejection }
 import ./changes { Change }
 import ./names { Name }
@@ -17,6 +17,10 @@ pub fn add_routes(edit router: http.Router<Text>) {
   router.write("DELETE /batches/:id", discard)
   router.with(http.Options { max_body: 16 << 20, cpu: 3s }, group => {
     group.write("POST /batches", upload)
+  })
+
+  router.with(http.Options { time_limit: 120s, cpu: 3s }, group => {
+    group.write("POST /batches/:id/commit", commit)
   })
 }
 
@@ -80,5 +84,12 @@ fn discard(editor: Editor, request: Request, id: Str) -> Response {
   database.write(request, editor.caller, (state, _) => {
     state.discard(id)
     http.empty(204)
+  })
+}
+
+fn commit(manager: Manager, request: Request, id: Str) -> Response {
+  prepared = database.read(request, state => Frozen.of(state.prepare(id)))
+  database.write(request, manager.caller, (state, tx) => {
+    http.json_of(200, state.commit(tx, prepared.value))
   })
 }

@@ -143,3 +143,90 @@ test "a report has each restaurant's problems, for its setup as it is now" with 
     expect owner.get("{batch}/report/pier").status() == 404
   })
 }
+
+fn commit(client: TestClient, batch: Str) -> Reply { client.post("{batch}/commit", "") }
+
+// Returns the path of the batch that a restaurant's kiosks show.
+fn live_batch(client: TestClient, restaurant: Str) -> Text {
+  "/batches/{client.get("/restaurants/{restaurant}/menu").text_at("batch")}"
+}
+
+// Two restaurants that have the opening menu. Returns its batch.
+fn open_chain(manager: TestClient) -> Text {
+  set_up(manager, "airport", no_bbq)
+  set_up(manager, "main", full_kitchen)
+  batch = upload(manager, opening_changes)
+  expect commit(manager, batch).json_at("committed") == `["airport","main"]`
+  batch
+}
+
+const drop_mustard =
+  `[{"op":"set_price","id":"fries","price_cents":275},{"op":"remove_item","id":"mustard"}]`
+
+test "a restaurant that fails keeps all of its menu, until a later batch mends it" with scenarios {
+  with_server(() => {
+    owner = log_in("olga")
+    _ = open_chain(owner)
+    previous = owner.get("/restaurants/airport/menu").body
+
+    batch = upload(owner, drop_mustard)
+    expect commit(hire(owner, "eve", "editor"), batch).status() == 403
+    expect commit(owner, batch).body
+      == `{"committed":["main"],"held":[{"restaurant":"airport","problem_count":1}]}`
+    expect owner.get("/restaurants/airport/menu").body == previous
+    expect owner.get("/restaurants/main/menu").int_at("menu.listed.0.starting_cents") == 275
+    expect owner.get("{batch}/report/airport").text_at("problems.0.group") == "sauce"
+
+    mend = upload(owner, `[{"op":"put_item","id":"mustard","name":"Honey mustard"}]`)
+    expect commit(owner, mend).int_at("held.size") == 0
+    expect owner.get("/restaurants/airport/menu").int_at("menu.listed.0.starting_cents") == 275
+  })
+}
+
+test "the latest batch can be committed again, and no other can" with scenarios {
+  with_server(() => {
+    owner = log_in("olga")
+    opening = open_chain(owner)
+    (batch, rival) = (upload(owner, drop_mustard), upload(owner, "[]"))
+    expect commit(owner, batch).status() == 200
+    for closed in [opening, rival] {
+      expect commit(owner, closed).text_at("error") == "out_of_date"
+    }
+
+    expect owner.get(opening).text_at("status") == "superseded"
+    expect owner.get(rival).text_at("status") == "stale"
+    expect owner.delete(batch).status() == 409
+
+    draft = upload(owner, "[]")
+    set_up(owner, "airport", full_kitchen)
+    set_up(owner, "pier", full_kitchen)
+    expect owner.get("/restaurants/pier/menu").status() == 404
+    expect commit(owner, batch).json_at("committed") == `["airport","main","pier"]`
+    expect live_batch(owner, "airport") == batch
+    expect commit(owner, draft).status() == 200
+  })
+}
+
+test "a batch that passes nowhere isn't built on" with scenarios {
+  with_server(() => {
+    owner = log_in("olga")
+    opening = open_chain(owner)
+    batch = upload(owner, `[{"op":"set_price","id":"meal","price_cents":701}]`)
+    expect commit(owner, batch).text_at("error") == "none_pass"
+    expect owner.get(opening).text_at("status") == "latest"
+  })
+}
+
+test "a new setup can't break a committed menu" with scenarios {
+  with_server(() => {
+    owner = log_in("olga")
+    _ = open_chain(owner)
+    refused = owner.put("/restaurants/main", no_sauce)
+    expect refused.status() == 409 and refused.text_at("problems.0.taps.1.item") == "nuggets"
+    expect owner.put("/restaurants/main", no_fryer).text_at("problems.0.kind") == "wrong_price"
+    expect owner.get("/restaurants/main").json_at("excluded") == "[]"
+
+    set_up(owner, "main", no_sauce.replace(`"bbq"`, `"bbq","nuggets"`))
+    expect not owner.get("/restaurants/main/menu").contains("nuggets")
+  })
+}

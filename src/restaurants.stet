@@ -4,12 +4,15 @@ import json { Json }
 import server/http { Request, Response, SignedIn }
 import server/verbs { Verbs }
 import ./access { Manager }
+import ./menu { Menu }
 import ./names { Id, Name }
+import ./problems { Problem }
 import ./setup { Equipment, Exclusions, Setup }
-import ./state { database, Restaurant }
+import ./state { database, Restaurant, WouldBreak }
 
 pub fn add_routes(edit router: http.Router<Text>) {
   router.read("GET /restaurants/:id", show)
+  router.read("GET /restaurants/:id/menu", show_menu)
   router.with(http.Options { max_body: 256 << 10 }, group => {
     group.write("PUT /restaurants/:id", put)
   })
@@ -26,15 +29,35 @@ fn show(_: SignedIn<Text>, request: Request, id: Id) -> RestaurantView {
   database.read(request, state => view(id, error.found(state.restaurants.get(id))))
 }
 
+data MenuView is Json { batch: Text, menu: Menu }
+
+fn show_menu(_: SignedIn<Text>, request: Request, id: Id) -> Response {
+  database.read(request, state => {
+    restaurant = error.found(state.restaurants.get(id))
+    batch = state.live.get(id) else fail error.not_found("It has no committed menu yet.")
+    plan = state.plan_of(batch)
+    shown = menu.inspect(plan, restaurant.setup.value).menu()
+      else panic("a restaurant's setup and its committed catalog always pass together")
+    http.json_of(200, MenuView { batch, menu: shown })
+  })
+}
+
 // Both lists are required, so that leaving one out can't clear it by accident.
 data Details is Json { name: Name, equipment: Equipment, excluded: Exclusions }
+
+data Refusal is Json { error: Text, message: Text, problems: List<Problem> }
 
 fn put(manager: Manager, request: Request, id: Id, details: Details) -> Response {
   setup = Setup { equipment: details.equipment, excluded: details.excluded }
   restaurant = Restaurant { name: details.name, setup: Frozen.of(setup) }
   database.write(request, manager.caller, (state, _) => {
     status: u16 = if state.restaurants.has(id) { 200 } else { 201 }
-    state.put_restaurant(id, restaurant)
+    state.put_restaurant(id, restaurant) catch WouldBreak(broken) {
+      message = "The committed menu wouldn't pass with this setup."
+      refusal = Refusal { error: "would_break_menu", message, problems: broken.problems }
+      return http.json(409, json.encode(refusal))
+    }
+
     http.json_of(status, view(id, restaurant))
   })
 }

@@ -1,12 +1,16 @@
 // The stored data, and the rules that every change to it follows.
 import error
+import json { Json }
 import server/saved_state { Tx }
 import server/store
 import ./access { Role }
 import ./catalog { Catalog }
 import ./changes { Change }
+import ./menu
 import ./names { Id, Name }
 import ./plan { Plan }
+import ./problems { Problem }
+import ./rollout { Rollout }
 import ./setup { Setup }
 
 pub const max_restaurants = 5_000
@@ -27,6 +31,9 @@ pub type State {
   // By batch, the whole catalog as it is once that batch is applied.
   catalogs: store.Table<Text, Frozen<Catalog>> = store.Table(),
 
+  // By restaurant, the batch whose catalog its kiosks show. It has no row until it first passes.
+  pub readonly live: store.Table<Text, Text> = store.Table(),
+
   // The last batch to be committed anywhere. New batches build on it.
   pub readonly latest: Text? = none,
 }
@@ -40,11 +47,19 @@ pub State is saved_state.Stored {
 
   fn rules(before: State, after: State, edit tx: Tx) {
     // A new table won't compile until it's listed here.
-    State { restaurants, batches, catalogs, latest: _ } = after
+    State { restaurants, batches, catalogs, live, latest } = after
 
     is_manager = tx.role >= Role.manager.rank
     by_manager = restaurants.all_changes(before.restaurants, (_, _, _) => is_manager)
+      and live.all_changes(before.live, (_, _, _) => is_manager)
+      and (is_manager or latest == before.latest)
     tx.guard_rule("only a manager changes what a restaurant shows", by_manager)
+
+    moves_to_latest = live.all_changes(before.live, (id, _, batch) => {
+      if restaurants.has(id) { batch == latest } else { batch is none }
+    })
+
+    tx.guard_rule("a restaurant only ever moves to the latest batch", moves_to_latest)
 
     is_editor = tx.role >= Role.editor.rank
     by_editor = batches.all_changes(before.batches, (_, _, _) => is_editor)
@@ -61,9 +76,22 @@ pub State is saved_state.Stored {
   }
 }
 
+// The first 100 problems that a restaurant's committed menu would have with a new setup.
+pub data WouldBreak { problems: List<Problem> }
+
 pub fn State.put_restaurant(edit self, id: Id, take restaurant: Restaurant) {
+  if @live.get(id) is some(batch) {
+    plan = @plan_of(batch)
+    inspection = menu.inspect(plan, restaurant.setup.value)
+    if inspection.found.count() > 0 {
+      fail WouldBreak { problems: problems.list(inspection, 0, 100) }
+    }
+  }
+
   @restaurants.put(id, restaurant)
 }
+
+pub fn State.plan_of(self, batch: Str) -> Plan { Plan.of_saved(@catalog_of(batch)) }
 
 // A stale batch was never committed, and now can't be, since that would undo the one that was.
 pub type Status = draft | stale | latest | superseded
@@ -119,4 +147,62 @@ pub fn State.discard(edit self, id: Str) {
 
   @batches.remove(id)
   @catalogs.remove(id)
+}
+
+// The slow half of a commit, which only reads.
+pub fn State.prepare(self, batch: Str) -> Rollout {
+  var prepared = Rollout(batch, Plan.of_saved(@open_catalog(batch)))
+  for row in @restaurants.all() { prepared.check_early(row.key(), row.value().setup) }
+  prepared
+}
+
+pub data Held { restaurant: Text, problem_count: Int }
+pub data Outcome is Json { committed: List<Text> = [], held: List<Held> = [] }
+
+// The latest batch can be committed again, for restaurants that are new or have been put right.
+pub fn State.commit(edit self, tx: Tx, prepared: Rollout) -> Outcome {
+  _ = @open_catalog(prepared.batch)
+  outcome = move_those_that_pass(edit @live, @restaurants, prepared)
+
+  // Later batches would otherwise build on a catalog that works nowhere.
+  if outcome.committed.is_empty() {
+    fail error.conflict("No restaurant passes with this batch.", code: "none_pass")
+  }
+
+  if @latest != prepared.batch {
+    @latest = prepared.batch
+    stamp = Stamp { by: tx.user_id, at: tx.now }
+    _ = @batches.update(prepared.batch, batch => { batch.committed = stamp })
+  }
+
+  @remove_unused_catalogs()
+  outcome
+}
+
+fn move_those_that_pass(
+  edit live: store.Table<Text, Text>,
+  restaurants: store.Table<Text, Restaurant>,
+  prepared: Rollout,
+) -> Outcome {
+  var outcome = Outcome {}
+  for id in restaurants.all().keys() {
+    restaurant = restaurants.get(id) else panic("that's one of its keys")
+    problem_count = prepared.problem_count(id, restaurant.setup)
+    if problem_count == 0 {
+      live.put(id, prepared.batch)
+      outcome.committed.push(id)
+    } else {
+      outcome.held.push(Held { restaurant: id, problem_count })
+    }
+  }
+
+  outcome
+}
+
+fn State.remove_unused_catalogs(edit self) {
+  shown = Set.of(@live.all().values())
+  for id in @catalogs.all().keys() {
+    batch = @batches.get(id) else panic("a catalog is removed with its batch")
+    if @status(id, batch) is :stale | :superseded and not shown.has(id) { @catalogs.remove(id) }
+  }
 }

@@ -43,3 +43,20 @@ test "a batch's catalog never changes" {
   other = Frozen.of(samples.catalog_after([]))
   expect not is_allowed(before, :owner, state => state.catalogs.put("b", other))
 }
+
+// Restaurant r0 has no menu yet, and "b" is the latest batch.
+fn before_first_menu() -> State {
+  var state = State { latest: "b" }
+  add_restaurants(edit state, 1)
+  add_draft(edit state)
+  state
+}
+
+test "only a manager changes a menu, and only to the latest batch" {
+  before = before_first_menu()
+  expect is_allowed(before, :manager, state => state.live.put("r0", "b"))
+  expect not is_allowed(before, :editor, state => state.live.put("r0", "b"))
+  expect not is_allowed(before, :editor, state => state.latest = none)
+  expect not is_allowed(before, :manager, state => state.live.put("r0", "a"))
+  expect not is_allowed(before, :manager, state => state.live.put("r1", "b"))
+}
