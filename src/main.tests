@@ -230,3 +230,18 @@ test "a new setup can't break a committed menu" with scenarios {
     expect not owner.get("/restaurants/main/menu").contains("nuggets")
   })
 }
+
+test "a restaurant that's removed and added again has no menu" with scenarios {
+  with_server(() => {
+    owner = log_in("olga")
+    batch = open_chain(owner)
+    expect owner.delete("/restaurants/main").status() == 204
+    expect owner.delete("/restaurants/main").status() == 404
+    set_up(owner, "main", no_sauce)
+
+    listed = owner.get("/restaurants")
+    expect batch == "/batches/{listed.text_at("restaurants.0.batch")}"
+    expect not listed.json_at("restaurants.1").contains("batch")
+    expect owner.get("/restaurants/main/menu").status() == 404
+  })
+}

@@ -6,27 +6,47 @@ import server/verbs { Verbs }
 import ./access { Manager }
 import ./menu { Menu }
 import ./names { Id, Name }
+import ./paging { Wanted }
 import ./problems { Problem }
 import ./setup { Equipment, Exclusions, Setup }
-import ./state { database, Restaurant, WouldBreak }
+import ./state { database, Restaurant, State, WouldBreak }
 
 pub fn add_routes(edit router: http.Router<Text>) {
+  router.read("GET /restaurants", list)
   router.read("GET /restaurants/:id", show)
   router.read("GET /restaurants/:id/menu", show_menu)
+  router.write("DELETE /restaurants/:id", remove)
   router.with(http.Options { max_body: 256 << 10 }, group => {
     group.write("PUT /restaurants/:id", put)
   })
 }
 
-data RestaurantView is Json { id: Text, name: Text, equipment: List<Id>, excluded: List<Id> }
+// `batch` is the one that its kiosks show.
+data RestaurantView is Json {
+  id: Text,
+  name: Text,
+  equipment: List<Id>,
+  excluded: List<Id>,
+  batch: Text?,
+}
 
-fn view(id: Str, restaurant: Restaurant) -> RestaurantView {
+fn view(state: State, id: Str, restaurant: Restaurant) -> RestaurantView {
   Setup { equipment, excluded } = restaurant.setup.value
-  RestaurantView { id, name: restaurant.name, equipment, excluded }
+  RestaurantView { id, name: restaurant.name, equipment, excluded, batch: state.live.get(id) }
+}
+
+data RestaurantList is Json { restaurants: List<RestaurantView>, next: Text? }
+
+fn list(_: SignedIn<Text>, request: Request, wanted: Wanted) -> RestaurantList {
+  database.read(request, state => {
+    page =
+      state.restaurants.all().page(wanted.from, wanted.limit, (id, row) => view(state, id, row))
+    RestaurantList { restaurants: page.items, next: page.next }
+  })
 }
 
 fn show(_: SignedIn<Text>, request: Request, id: Id) -> RestaurantView {
-  database.read(request, state => view(id, error.found(state.restaurants.get(id))))
+  database.read(request, state => view(state, id, error.found(state.restaurants.get(id))))
 }
 
 data MenuView is Json { batch: Text, menu: Menu }
@@ -58,6 +78,13 @@ fn put(manager: Manager, request: Request, id: Id, details: Details) -> Response
       return http.json(409, json.encode(refusal))
     }
 
-    http.json_of(status, view(id, restaurant))
+    http.json_of(status, view(state, id, restaurant))
+  })
+}
+
+fn remove(manager: Manager, request: Request, id: Id) -> Response {
+  database.write(request, manager.caller, (state, _) => {
+    state.remove_restaurant(id)
+    http.empty(204)
   })
 }

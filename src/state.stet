@@ -91,6 +91,12 @@ pub fn State.put_restaurant(edit self, id: Id, take restaurant: Restaurant) {
   @restaurants.put(id, restaurant)
 }
 
+pub fn State.remove_restaurant(edit self, id: Id) {
+  if not @restaurants.has(id) { fail error.not_found() }
+  @restaurants.remove(id)
+  @live.remove(id)
+}
+
 pub fn State.plan_of(self, batch: Str) -> Plan { Plan.of_saved(@catalog_of(batch)) }
 
 // A stale batch was never committed, and now can't be, since that would undo the one that was.
