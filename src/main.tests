@@ -1,5 +1,8 @@
 // These tests run the real server on a simulated network, disk and clock.
 import json
+import tasks
+import server/access_test { Customer }
+import server/request_search
 import server/scenarios { Reply, TestClient, anonymous, as_user, kill, start }
 import ./samples { opening_changes }
 
@@ -62,6 +65,7 @@ test "only the owner manages accounts, and a removed account loses its access" w
     expect add_account(manager, "eve", "viewer").status() == 403
     expect add_account(owner, "max", "viewer").status() == 409
     expect manager.put("/restaurants/main", full_kitchen).status() == 201
+    expect hire(owner, "ed", "editor").put("/restaurants/main", no_fryer).status() == 403
 
     accounts = owner.get("/accounts")
     expect accounts.text_at("accounts.1.role") == "manager"
@@ -156,7 +160,7 @@ fn open_chain(manager: TestClient) -> Text {
   set_up(manager, "airport", no_bbq)
   set_up(manager, "main", full_kitchen)
   batch = upload(manager, opening_changes)
-  expect commit(manager, batch).json_at("committed") == `["airport","main"]`
+  expect commit(manager, batch).json_at("held") == "[]"
   batch
 }
 
@@ -244,4 +248,99 @@ test "a restaurant that's removed and added again has no menu" with scenarios {
     expect not listed.json_at("restaurants.1").contains("batch")
     expect owner.get("/restaurants/main/menu").status() == 404
   })
+}
+
+test "of two drafts that are committed at once, just one lands" with scenarios {
+  with_server(() => {
+    owner = log_in("olga")
+    _ = open_chain(owner)
+    drafts = [upload(owner, "[]"), upload(owner, "[]")]
+    statuses = simulate(only: [], () => tasks.map_index(2, i => commit(owner, drafts[i]).status()))
+    expect statuses.sorted() == [200, 409]
+    winner = drafts[if statuses[0] == 200 { 0 } else { 1 }]
+    expect live_batch(owner, "airport") == winner and live_batch(owner, "main") == winner
+  })
+}
+
+// Either is fine alone, but together they'd leave Main Street with no sauce.
+test "a commit and a new setup can't both take a sauce away" with scenarios {
+  with_server(() => {
+    owner = log_in("olga")
+    opening = open_chain(owner)
+    set_up(owner, "pier", full_kitchen)
+    batch = upload(owner, drop_mustard)
+    replies = simulate(only: [], () => tasks.map_index(2, i => {
+      if i == 0 { commit(owner, batch) } else { owner.put("/restaurants/main", no_bbq) }
+    }))
+
+    expect replies[0].status() == 200
+    outcome = (replies[1].status(), live_batch(owner, "main"))
+    expect outcome == (200, opening) or outcome == (409, batch)
+  })
+}
+
+// This runs many times, with a crash, a power loss, a full disk or a failed sync at each write.
+test "whatever fails, a commit lands whole or not at all" with scenarios {
+  with_server(() => {
+    owner = log_in("olga")
+    opening = open_chain(owner)
+    batch = upload(owner, `[{"op":"set_price","id":"fries","price_cents":275}]`)
+    reply = simulate(() => commit(owner, batch))
+
+    has_landed = owner.get(batch).text_at("status") == "latest"
+    if reply.end is :status(200) { expect has_landed }
+    for restaurant in ["airport", "main"] {
+      expect live_batch(owner, restaurant) == if has_landed { batch } else { opening }
+    }
+
+    expect commit(owner, batch).json_at("committed") == `["airport","main"]`
+  })
+}
+
+const one_of_each_change = """
+  [
+    \{"op":"put_group","id":"dip","name":"Dip","min":0,"max":1,"defaults":["bbq"],
+     "options":[\{"item":"bbq"},\{"item":"mustard"}]},
+    \{"op":"put_item","id":"meal","name":"Meal","price_cents":700,"groups":["side","dip"]},
+    \{"op":"set_price","id":"meal","price_cents":750,"advertised_cents":750},
+    \{"op":"remove_item","id":"nuggets"},
+    \{"op":"remove_group","id":"sauce"}
+  ]
+  """
+
+// Everyone here works for the same chain, so these tests are about roles and not about customers.
+fn set_up_staff(name: Str) -> Customer {
+  owner = log_in("olga")
+  manager = hire(owner, "{name}-manager", "manager")
+  editor = hire(owner, "{name}-editor", "editor")
+  viewer = hire(owner, "{name}-viewer", "viewer")
+  set_up(manager, "{name}-pier", full_kitchen.replace("Main", name))
+  _ = open_chain(manager)
+  _ = upload(editor, drop_mustard)
+  _ = upload(editor, one_of_each_change)
+  passwords = json.object()
+    .put("old_password", "{name}-spare password")
+    .put("new_password", "something-secret")
+  _ = hire(owner, "{name}-spare", "viewer").post("/password", passwords.finish())
+  Customer {
+    people: [owner, manager, editor, viewer],
+    refused: [
+      (manager, "/accounts/*"),
+      (editor, "PUT DELETE /restaurants/*"),
+      (editor, "POST /batches/:id/commit"),
+      (viewer, "POST PUT DELETE /* except /login /logout /password"),
+    ],
+  }
+}
+
+test "each role is refused what it may not do" with scenarios {
+  set_time_limit(5m)
+  access_test.run(with_server, set_up_staff, [:shared("/*")])
+}
+
+// This sends thousands of generated requests, and fails if one breaks a rule in state.stet, causes
+// a panic or gets a 500. Serving a menu that has a problem would be such a panic.
+test "no sequence of requests breaks a rule" (seed: request_search.Seed) with scenarios {
+  set_time_limit(5m)
+  request_search.run(with_server, seed, set_up_staff)
 }

@@ -60,3 +60,53 @@ test "only a manager changes a menu, and only to the latest batch" {
   expect not is_allowed(before, :manager, state => state.live.put("r0", "a"))
   expect not is_allowed(before, :manager, state => state.live.put("r1", "b"))
 }
+
+fn restaurant(excluded: List<Id>) -> Restaurant {
+  Restaurant { name: "R", setup: Frozen.of(Setup { equipment: ["fryer", "grill"], excluded }) }
+}
+
+fn upload_json(edit state: State, edit tx: Tx, text: Str) -> Text {
+  state.upload(edit tx, "B", json.decode<List<Change>>(text))
+}
+
+test "a commit goes by the setups as they are when it's saved" {
+  var state = State {}, tx = saved_state.fake_tx("ann", Moment.epoch())
+  (sound, broken) = (restaurant([]), restaurant(["bbq", "mustard"]))
+  for (id, row) in [("breaks", sound), ("closes", sound), ("mends", broken)] {
+    state.put_restaurant(id, row)
+  }
+
+  prepared = state.prepare(upload_json(edit state, edit tx, samples.opening_changes))
+  for (id, row) in [("breaks", broken), ("mends", sound), ("opens", sound)] {
+    state.put_restaurant(id, row)
+  }
+
+  state.remove_restaurant("closes")
+  held = Held { restaurant: "breaks", problem_count: 1 }
+  expect state.commit(tx, prepared) == Outcome { committed: ["mends", "opens"], held: [held] }
+  expect state.live.all().keys() == ["mends", "opens"]
+}
+
+test "a batch that's overtaken while it's being checked isn't committed" {
+  var state = State {}, tx = saved_state.fake_tx("ann", Moment.epoch())
+  state.put_restaurant("main", restaurant([]))
+  slow = state.prepare(upload_json(edit state, edit tx, "[]"))
+  quick = state.prepare(upload_json(edit state, edit tx, "[]"))
+  _ = state.commit(tx, quick)
+  expect state.commit(tx, slow) fails error.Error { status: 409, .. }
+}
+
+test "a catalog is kept only while it's shown or can be committed" {
+  var state = State {}, tx = saved_state.fake_tx("ann", Moment.epoch())
+  state.put_restaurant("main", restaurant([]))
+  state.put_restaurant("airport", restaurant(["bbq"]))
+  var ids = List<Text>()
+  for text in [samples.opening_changes, `[{"op":"remove_item","id":"mustard"}]`, "[]"] {
+    _ = upload_json(edit state, edit tx, "[]")
+    id = upload_json(edit state, edit tx, text)
+    _ = state.commit(tx, state.prepare(id))
+    ids.push(id)
+  }
+
+  expect Set.of(state.catalogs.all().keys()) == Set.of([ids[0], ids[2]])
+}
