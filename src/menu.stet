@@ -19,7 +19,7 @@ pub type Inspection {
     orders.is_cheapest(@plan.layout.graph, @offered, at, best)
   }
 
-spec fn is_sound(plan: Plan, offered: [Bool]) -> Bool {
+pub spec fn is_sound(plan: Plan, offered: [Bool]) -> Bool {
   findings.can_always_finish(plan.layout, offered)
     and findings.advertises_truly(plan.layout, offered)
     and findings.shows_valid_defaults(plan.layout, offered)
@@ -38,14 +38,30 @@ pub data ShownItem { id: Id, name: Text, groups: List<Id> }
 pub data Menu { listed: List<Listed>, items: List<ShownItem>, groups: List<Group> }
 pub Menu is Json
 
+// The entry is for an item that's offered, and has the price of its cheapest complete order.
+spec fn is_true_entry(inspection: Inspection, entry: Listed) -> Bool {
+  any listing in inspection.plan.layout.listings {
+    inspection.plan.subjects.get(listing.at) is some(:item(id))
+      and id == entry.item
+      and findings.starts_at(
+        inspection.plan.layout.graph, inspection.offered, listing, entry.starting_cents,
+      )
+  }
+}
+
 // Returns none if the restaurant has a problem.
 pub fn Inspection.menu(self) -> Menu? {
   claim (result is none) == (@found.count() > 0)
   claim result is none or is_sound(@plan, @offered)
+  claim if result is some(shown) {
+    every entry in shown.listed { is_true_entry(self, entry) }
+  }
 
   if @found.count() > 0 { return none }
   var menu = Menu { listed: [], items: [], groups: [] }
   for listing in @plan.layout.listings {
+    invariant every entry in menu.listed { is_true_entry(self, entry) }
+
     if @offered[listing.at] { menu.listed.push(@listed(listing)) }
   }
 
@@ -68,11 +84,13 @@ pub fn Inspection.menu(self) -> Menu? {
 }
 
 fn Inspection.listed(self, listing: Listing) -> Listed {
+  claim @plan.subjects.get(listing.at) is some(:item(id)) and id == result.item
   claim findings.starts_at(@plan.layout.graph, @offered, listing, result.starting_cents)
 
+  :item(item) = @plan.subjects[listing.at] else panic("only items are listed")
   best = @found.cheapest[listing.at] else panic("a menu with no dead ends has every price")
   Listed {
-    item: @plan.item_at(listing.at).id,
+    item,
     price_cents: listing.price_cents,
     starting_cents: listing.price_cents + best.cents,
   }

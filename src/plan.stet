@@ -94,6 +94,7 @@ type Draft {
 }
 
 // Returns the item's screen, which comes after all of those that it leads to.
+// allow(may-not-terminate): each level adds to `open_items`, and fails once that has too many.
 fn Draft.place_item(edit self, source: Catalog, item: Item) -> Size fails Rejection {
   if @item_screens.get(item.id) is some(at) { return at }
   if @open_items.has(item.id) { fail Rejection.contains_itself(item.id) }

@@ -4,7 +4,11 @@ import ./menu
 import ./plan { Plan }
 import ./setup { Setup }
 
-pub fn count_problems(plan: Plan, setup: Setup) -> Size { menu.inspect(plan, setup).found.count() }
+pub fn count_problems(plan: Plan, setup: Setup) -> Size {
+  claim result > 0 or menu.is_sound(plan, plan.offered(setup))
+
+  menu.inspect(plan, setup).found.count()
+}
 
 data Verdict { setup: Frozen<Setup>, problem_count: Size }
 

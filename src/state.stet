@@ -10,7 +10,7 @@ import ./menu
 import ./names { Id, Name }
 import ./plan { Plan }
 import ./problems { Problem }
-import ./rollout { Rollout }
+import ./rollout { Rollout, count_problems }
 import ./setup { Setup }
 
 pub const max_restaurants = 5_000
@@ -80,6 +80,11 @@ pub State is saved_state.Stored {
 pub data WouldBreak { problems: List<Problem> }
 
 pub fn State.put_restaurant(edit self, id: Id, take restaurant: Restaurant) {
+  // A new setup is only saved if the committed menu passes with it.
+  claim if succeeds and (old @live).row(id) is some(batch) {
+    count_problems((old self).plan_of(batch), (old restaurant).setup.value) == 0
+  }
+
   if @live.get(id) is some(batch) {
     plan = @plan_of(batch)
     inspection = menu.inspect(plan, restaurant.setup.value)
@@ -167,6 +172,13 @@ pub data Outcome is Json { committed: List<Text> = [], held: List<Held> = [] }
 
 // The latest batch can be committed again, for restaurants that are new or have been put right.
 pub fn State.commit(edit self, tx: Tx, prepared: Rollout) -> Outcome {
+  // Each restaurant that passes gets the batch, and every other keeps the one that it had.
+  claim if succeeds {
+    every id: Text {
+      has_its_due(@live, old @live, old @restaurants, prepared, id)
+    }
+  }
+
   _ = @open_catalog(prepared.batch)
   outcome = move_those_that_pass(edit @live, @restaurants, prepared)
 
@@ -185,13 +197,36 @@ pub fn State.commit(edit self, tx: Tx, prepared: Rollout) -> Outcome {
   outcome
 }
 
+spec fn has_its_due(
+  live: store.Table<Text, Text>,
+  previous: store.Table<Text, Text>,
+  restaurants: store.Table<Text, Restaurant>,
+  prepared: Rollout,
+  id: Text,
+) -> Bool {
+  if restaurants.row(id) is some(restaurant)
+      and count_problems(prepared.plan.value, restaurant.setup.value) == 0 {
+    live.row(id) == prepared.batch
+  } else {
+    live.row(id) == previous.row(id)
+  }
+}
+
 fn move_those_that_pass(
   edit live: store.Table<Text, Text>,
   restaurants: store.Table<Text, Restaurant>,
   prepared: Rollout,
 ) -> Outcome {
+  claim every id: Text { has_its_due(live, old live, restaurants, prepared, id) }
+
   var outcome = Outcome {}
-  for id in restaurants.all().keys() {
+  ids = restaurants.all().keys()
+  for done, id in ids {
+    invariant every other: Text {
+      has_its_due(live, old live, restaurants, prepared, other)
+        or (live.row(other) == (old live).row(other) and ids[done..].has(other))
+    }
+
     restaurant = restaurants.get(id) else panic("that's one of its keys")
     problem_count = prepared.problem_count(id, restaurant.setup)
     if problem_count == 0 {
