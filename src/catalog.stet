@@ -60,6 +60,7 @@ fn has_no_repeats(ids: [Id]) -> Bool { Set.of(ids).size == ids.size }
 pub type Rejection =
   | unknown_item(Text)
   | unknown_group(Text)
+  | not_listed(Text)
   | contains_itself(Text)
   | too_deep(Text)
   | too_many_taps(Text)
@@ -69,6 +70,7 @@ pub fn Rejection.message(self) -> Text {
   match self {
     :unknown_item(id) => "There's no item {id}."
     :unknown_group(id) => "There's no group {id}."
+    :not_listed(id) => "Item {id} is only an option, so its groups say what it costs."
     :contains_itself(id) => "Item {id} is one of its own choices."
     :too_deep(id) => "Item {id} has more than {max_levels} levels of groups."
     :too_many_taps(id) => "Item {id} could need more than {max_taps} taps to order."

@@ -46,6 +46,7 @@ fn apply_one(edit next: Catalog, change: Change) {
     :put_group(group) => next.groups[group.id] = group
     :set_price(new) => {
       item = next.items.get(new.id) else fail Rejection.unknown_item(new.id)
+      if item.price_cents is none { fail Rejection.not_listed(new.id) }
       advertised_cents = if new.advertised_cents is some(sent) {
         sent
       } else {

@@ -49,3 +49,8 @@ test "a change that contradicts itself isn't read" {
   )
   expect catalog_after([change]) fails json.Error { .. }
 }
+
+test "a new price doesn't put a sauce on the front page" {
+  change = `{"op":"set_price","id":"bbq","price_cents":45}`
+  expect catalog_after([change]) fails Rejection.not_listed("bbq")
+}
