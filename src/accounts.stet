@@ -1,4 +1,5 @@
 // Logging in, and the accounts that the owner manages. Nobody signs themselves up.
+import error
 import json { Json }
 import server/account { Password }
 import server/http { Anyone, Created, NoLimit, Reply, Request, Response, SignedIn }
@@ -56,6 +57,8 @@ fn list(_: Owner) -> Accounts {
 data NewAccount is Json { name: Text, password: Text, role: Role }
 
 fn add(owner: Owner, request: Request, new: NewAccount) -> Response {
+  // One owner can't remove another, so such an account could never be taken back.
+  error.check(new.role != :owner, "An account can't be made an owner.")
   password = members.hash_password(new.password, database)
   database.write(request, owner, (_, tx) => {
     member = members.add_account(edit tx, new.name, password, database)

@@ -64,6 +64,7 @@ test "only the owner manages accounts, and a removed account loses its access" w
     manager = hire(owner, "max", "manager")
     expect add_account(manager, "eve", "viewer").status() == 403
     expect add_account(owner, "max", "viewer").status() == 409
+    expect add_account(owner, "otto", "owner").status() == 400
     expect manager.put("/restaurants/main", full_kitchen).status() == 201
     expect hire(owner, "ed", "editor").put("/restaurants/main", no_fryer).status() == 403
 
