@@ -19,7 +19,7 @@ pub fn add_routes(edit router: http.Router<Text>) {
     group.write("POST /batches", upload)
   })
 
-  router.with(http.Options { time_limit: 120s, cpu: 3s }, group => {
+  router.with(http.Options { time_limit: 5m, cpu: 3s }, group => {
     group.write("POST /batches/:id/commit", commit)
   })
 }
