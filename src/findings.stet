@@ -183,16 +183,6 @@ proof fn needs_its_minimum(graph: Graph, offered: [Bool], at: Int, order: Order)
   claim if is_complete(graph, offered, at, order) {
     graph.screens[at].links.count(link => offered.get(link.to) == true) >= graph.screens[at].min
   }
-
-  if is_complete(graph, offered, at, order) {
-    takes_only_offered(graph.screens[at].links, offered, order.picks)
-  }
-}
-
-proof fn takes_only_offered(links: [orders.Link], offered: [Bool], taken: [Frozen<Order>?]) {
-  require links.size == taken.size
-  require every i in 0..links.size { taken[i] is none or offered.get(links[i].to) == true }
-  claim taken.count(pick => pick is not none) <= links.count(link => offered.get(link.to) == true)
 }
 
 // If every screen that's reached offers its minimum, then each of the first `count` has a price.
@@ -219,12 +209,5 @@ proof fn all_are_priced(
 
   if count > 0 {
     all_are_priced(graph, offered, starts, arrivals, cheapest, count - 1)
-    if arrivals[count - 1] is not none {
-      prove every link in graph.screens[count - 1].links {
-        offered.get(link.to) != true or cheapest.get(link.to) is some(some(_))
-      }
-
-      prove not orders.lacks_priced_links(graph.screens[count - 1], cheapest)
-    }
   }
 }

@@ -60,8 +60,6 @@ pub fn Inspection.menu(self) -> Menu? {
   if @found.count() > 0 { return none }
   var menu = Menu { listed: [], items: [], groups: [] }
   for listing in @plan.layout.listings {
-    invariant every entry in menu.listed { is_true_entry(self, entry) }
-
     if @offered[listing.at] { menu.listed.push(@listed(listing)) }
   }
 

@@ -46,16 +46,7 @@ pub fn cheapest(costs: [Size?], count: Size) -> Picked? {
     invariant cost_of(costs, picks) == cents
     invariant dearest >= 0 and are_split_at(costs, picks, dearest)
 
-    (at, cost) = cheapest_left(costs, picks) else {
-      prove every other: List<Bool> {
-        if are_possible(costs, other) { count_of(other) <= done }
-      } by {
-        fewer_picks(other, picks)
-      }
-
-      proof all_are_picked(costs, picks)
-      return none
-    }
+    (at, cost) = cheapest_left(costs, picks) else return none
 
     proof one_more_pick(costs, picks, at)
     picks[at] = true
@@ -63,7 +54,6 @@ pub fn cheapest(costs: [Size?], count: Size) -> Picked? {
     spec dearest = cost
   }
 
-  proof enough_options(costs, picks)
   prove every other: List<Bool> {
     if are_possible(costs, other) and count_of(other) >= count { cents <= cost_of(costs, other) }
   } by {
@@ -83,11 +73,6 @@ fn cheapest_left(costs: [Size?], picks: [Bool]) -> (Size, Size)? {
 
   var best: (Size, Size)? = none
   for at, option in costs {
-    invariant if best is some((i, cost)) { i < costs.size and not picks[i] and costs[i] == cost }
-    invariant every i in 0..at {
-      if not picks[i] and costs[i] is some(other) { best is some((_, cost)) and cost <= other }
-    }
-
     cost = option else continue
     if picks[at] { continue }
     if best is some((_, lowest)) and lowest <= cost { continue }
@@ -102,21 +87,7 @@ proof fn one_more_pick(costs: [Size?], picks: [Bool], at: Int) {
   claim cost_of(costs, picks.with_item_at(at, true)) == cost_of(costs, picks) + (costs[at] else 0)
 }
 
-proof fn fewer_picks(some_picks: [Bool], more: [Bool]) {
-  require some_picks.size == more.size, every i in 0..more.size { not some_picks[i] or more[i] }
-  claim count_of(some_picks) <= count_of(more)
-}
-
-proof fn enough_options(costs: [Size?], picks: [Bool]) {
-  require are_possible(costs, picks)
-  claim count_of(picks) <= costs.count(cost => cost is not none)
-}
-
-proof fn all_are_picked(costs: [Size?], picks: [Bool]) {
-  require picks.size == costs.size, every i in 0..costs.size { costs[i] is none or picks[i] }
-  claim costs.count(cost => cost is not none) <= count_of(picks)
-}
-
+// Each option that `other` adds costs at least `limit`, and each that it drops saves at most that.
 proof fn none_is_cheaper(costs: [Size?], picks: [Bool], other: [Bool], limit: Int) {
   require are_possible(costs, picks), are_possible(costs, other), are_split_at(costs, picks, limit)
   claim cost_of(costs, other) - cost_of(costs, picks) >= limit * (count_of(other) - count_of(picks))

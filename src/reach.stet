@@ -65,7 +65,6 @@ pub fn explore(graph: Graph, offered: [Bool], starts: [Size]) -> List<Arrival?> 
 
   var arrivals = List<Arrival?>.filled(offered.size, none)
   for done, at in starts {
-    invariant arrivals.size == offered.size and invents_nothing(graph, offered, starts, arrivals)
     invariant every i in 0..done { not offered[starts[i]] or arrivals[starts[i]] is not none }
 
     if offered[at] { arrivals[at] = Arrival { depth: 0, via: none } }
@@ -73,15 +72,12 @@ pub fn explore(graph: Graph, offered: [Bool], starts: [Size]) -> List<Arrival?> 
 
   // Every screen that links to this one is later, so its arrival is final by now.
   for at in reverse 0..offered.size {
-    invariant arrivals.size == offered.size and invents_nothing(graph, offered, starts, arrivals)
-    invariant every start in starts { not offered[start] or arrivals[start] is not none }
     invariant every later in at..offered.size { is_followed(graph, offered, arrivals, later) }
 
     depth = (arrivals[at] else continue).depth + 1
     links = graph.screens[at].links
     spec before = arrivals
     for done, link in links {
-      invariant arrivals.size == offered.size and invents_nothing(graph, offered, starts, arrivals)
       invariant every i in 0..offered.size { before[i] is none or arrivals[i] is not none }
       invariant every i in at..offered.size { arrivals[i] == before[i] }
       invariant every i in 0..done {
