@@ -7,7 +7,7 @@
   Nothing is hidden to make a menu pass. The restaurant has to exclude that choice itself.
 - **What if equipment or exclusions change after a commit?** The change is checked against the
   restaurant's committed menu, and is refused if that menu would then have a problem. Excluding the
-  affected items in the same request is always a way through.
+  affected items in the same request is the way through.
 - **Can a restaurant have its own prices?** No. An advertised price has to be right at every
   restaurant that shows the item. An item with none shows each restaurant's own cheapest price.
 - **Can an option be picked twice, or take money off?** No. Use two groups, or a lower base price.
@@ -22,3 +22,20 @@
 6. Only a manager changes what a restaurant's kiosks show.
 
 ## Other rules
+- A customer may open an item's groups in any order, so one dead end doesn't hide another.
+- Only groups that can be reached from a restaurant's front page are checked there.
+- A group's problem is reported once, with the fewest taps to it, however many items share it.
+- A group may have no defaults. If it has any, they have to number between its `min` and `max`.
+- A price is compared with the cheapest order, not with the defaults. An item with no complete order
+  has a dead end, and its price isn't judged until that's mended.
+- Groups go on naming a removed item, so putting it back under the same id restores it in them.
+- A batch is refused outright (422) if it names something that doesn't exist, removes a group that's
+  in use, reprices an item that's only an option, makes an item one of its own choices, or is over
+  a limit.
+- A batch that passes nowhere can't be committed. Committing one draft makes all the others stale,
+  and they have to be uploaded again. A stale or superseded batch has no report or catalog.
+- A commit checks again, with the setups as they are then, so it can differ from an earlier report.
+- An exclusion may name an item that doesn't exist yet.
+- The front page is in the order of the items' ids. Groups and options keep the order they were sent.
+- A login lasts 30 days, and an account has at most 20 at once, so give each restaurant's kiosks
+  their own account. To change someone's role, remove their account and add it again.

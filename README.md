@@ -1,4 +1,109 @@
 # Kiosk Menu Batch Check
 
-An HTTP service that checks a batch of menu changes against each restaurant's equipment and
-exclusions, and commits it to the restaurants that pass.
+An HTTP service for one restaurant chain. The menu team uploads a batch of changes to items, prices
+and nested option groups. The service resolves it for each restaurant's equipment and exclusions,
+and finds dead ends, invalid defaults and wrong advertised prices. A manager commits it to the
+restaurants that pass. The others keep their menus, and get the taps that show each problem.
+
+## Running it
+Build it with `stet build`, and then start it with a first account:
+
+    OWNER_NAME=olga OWNER_PASSWORD='a long password' tmp/main
+
+It listens on `HOST` and `PORT` (127.0.0.1:8080), and keeps its data in `DATA` (data/). In another
+shell, set up two restaurants, and give both a first menu:
+
+```sh
+field() { python3 -c "import json, sys; print(json.load(sys.stdin)['$1'])"; }
+api() { curl -s -X "$1" "127.0.0.1:8080$2" -H "Authorization: Bearer $TOKEN" ${3:+--json} ${3:+"$3"}; echo; }
+TOKEN=$(curl -s 127.0.0.1:8080/login --json '{"name":"olga","password":"a long password"}' | field token)
+
+api PUT /restaurants/main '{"name":"Main Street","equipment":["fryer"],"excluded":[]}'
+api PUT /restaurants/airport '{"name":"Airport","equipment":["fryer"],"excluded":["bbq"]}'
+BATCH=$(api POST /batches '{"title":"Opening","changes":[
+  {"op":"put_item","id":"nuggets","name":"Nuggets","price_cents":450,"advertised_cents":475,
+   "requires":["fryer"],"groups":["sauce"]},
+  {"op":"put_group","id":"sauce","name":"Sauce","min":1,"max":2,
+   "options":[{"item":"bbq","extra_cents":25},{"item":"mustard","extra_cents":25}]},
+  {"op":"put_item","id":"bbq","name":"BBQ"},
+  {"op":"put_item","id":"mustard","name":"Mustard"}]}' | field id)
+api POST /batches/$BATCH/commit
+api GET /restaurants/airport/menu
+
+# Now remove the airport's only sauce.
+BATCH=$(api POST /batches '{"title":"No mustard","changes":[{"op":"remove_item","id":"mustard"}]}' | field id)
+api POST /batches/$BATCH/commit
+api GET /batches/$BATCH/report/airport
+```
+
+The last two replies are:
+
+```json
+{"committed":["main"],"held":[{"restaurant":"airport","problem_count":1}]}
+{"restaurant":"airport","passes":false,"problem_count":1,"problems":[
+  {"kind":"dead_end","message":"Sauce needs 1 choice, and offers 0.",
+   "taps":[{"level":0,"item":"nuggets","name":"Nuggets","cents":450}],"group":"sauce",
+   "unavailable":[{"item":"bbq","why":"excluded"},{"item":"mustard","why":"removed"}]}]}
+```
+
+For a `dead_end` or an `invalid_default`, the taps lead to the item that opens the group. For a
+`wrong_price`, they're the whole of the cheapest order. `level` is how deeply a tap is nested.
+
+## Routes
+The roles are viewer, editor, manager and owner, and each includes those before it. A list takes
+`limit` (up to 200), and `from`, which is the `next` of the page before.
+
+| Route | Role | |
+|-|-|-|
+| `POST /login`, `/logout`, `/password` | anyone | The last takes `old_password` and `new_password` |
+| `GET`, `POST /accounts`, `DELETE /accounts/:id` | owner | An account has a `name`, `password` and `role` |
+| `GET /restaurants`, `/restaurants/:id` | viewer | Its setup, and the batch that it shows |
+| `GET /restaurants/:id/menu` | viewer | The committed menu, for its kiosks |
+| `PUT`, `DELETE /restaurants/:id` | manager | 409, with taps, if the setup would break its menu |
+| `POST /batches`, `DELETE /batches/:id` | editor | Uploads a draft, or discards one |
+| `GET /batches`, `/batches/:id` | viewer | Its status is draft, stale, latest or superseded |
+| `GET /batches/:id/catalog` | viewer | Every item and group, once the batch is applied |
+| `GET /batches/:id/report` | viewer | Each restaurant's verdict and first 5 problems |
+| `GET /batches/:id/report/:restaurant` | viewer | Its problems, 100 at a time, after `skip` |
+| `POST /batches/:id/commit` | manager | Commit the latest again for new or mended restaurants |
+
+A batch's changes are made in order, to the last batch that was committed. `?` marks an optional field.
+
+| `op` | Fields |
+|-|-|
+| `put_item` | `id`, `name`, `price_cents`?, `advertised_cents`?, `requires`? (equipment), `groups`?. An item with no price is only an option, and isn't on the front page |
+| `put_group` | `id`, `name`, `min`, `max`, `options` (each an `item` and its `extra_cents`?), `defaults`? |
+| `set_price` | `id`, `price_cents`, `advertised_cents`?, which stays if it's left out and is withdrawn by null |
+| `remove_item`, `remove_group` | `id` |
+
+**Limits.** An id is up to 64 of `a-z`, `0-9`, `-` and `_`, a name 80 characters, and a price
+100,000,000 cents. There can be 5,000 restaurants, each with 50 kinds of equipment and 2,000
+exclusions, and 50 drafts, each of 20,000 changes or 16 MiB. A catalog can have 5,000 items, 5,000
+groups and 50,000 options and defaults. An item can need 10 kinds of equipment, have 20 groups of
+200 options, nest 16 levels deep and demand 200 taps. Committing a catalog at those totals to 5,000
+restaurants took 48 s, and the server used 1 GB.
+
+## What's proved, and what's tested
+The check works on a catalog that has been laid out as numbered screens, with a list of those that
+the restaurant offers. From there on, this is **proved** for every menu:
+- If no problem is found, there's a complete order from every screen that a customer can tap to.
+- Each starting price in a menu, and each advertised price that passes, is what some complete order
+  costs, and none costs less.
+- If no problem is found, the defaults that a customer can see are offered, and fill their group.
+- A screen that's called a dead end has no complete order, and a price or a default that's called
+  wrong is wrong.
+- A commit that succeeds gives the batch to each restaurant that has no problem with its setup at
+  that moment, and leaves every other's as it was. A new setup is only saved if the restaurant's
+  committed menu passes with it.
+
+**Only tested,** mostly against a plain kiosk that tries every order of random menus: laying a
+catalog out, deciding what equipment and exclusions leave on offer, the taps and messages, and which
+items, groups and options a served menu lists. Examples and simulations test applying a batch's
+changes, which catalog goes with which batch, the roles, and that a commit lands whole or not at all
+through races, crashes and a failing disk.
+
+**Checked as it runs:** every change, that only a manager alters a restaurant or its menu, that a
+menu only moves to the latest batch, and that a batch's catalog never changes. A menu is checked
+again each time that it's served.
+
+NOTES.md has the decisions that the spec left open.
