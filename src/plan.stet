@@ -1,12 +1,10 @@
 // A catalog laid out as numbered screens, once, so that each restaurant's check needs no names.
 import ./catalog { Catalog, Group, Item, Rejection, max_levels, max_taps }
 import ./findings { Layout, Listing, Preset }
+import ./kiosk { Subject }
 import ./names { Id }
 import ./orders { Graph, Link, Screen }
 import ./setup { Setup }
-
-// What a screen shows.
-pub type Subject = item(Id) | group(Id)
 
 pub type Plan {
   pub readonly catalog: Frozen<Catalog>,
@@ -15,15 +13,108 @@ pub type Plan {
   item_screens: Map<Id, Size>,
   screens_needing: Map<Id, List<Size>>,  // by equipment
 }
+  claim has_true_screens(@catalog.value, @subjects, @layout.graph.screens)
+  claim finds_items(@subjects, @item_screens)
+  claim every id, _ in @catalog.items { @item_screens.has(id) }
+  claim has_true_listings(@catalog.value, @subjects, @layout.listings)
+  claim has_true_presets(@catalog.value, @subjects, @layout.presets)
+
+// Each screen has its subject's own minimum, maximum, choices and prices.
+pub spec fn has_true_screens(source: Catalog, subjects: [Subject], screens: [Screen]) -> Bool {
+  subjects.size == screens.size
+    and every at in 0..screens.size { is_true_screen(source, subjects, subjects[at], screens[at]) }
+}
+
+pub spec fn is_true_screen(
+  source: Catalog,
+  subjects: [Subject],
+  subject: Subject,
+  screen: Screen,
+) -> Bool {
+  kiosk.page_of(source, subject) is some(page)
+    and screen.min == page.min
+    and screen.max == page.max
+    and screen.links.size == page.choices.size
+    and every i, link in screen.links {
+      subjects.get(link.to) == page.choices[i].to and link.cents == page.choices[i].cents
+    }
+}
+
+// The front page has each item that has a price, and no other.
+pub spec fn has_true_listings(source: Catalog, subjects: [Subject], listings: [Listing]) -> Bool {
+  (every listing in listings { is_true_listing(source, subjects, listing) })
+    and every id, item in source.items {
+      item.price_cents is none or is_listed(subjects, listings, id)
+    }
+}
+
+pub spec fn is_true_listing(source: Catalog, subjects: [Subject], listing: Listing) -> Bool {
+  subjects.get(listing.at) is some(:item(id))
+    and source.items.get(id) is some(item)
+    and item.price_cents == listing.price_cents
+    and item.advertised_cents == listing.advertised_cents
+}
+
+pub spec fn is_listed(subjects: [Subject], listings: [Listing], id: Id) -> Bool {
+  any listing in listings { subjects.get(listing.at) == Subject.item(id) }
+}
+
+// There's a preset for each group that has defaults, and for no other.
+pub spec fn has_true_presets(source: Catalog, subjects: [Subject], presets: [Preset]) -> Bool {
+  (every preset in presets { is_true_preset(source, subjects, preset) })
+    and every at, subject in subjects {
+      if subject is :group(id) and source.groups.get(id) is some(group) {
+        group.defaults.is_empty() or any preset in presets { preset.at == at }
+      }
+    }
+}
+
+pub spec fn is_true_preset(source: Catalog, subjects: [Subject], preset: Preset) -> Bool {
+  subjects.get(preset.at) is some(:group(id))
+    and source.groups.get(id) is some(group)
+    and preset.picks.size == group.defaults.size > 0
+    and every i, item in group.defaults {
+      is_true_pick(source, subjects, group, item, preset.picks[i])
+    }
+}
+
+pub spec fn is_true_pick(
+  source: Catalog,
+  subjects: [Subject],
+  group: Group,
+  item: Id,
+  pick: Size?,
+) -> Bool {
+  (pick is not none) == (source.items.has(item) and kiosk.is_option(group, item))
+    and if pick is some(at) { subjects.get(at) == Subject.item(item) }
+}
+
+// An item has just one screen, and `item_screens` says which.
+spec fn finds_items(subjects: [Subject], item_screens: Map<Id, Size>) -> Bool {
+  (every id, at in item_screens { subjects.get(at) == Subject.item(id) })
+    and every at, subject in subjects {
+      if subject is :item(id) { item_screens.get(id) == at }
+    }
+}
 
 // Fails with a Rejection if the catalog can't be shown on any kiosk.
 pub fn Plan.of(source: Frozen<Catalog>) -> Plan {
+  claim if succeeds { identical(result.catalog, source) }
+
   check_size(source.value)
   var draft = Draft {}
   var listings = List<Listing>(), screens_needing = Map<Id, List<Size>>()
-  for id in source.items.keys().sorted() {
+  ids = source.items.keys().sorted()
+  for done, id in ids {
+    invariant draft.is_true(source.value)
+    invariant every i in 0..done { draft.item_screens.has(ids[i]) }
+    invariant every listing in listings { is_true_listing(source.value, draft.subjects, listing) }
+    invariant every i in 0..done {
+      source.items.get(ids[i])?.price_cents is none or is_listed(draft.subjects, listings, ids[i])
+    }
+
     item = source.items[id]
-    at = draft.place_item(source.value, item)
+    at = draft.place_item(source.value, id, item)
     if item.price_cents is some(price_cents) {
       listings.push(Listing { at, price_cents, advertised_cents: item.advertised_cents })
     }
@@ -93,39 +184,77 @@ type Draft {
   open_items: List<Id> = [],  // The items that are being placed, outermost first.
 }
 
+spec fn Draft.is_true(self, source: Catalog) -> Bool {
+  has_true_screens(source, @subjects, @screens)
+    and has_true_presets(source, @subjects, @presets)
+    and finds_items(@subjects, @item_screens)
+    and (every id, at in @group_screens { @subjects.get(at) == Subject.group(id) })
+    and every id in @open_items { not @item_screens.has(id) }
+}
+
+// Screens have only been added, and the same items are being placed.
+spec fn Draft.extends(self, earlier: Draft) -> Bool {
+  earlier.subjects.is_prefix_of(@subjects) and @open_items == earlier.open_items
+}
+
 // Returns the item's screen, which comes after all of those that it leads to.
 // allow(may-not-terminate): each level adds to `open_items`, and fails once that has too many.
-fn Draft.place_item(edit self, source: Catalog, item: Item) -> Size fails Rejection {
-  if @item_screens.get(item.id) is some(at) { return at }
-  if @open_items.has(item.id) { fail Rejection.contains_itself(item.id) }
+fn Draft.place_item(edit self, source: Catalog, id: Id, item: Item) -> Size fails Rejection {
+  proved require @is_true(source) and source.items.get(id) == item
+  claim if succeeds {
+    @is_true(source) and @extends(old self) and @subjects.get(result) == Subject.item(id)
+  }
+
+  if @item_screens.get(id) is some(at) { return at }
+  if @open_items.has(id) { fail Rejection.contains_itself(id) }
   if @open_items.size > max_levels { fail Rejection.too_deep(@open_items[0]) }
 
-  @open_items.push(item.id)
+  @open_items.push(id)
+  spec opened = self
   var links = List<Link>(), extent = Extent { levels: 0, taps: 1 }
-  for id in item.groups {
-    group = source.groups.get(id) else fail Rejection.unknown_group(id)
-    to = @place_group(source, group)
+  for done, group_id in item.groups {
+    invariant @is_true(source) and @extends(opened) and links.size == done
+    invariant every i, link in links {
+      @subjects.get(link.to) == Subject.group(item.groups[i]) and link.cents == 0
+    }
+
+    group = source.groups.get(group_id) else fail Rejection.unknown_group(group_id)
+    to = @place_group(source, group_id, group)
     links.push(Link { to, cents: 0 })
     extent.levels = max(extent.levels, @extents[to].levels)
     extent.taps += @extents[to].taps
   }
 
   _ = @open_items.pop()
-  if extent.levels > max_levels { fail Rejection.too_deep(item.id) }
-  if extent.taps > max_taps { fail Rejection.too_many_taps(item.id) }
+  if extent.levels > max_levels { fail Rejection.too_deep(id) }
+  if extent.taps > max_taps { fail Rejection.too_many_taps(id) }
 
-  at = @add(:item(item.id), Screen { min: links.size, max: links.size, links }, extent)
-  @item_screens[item.id] = at
+  screen = Screen { min: links.size, max: links.size, links }
+  proof one_more_screen(source, @subjects, @screens, :item(id), screen)
+  at = @add(:item(id), screen, extent)
+  @item_screens[id] = at
   at
 }
 
-fn Draft.place_group(edit self, source: Catalog, group: Group) -> Size fails Rejection {
-  if @group_screens.get(group.id) is some(at) { return at }
+fn Draft.place_group(edit self, source: Catalog, id: Id, group: Group) -> Size fails Rejection {
+  proved require @is_true(source) and source.groups.get(id) == group
+  claim if succeeds {
+    @is_true(source) and @extends(old self) and @subjects.get(result) == Subject.group(id)
+  }
+
+  if @group_screens.get(id) is some(at) { return at }
 
   var links = List<Link>()
-  for option in group.options {
+  for done, option in group.options {
+    spec placed = group.options[..done].filter(it => source.items.has(it.item))
+
+    invariant @is_true(source) and @extends(old self) and links.size == placed.size
+    invariant every i, link in links {
+      @subjects.get(link.to) == Subject.item(placed[i].item) and link.cents == placed[i].extra_cents
+    }
+
     item = source.items.get(option.item) else continue  // It has been removed.
-    links.push(Link { to: @place_item(source, item), cents: option.extra_cents })
+    links.push(Link { to: @place_item(source, option.item, item), cents: option.extra_cents })
   }
 
   extent = Extent {
@@ -133,15 +262,20 @@ fn Draft.place_group(edit self, source: Catalog, group: Group) -> Size fails Rej
     taps: links.map(link => @extents[link.to].taps).sorted().last_items(group.min).sum(),
   }
 
-  picks = group.defaults.map(id => {
-    at = try @item_screens.get(id)
-    if links.any(link => link.to == at) { some(at) } else { none }
-  })
-
-  at = @add(:group(group.id), Screen { min: group.min, max: group.max, links }, extent)
-  @group_screens[group.id] = at
+  picks = group.defaults.map(item => @linked_screen(links, item))
+  prove every i, item in group.defaults { is_true_pick(source, @subjects, group, item, picks[i]) }
+  screen = Screen { min: group.min, max: group.max, links }
+  proof one_more_screen(source, @subjects, @screens, :group(id), screen)
+  at = @add(:group(id), screen, extent)
+  @group_screens[id] = at
   if not picks.is_empty() { @presets.push(Preset { at, picks }) }
   at
+}
+
+// Returns none unless one of the links leads to the item.
+fn Draft.linked_screen(self, links: [Link], item: Id) -> Size? {
+  at = try @item_screens.get(item)
+  if links.any(link => link.to == at) { some(at) } else { none }
 }
 
 fn Draft.add(edit self, take subject: Subject, take screen: Screen, extent: Extent) -> Size {
@@ -150,4 +284,16 @@ fn Draft.add(edit self, take subject: Subject, take screen: Screen, extent: Exte
   @subjects.push(subject)
   @extents.push(extent)
   at
+}
+
+proof fn one_more_screen(
+  source: Catalog,
+  subjects: [Subject],
+  screens: [Screen],
+  subject: Subject,
+  screen: Screen,
+) {
+  require has_true_screens(source, subjects, screens),
+    is_true_screen(source, subjects, subject, screen)
+  claim has_true_screens(source, subjects + [subject], screens + [screen])
 }
