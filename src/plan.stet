@@ -18,6 +18,7 @@ pub type Plan {
   claim every id, _ in @catalog.items { @item_screens.has(id) }
   claim has_true_listings(@catalog.value, @subjects, @layout.listings)
   claim has_true_presets(@catalog.value, @subjects, @layout.presets)
+  claim finds_needs(@catalog.value, @subjects, @screens_needing, @subjects.size)
 
 // Each screen has its subject's own minimum, maximum, choices and prices.
 pub spec fn has_true_screens(source: Catalog, subjects: [Subject], screens: [Screen]) -> Bool {
@@ -97,13 +98,39 @@ spec fn finds_items(subjects: [Subject], item_screens: Map<Id, Size>) -> Bool {
     }
 }
 
+spec fn needs(source: Catalog, subject: Subject, equipment: Id) -> Bool {
+  subject is :item(id) and source.items.get(id) is some(item) and item.requires.has(equipment)
+}
+
+spec fn is_filed(screens_needing: Map<Id, List<Size>>, equipment: Id, at: Int) -> Bool {
+  screens_needing.get(equipment) is some(screens) and any screen in screens { screen == at }
+}
+
+// Each of the first `count` screens is filed under just the equipment that it needs.
+spec fn finds_needs(
+  source: Catalog,
+  subjects: [Subject],
+  screens_needing: Map<Id, List<Size>>,
+  count: Int,
+) -> Bool {
+  (every equipment, screens in screens_needing {
+    every at in screens {
+      subjects.get(at) is some(subject) and needs(source, subject, equipment)
+    }
+  })
+    and every at in 0..min(count, subjects.size) {
+      every equipment: Id {
+        if needs(source, subjects[at], equipment) { is_filed(screens_needing, equipment, at) }
+      }
+    }
+}
+
 // Fails with a Rejection if the catalog can't be shown on any kiosk.
 pub fn Plan.of(source: Frozen<Catalog>) -> Plan {
   claim if succeeds { identical(result.catalog, source) }
 
   check_size(source.value)
-  var draft = Draft {}
-  var listings = List<Listing>(), screens_needing = Map<Id, List<Size>>()
+  var draft = Draft {}, listings = List<Listing>()
   ids = source.items.keys().sorted()
   for done, id in ids {
     invariant draft.is_true(source.value)
@@ -118,13 +145,32 @@ pub fn Plan.of(source: Frozen<Catalog>) -> Plan {
     if item.price_cents is some(price_cents) {
       listings.push(Listing { at, price_cents, advertised_cents: item.advertised_cents })
     }
-
-    for equipment in item.requires { screens_needing.get_or_insert(equipment, []).push(at) }
   }
 
   Draft { screens, subjects, item_screens, presets, .. } = take draft
   layout = Layout { graph: Graph { screens }, listings, presets }
+  screens_needing = screens_by_equipment(source.value, subjects)
   Plan { catalog: source, layout, subjects, item_screens, screens_needing }
+}
+
+fn screens_by_equipment(source: Catalog, subjects: [Subject]) -> Map<Id, List<Size>> {
+  claim finds_needs(source, subjects, result, subjects.size)
+
+  var screens_needing = Map<Id, List<Size>>()
+  for at, subject in subjects {
+    invariant finds_needs(source, subjects, screens_needing, at)
+
+    :item(id) = subject else continue
+    requires = source.items[id].requires
+    for done, equipment in requires {
+      invariant finds_needs(source, subjects, screens_needing, at)
+      invariant every i in 0..done { is_filed(screens_needing, requires[i], at) }
+
+      screens_needing.get_or_insert(equipment, []).push(at)
+    }
+  }
+
+  screens_needing
 }
 
 pub fn Plan.of_saved(source: Frozen<Catalog>) -> Plan {
@@ -140,18 +186,51 @@ fn check_size(source: Catalog) {
   if not fits { fail Rejection.too_large }
 }
 
-// Says which screens a restaurant has: all but the items that it excludes or can't make.
+// `offered` says which screens a restaurant has: all but the items that it excludes or can't make.
+pub spec fn Plan.is_offer(self, setup: Setup, offered: [Bool]) -> Bool {
+  offered.size == @subjects.size
+    and every at, subject in @subjects { offered[at] == kiosk.has(@catalog.value, setup, subject) }
+}
+
 pub fn Plan.offered(self, setup: Setup) -> List<Bool> {
   claim result.size == @layout.graph.screens.size
+  claim @is_offer(setup, result)
 
   var offered = List.filled(@layout.graph.screens.size, true)
   installed = Set.of(setup.equipment)
   for equipment, screens in @screens_needing {
+    invariant offered.size == @subjects.size
+    invariant every at in 0..offered.size {
+      offered[at] or not kiosk.has(@catalog.value, setup, @subjects[at])
+    }
+
+    invariant every other, filed in @screens_needing {
+      _rest.has(other)
+        or setup.equipment.has(other)
+        or every at in filed { offered.get(at) == false }
+    }
+
     if installed.has(equipment) { continue }
-    for at in screens { offered[at] = false }
+    spec before = offered
+    for done, at in screens {
+      invariant offered.size == before.size
+      invariant every i in 0..offered.size {
+        offered[i] == (before[i] and not screens[..done].has(i))
+      }
+
+      offered[at] = false
+    }
   }
 
-  for id in setup.excluded {
+  spec equipped = offered
+  for done, id in setup.excluded {
+    invariant offered.size == equipped.size
+    invariant every at in 0..offered.size {
+      offered[at]
+        == (equipped[at]
+          and not (@subjects[at] is :item(item) and setup.excluded[..done].has(item)))
+    }
+
     if @screen_of(id) is some(at) { offered[at] = false }
   }
 
