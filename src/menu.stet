@@ -1,7 +1,9 @@
 // One restaurant's menu, as its kiosks get it.
 import json { Json }
+import ./agreement
 import ./catalog { Group }
 import ./findings { Findings, Listing }
+import ./kiosk
 import ./names { Id }
 import ./orders
 import ./plan { Plan }
@@ -14,6 +16,7 @@ pub type Inspection {
   pub readonly offered: List<Bool>,
   pub readonly found: Findings,
 }
+  claim @plan.is_offer(@setup, @offered)
   claim @found.count() > 0 or is_sound(@plan, @offered)
   claim every at, best in @found.cheapest {
     orders.is_cheapest(@plan.layout.graph, @offered, at, best)
@@ -54,7 +57,10 @@ pub fn Inspection.menu(self) -> Menu? {
   claim (result is none) == (@found.count() > 0)
   claim result is none or is_sound(@plan, @offered)
   claim if result is some(shown) {
-    every entry in shown.listed { is_true_entry(self, entry) }
+    every entry in shown.listed {
+      is_true_entry(self, entry)
+        and kiosk.starts_at(@plan.catalog.value, @setup, entry.item, entry.starting_cents)
+    }
   }
 
   if @found.count() > 0 { return none }
@@ -82,11 +88,21 @@ pub fn Inspection.menu(self) -> Menu? {
 }
 
 fn Inspection.listed(self, listing: Listing) -> Listed {
+  proved require @plan.layout.listings.has(listing)
   claim @plan.subjects.get(listing.at) is some(:item(id)) and id == result.item
   claim findings.starts_at(@plan.layout.graph, @offered, listing, result.starting_cents)
+  claim kiosk.starts_at(@plan.catalog.value, @setup, result.item, result.starting_cents)
 
   :item(item) = @plan.subjects[listing.at] else panic("only items are listed")
   best = @found.cheapest[listing.at] else panic("a menu with no dead ends has every price")
+  proof agreement.same_start(
+    @plan,
+    @setup,
+    @offered,
+    listing,
+    item,
+    listing.price_cents + best.cents,
+  )
   Listed {
     item,
     price_cents: listing.price_cents,

@@ -38,7 +38,7 @@ pub spec fn cost(graph: Graph, at: Int, order: Order) -> Int {
 }
 
 // The same, for just the screen's first `count` links.
-spec fn cost_up_to(graph: Graph, at: Int, order: Order, count: Int) -> Int {
+pub spec fn cost_up_to(graph: Graph, at: Int, order: Order, count: Int) -> Int {
   decreases (at, count)
 
   if count <= 0 or not 0 <= at < graph.screens.size { return 0 }
