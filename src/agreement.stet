@@ -1,9 +1,11 @@
 // Lemmas which carry what the check proves of numbered screens over to the names in kiosk.stet.
+import ./catalog { Catalog }
 import ./findings { Listing }
-import ./kiosk
+import ./kiosk { Subject }
 import ./names { Id }
 import ./orders { Order }
 import ./plan { Plan }
+import ./reach { Arrival }
 import ./setup { Setup }
 
 proof fn same_orders(plan: Plan, setup: Setup, offered: [Bool], at: Int, order: Order) {
@@ -47,7 +49,7 @@ pub proof fn same_start(
   cents: Int,
 ) {
   require plan.is_offer(setup, offered), plan.layout.listings.has(listing)
-  require plan.subjects.get(listing.at) == kiosk.Subject.item(id)
+  require plan.subjects.get(listing.at) == Subject.item(id)
   claim findings.starts_at(plan.layout.graph, offered, listing, cents)
     == kiosk.starts_at(plan.catalog.value, setup, id, cents)
 
@@ -59,5 +61,141 @@ pub proof fn same_start(
   } by {
     same_orders(plan, setup, offered, listing.at, order)
     same_cost(plan, listing.at, order, order.picks.size)
+  }
+}
+
+pub proof fn same_finish(plan: Plan, setup: Setup, offered: [Bool]) {
+  require plan.is_offer(setup, offered)
+  claim every at, subject in plan.subjects {
+    (any order: Order { orders.is_complete(plan.layout.graph, offered, at, order) })
+      == kiosk.can_finish(plan.catalog.value, setup, subject)
+  }
+
+  prove every at in 0..plan.subjects.size {
+    every order: Order {
+      orders.is_complete(plan.layout.graph, offered, at, order)
+        == kiosk.is_complete(plan.catalog.value, setup, plan.subjects[at], order)
+    }
+  } by {
+    same_orders(plan, setup, offered, at, order)
+  }
+}
+
+pub proof fn same_defaults(plan: Plan, setup: Setup, offered: [Bool]) {
+  require plan.is_offer(setup, offered)
+  claim every preset in plan.layout.presets {
+    plan.subjects.get(preset.at) is some(:group(id))
+      and plan.catalog.groups.get(id) is some(group)
+      and findings.fills_its_group(plan.layout.graph, offered, preset)
+        == kiosk.has_valid_defaults(plan.catalog.value, setup, group)
+  }
+}
+
+pub spec fn is_reached(subjects: [Subject], arrivals: [Arrival?], subject: Subject) -> Bool {
+  any at, arrival in arrivals { arrival is not none and subjects.get(at) == subject }
+}
+
+// The check looks at just what a customer can reach.
+pub proof fn same_reach(plan: Plan, setup: Setup, offered: [Bool], arrivals: [Arrival?]) {
+  require plan.is_offer(setup, offered), findings.is_explored(plan.layout, offered, arrivals)
+  claim every subject: Subject {
+    is_reached(plan.subjects, arrivals, subject)
+      == kiosk.can_reach(plan.catalog.value, setup, subject)
+  }
+
+  prove every at in 0..arrivals.size {
+    if arrivals[at] is not none {
+      kiosk.can_reach(plan.catalog.value, setup, plan.subjects[at])
+    }
+  } by {
+    way_can_be_tapped(plan, setup, offered, arrivals, at)
+    path_reaches(plan.catalog.value, setup, way_to(plan.subjects, arrivals, at))
+  }
+
+  prove every path: List<Subject> {
+    if kiosk.can_tap(plan.catalog.value, setup, path) {
+      is_reached(plan.subjects, arrivals, path[path.size - 1])
+    }
+  } by {
+    tap_is_reached(plan, setup, offered, arrivals, path, path.size - 1)
+  }
+}
+
+// The subjects on the way from the front page to a screen.
+spec fn way_to(subjects: [Subject], arrivals: [Arrival?], at: Int) -> [Subject] {
+  decreases arrivals.size - at
+
+  subject = subjects.get(at) else return []
+  if arrivals.get(at) is some(some(arrival))
+      and arrival.via is some(from)
+      and at < from < arrivals.size {
+    way_to(subjects, arrivals, from) + [subject]
+  } else {
+    [subject]
+  }
+}
+
+proof fn way_can_be_tapped(
+  plan: Plan,
+  setup: Setup,
+  offered: [Bool],
+  arrivals: [Arrival?],
+  at: Int,
+) {
+  require plan.is_offer(setup, offered), findings.is_explored(plan.layout, offered, arrivals)
+  require arrivals.get(at) is some(some(_))
+  decreases arrivals.size - at
+
+  spec way = way_to(plan.subjects, arrivals, at)
+  claim kiosk.can_tap(plan.catalog.value, setup, way)
+    and way[way.size - 1] == plan.subjects[at]
+    and way.size <= arrivals.size - at
+
+  if arrivals[at]?.via is some(from) {
+    way_can_be_tapped(plan, setup, offered, arrivals, from)
+    prove kiosk.leads_to(plan.catalog.value, plan.subjects[from], plan.subjects[at])
+  } else {
+    prove kiosk.is_on_front_page(plan.catalog.value, plan.subjects[at])
+  }
+}
+
+proof fn path_reaches(source: Catalog, setup: Setup, path: [Subject]) {
+  require kiosk.can_tap(source, setup, path), path.size <= 1 << 48
+  claim kiosk.can_reach(source, setup, path[path.size - 1])
+}
+
+proof fn tap_is_reached(
+  plan: Plan,
+  setup: Setup,
+  offered: [Bool],
+  arrivals: [Arrival?],
+  path: [Subject],
+  step: Int,
+) {
+  require plan.is_offer(setup, offered), findings.is_explored(plan.layout, offered, arrivals)
+  require kiosk.can_tap(plan.catalog.value, setup, path), 0 <= step < path.size
+  claim is_reached(plan.subjects, arrivals, path[step])
+
+  if step > 0 {
+    tap_is_reached(plan, setup, offered, arrivals, path, step - 1)
+  }
+}
+
+pub proof fn same_advertising(plan: Plan, setup: Setup, offered: [Bool]) {
+  require plan.is_offer(setup, offered)
+  claim findings.advertises_truly(plan.layout, offered)
+    == kiosk.advertises_truly(plan.catalog.value, setup)
+
+  prove every listing in plan.layout.listings {
+    if plan.subjects.get(listing.at) is some(:item(id))
+        and listing.advertised_cents is some(cents) {
+      findings.starts_at(plan.layout.graph, offered, listing, cents)
+        == kiosk.starts_at(plan.catalog.value, setup, id, cents)
+    }
+  } by {
+    if plan.subjects.get(listing.at) is some(:item(id))
+        and listing.advertised_cents is some(cents) {
+      same_start(plan, setup, offered, listing, id, cents)
+    }
   }
 }

@@ -64,7 +64,7 @@ pub spec fn advertises_truly(layout: Layout, offered: [Bool]) -> Bool {
 }
 
 // The defaults are all offered, and a customer who accepts them has filled the group.
-spec fn fills_its_group(graph: Graph, offered: [Bool], preset: Preset) -> Bool {
+pub spec fn fills_its_group(graph: Graph, offered: [Bool], preset: Preset) -> Bool {
   graph.screens.get(preset.at) is some(screen)
     and screen.min <= preset.picks.size <= screen.max
     and every pick in preset.picks { pick is some(at) and offered.get(at) == true }
@@ -80,8 +80,17 @@ pub spec fn shows_valid_defaults(layout: Layout, offered: [Bool]) -> Bool {
   }
 }
 
+// The arrivals are at just the screens that a customer can tap to.
+pub spec fn is_explored(layout: Layout, offered: [Bool], arrivals: [Arrival?]) -> Bool {
+  starts = layout.listings.map(listing => listing.at)
+  reach.misses_nothing(layout.graph, offered, starts, arrivals)
+    and reach.invents_nothing(layout.graph, offered, starts, arrivals)
+}
+
 pub fn examine(layout: Layout, offered: [Bool]) -> Findings {
   require offered.size == layout.graph.screens.size
+
+  claim is_explored(layout, offered, result.arrivals)
 
   // No problem is missed.
   claim if result.dead_ends.is_empty() { can_always_finish(layout, offered) }
@@ -91,6 +100,18 @@ pub fn examine(layout: Layout, offered: [Bool]) -> Findings {
 
   claim if result.invalid_defaults.is_empty() { shows_valid_defaults(layout, offered) }
 
+  claim if result.dead_ends.is_empty() {
+    every at, arrival in result.arrivals {
+      arrival is none or result.cheapest.get(at) is some(some(_))
+    }
+  }
+
+  claim every preset in layout.presets {
+    result.arrivals[preset.at] is none
+      or fills_its_group(layout.graph, offered, preset)
+      or result.invalid_defaults.has(preset)
+  }
+
   // No problem is made up.
   claim every at in result.dead_ends {
     result.arrivals.get(at) is some(some(_))
@@ -98,13 +119,15 @@ pub fn examine(layout: Layout, offered: [Bool]) -> Findings {
   }
 
   claim every listing in result.wrong_prices {
-    offered.get(listing.at) == true
+    layout.listings.has(listing)
+      and offered.get(listing.at) == true
       and listing.advertised_cents is some(cents)
       and not starts_at(layout.graph, offered, listing, cents)
   }
 
   claim every preset in result.invalid_defaults {
-    result.arrivals.get(preset.at) is some(some(_))
+    layout.presets.has(preset)
+      and result.arrivals.get(preset.at) is some(some(_))
       and not fills_its_group(layout.graph, offered, preset)
   }
 

@@ -96,3 +96,62 @@ pub spec fn starts_at(source: Catalog, setup: Setup, id: Id, cents: Int) -> Bool
       }
     }
 }
+
+pub spec fn is_on_front_page(source: Catalog, subject: Subject) -> Bool {
+  subject is :item(id) and source.items.get(id)?.price_cents is not none
+}
+
+pub spec fn leads_to(source: Catalog, from: Subject, to: Subject) -> Bool {
+  page_of(source, from) is some(page) and any choice in page.choices { choice.to == to }
+}
+
+// The path begins on the front page, and goes on through choices that the restaurant has.
+pub spec fn can_tap(source: Catalog, setup: Setup, path: [Subject]) -> Bool {
+  path.size > 0
+    and is_on_front_page(source, path[0])
+    and (every subject in path { has(source, setup, subject) })
+    and every i in 1..path.size { leads_to(source, path[i - 1], path[i]) }
+}
+
+pub spec fn can_reach(source: Catalog, setup: Setup, subject: Subject) -> Bool {
+  any path: List<Subject> {
+    can_tap(source, setup, path) and path[path.size - 1] == subject
+  }
+}
+
+// A group may have no defaults. Otherwise they're options that are offered, and they fill it.
+pub spec fn has_valid_defaults(source: Catalog, setup: Setup, group: Group) -> Bool {
+  group.defaults.is_empty()
+    or (group.min <= group.defaults.size <= group.max
+      and every item in group.defaults { is_option(group, item) and offers(source, setup, item) })
+}
+
+// Whatever a customer taps, they can finish their order.
+pub spec fn has_no_dead_end(source: Catalog, setup: Setup) -> Bool {
+  every subject: Subject {
+    if can_reach(source, setup, subject) { can_finish(source, setup, subject) }
+  }
+}
+
+pub spec fn shows_valid_defaults(source: Catalog, setup: Setup) -> Bool {
+  every id, group in source.groups {
+    if can_reach(source, setup, :group(id)) { has_valid_defaults(source, setup, group) }
+  }
+}
+
+pub spec fn advertises_truly(source: Catalog, setup: Setup) -> Bool {
+  every id, item in source.items {
+    if offers(source, setup, id) and item.advertised_cents is some(cents) {
+      starts_at(source, setup, id, cents)
+    }
+  }
+}
+
+// The restaurant may show this catalog.
+pub spec fn passes(source: Catalog, setup: Setup) -> Bool {
+  opaque
+
+  has_no_dead_end(source, setup)
+    and shows_valid_defaults(source, setup)
+    and advertises_truly(source, setup)
+}

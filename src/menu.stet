@@ -17,6 +17,8 @@ pub type Inspection {
   pub readonly found: Findings,
 }
   claim @plan.is_offer(@setup, @offered)
+  claim findings.is_explored(@plan.layout, @offered, @found.arrivals)
+  claim (@found.count() == 0) == kiosk.passes(@plan.catalog.value, @setup)
   claim @found.count() > 0 or is_sound(@plan, @offered)
   claim every at, best in @found.cheapest {
     orders.is_cheapest(@plan.layout.graph, @offered, at, best)
@@ -31,6 +33,13 @@ pub spec fn is_sound(plan: Plan, offered: [Bool]) -> Bool {
 pub fn inspect(plan: Plan, setup: Setup) -> Inspection {
   offered = plan.offered(setup)
   found = findings.examine(plan.layout, offered)
+  spec source = plan.catalog.value
+  proof agreement.same_reach(plan, setup, offered, found.arrivals)
+  proof agreement.same_finish(plan, setup, offered)
+  prove found.dead_ends.is_empty() == kiosk.has_no_dead_end(source, setup)
+  proof agreement.same_defaults(plan, setup, offered)
+  prove found.invalid_defaults.is_empty() == kiosk.shows_valid_defaults(source, setup)
+  proof agreement.same_advertising(plan, setup, offered)
   Inspection { plan, setup, offered, found }
 }
 

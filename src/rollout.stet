@@ -1,11 +1,13 @@
 // Checking thousands of restaurants takes too long to hold up other writers. So a commit checks
 // them first, and its change only checks again those whose setups have changed since.
+import ./kiosk
 import ./menu
 import ./plan { Plan }
 import ./setup { Setup }
 
 pub fn count_problems(plan: Plan, setup: Setup) -> Size {
   claim result > 0 or menu.is_sound(plan, plan.offered(setup))
+  claim (result == 0) == kiosk.passes(plan.catalog.value, setup)
 
   menu.inspect(plan, setup).found.count()
 }
