@@ -1,9 +1,9 @@
 // One restaurant's menu, as its kiosks get it.
 import json { Json }
 import ./agreement
-import ./catalog { Group }
+import ./catalog { Catalog, Group }
 import ./findings { Findings, Listing }
-import ./kiosk
+import ./kiosk { Subject }
 import ./names { Id }
 import ./orders
 import ./plan { Plan }
@@ -61,46 +61,130 @@ spec fn is_true_entry(inspection: Inspection, entry: Listed) -> Bool {
   }
 }
 
+// The menu has all that a customer can reach, as the catalog has it, and nothing else.
+pub spec fn Menu.is_of(self, source: Catalog, setup: Setup) -> Bool {
+  @has_front_page_of(source, setup)
+    and (every shown in @items { is_true_item(source, shown) })
+    and (every shown in @groups { is_true_group(source, setup, shown) })
+    and every subject: Subject { @has(subject) == kiosk.can_reach(source, setup, subject) }
+}
+
+spec fn Menu.has_front_page_of(self, source: Catalog, setup: Setup) -> Bool {
+  (every entry in @listed { is_priced_truly(source, setup, entry) })
+    and every id, item in source.items {
+      if item.price_cents is not none and kiosk.offers(source, setup, id) {
+        any entry in @listed { entry.item == id }
+      }
+    }
+}
+
+spec fn is_priced_truly(source: Catalog, setup: Setup, entry: Listed) -> Bool {
+  kiosk.offers(source, setup, entry.item)
+    and source.items.get(entry.item)?.price_cents == entry.price_cents
+    and kiosk.starts_at(source, setup, entry.item, entry.starting_cents)
+}
+
+spec fn is_true_item(source: Catalog, shown: ShownItem) -> Bool {
+  source.items.get(shown.id) is some(item)
+    and shown.name == item.name
+    and shown.groups == item.groups
+}
+
+spec fn is_true_group(source: Catalog, setup: Setup, shown: Group) -> Bool {
+  source.groups.get(shown.id) is some(group)
+    and (shown.name, shown.min, shown.max) == (group.name, group.min, group.max)
+    and shown.defaults == group.defaults
+    and shown.options == group.options.filter(option => kiosk.offers(source, setup, option.item))
+}
+
+spec fn Menu.has(self, subject: Subject) -> Bool {
+  match subject {
+    :item(id) => any shown in @items { shown.id == id }
+    :group(id) => any shown in @groups { shown.id == id }
+  }
+}
+
 // Returns none if the restaurant has a problem.
 pub fn Inspection.menu(self) -> Menu? {
   claim (result is none) == (@found.count() > 0)
   claim result is none or is_sound(@plan, @offered)
   claim if result is some(shown) {
-    every entry in shown.listed {
-      is_true_entry(self, entry)
-        and kiosk.starts_at(@plan.catalog.value, @setup, entry.item, entry.starting_cents)
-    }
+    shown.is_of(@plan.catalog.value, @setup)
+      and every entry in shown.listed { is_true_entry(self, entry) }
   }
 
   if @found.count() > 0 { return none }
-  var menu = Menu { listed: [], items: [], groups: [] }
-  for listing in @plan.layout.listings {
-    if @offered[listing.at] { menu.listed.push(@listed(listing)) }
-  }
-
+  var menu = Menu { listed: @front_page(), items: [], groups: [] }
+  spec listed = menu.listed
   for at, subject in @plan.subjects {
+    invariant menu.listed == listed
+    invariant every shown in menu.items { is_true_item(@plan.catalog.value, shown) }
+    invariant every shown in menu.groups { is_true_group(@plan.catalog.value, @setup, shown) }
+    invariant every shown in menu.items {
+      agreement.is_reached(@plan.subjects, @found.arrivals, :item(shown.id))
+    }
+
+    invariant every shown in menu.groups {
+      agreement.is_reached(@plan.subjects, @found.arrivals, :group(shown.id))
+    }
+
+    invariant every i in 0..at { @found.arrivals[i] is none or menu.has(@plan.subjects[i]) }
+
     if @found.arrivals[at] is none { continue }
     match subject {
       :item(id) => {
         item = @plan.catalog.items[id]
         menu.items.push(ShownItem { id, name: item.name, groups: item.groups })
       }
-      :group(id) => {
-        group = @plan.catalog.groups[id]
-        options = group.options.filter(option => @offers(option.item))
-        menu.groups.push(Group { ..group, options })
-      }
+      :group(id) => menu.groups.push(@shown_group(id))
     }
   }
 
+  proof agreement.same_reach(@plan, @setup, @offered, @found.arrivals)
   menu
+}
+
+fn Inspection.shown_group(self, id: Id) -> Group {
+  claim result.id == id and is_true_group(@plan.catalog.value, @setup, result)
+
+  group = @plan.catalog.groups[id]
+  Group { ..group, id, options: group.options.filter(option => @offers(option.item)) }
+}
+
+fn Inspection.front_page(self) -> List<Listed> {
+  claim every entry in result {
+    is_true_entry(self, entry) and is_priced_truly(@plan.catalog.value, @setup, entry)
+  }
+
+  claim every id, item in @plan.catalog.items {
+    if item.price_cents is not none and kiosk.offers(@plan.catalog.value, @setup, id) {
+      any entry in result { entry.item == id }
+    }
+  }
+
+  listings = @plan.layout.listings
+  var entries = List<Listed>()
+  for done, listing in listings {
+    invariant every entry in entries {
+      is_true_entry(self, entry) and is_priced_truly(@plan.catalog.value, @setup, entry)
+    }
+
+    invariant every i in 0..done {
+      not @offered[listings[i].at]
+        or any entry in entries { @plan.subjects[listings[i].at] == Subject.item(entry.item) }
+    }
+
+    if @offered[listing.at] { entries.push(@listed(listing)) }
+  }
+
+  entries
 }
 
 fn Inspection.listed(self, listing: Listing) -> Listed {
   proved require @plan.layout.listings.has(listing)
   claim @plan.subjects.get(listing.at) is some(:item(id)) and id == result.item
   claim findings.starts_at(@plan.layout.graph, @offered, listing, result.starting_cents)
-  claim kiosk.starts_at(@plan.catalog.value, @setup, result.item, result.starting_cents)
+  claim is_priced_truly(@plan.catalog.value, @setup, result)
 
   :item(item) = @plan.subjects[listing.at] else panic("only items are listed")
   best = @found.cheapest[listing.at] else panic("a menu with no dead ends has every price")
@@ -120,5 +204,7 @@ fn Inspection.listed(self, listing: Listing) -> Listed {
 }
 
 pub fn Inspection.offers(self, item: Id) -> Bool {
+  claim result == kiosk.offers(@plan.catalog.value, @setup, item)
+
   @plan.screen_of(item) is some(at) and @offered[at]
 }
