@@ -121,6 +121,47 @@ pub proof fn same_reach(plan: Plan, setup: Setup, offered: [Bool], arrivals: [Ar
   }
 }
 
+// A customer can reach the front page, and each choice of whatever they've reached.
+pub spec fn has_onward_taps(source: Catalog, setup: Setup) -> Bool {
+  (every subject: Subject {
+    if kiosk.is_on_front_page(source, subject) and kiosk.has(source, setup, subject) {
+      kiosk.can_reach(source, setup, subject)
+    }
+  })
+    and every from: Subject {
+      every to: Subject {
+        if kiosk.can_reach(source, setup, from)
+            and kiosk.leads_to(source, from, to)
+            and kiosk.has(source, setup, to) {
+          kiosk.can_reach(source, setup, to)
+        }
+      }
+    }
+}
+
+pub proof fn reach_goes_on(plan: Plan, setup: Setup, offered: [Bool], arrivals: [Arrival?]) {
+  require plan.is_offer(setup, offered), findings.is_explored(plan.layout, offered, arrivals)
+  claim has_onward_taps(plan.catalog.value, setup)
+
+  spec source = plan.catalog.value
+  same_reach(plan, setup, offered, arrivals)
+  prove every subject: Subject {
+    if kiosk.is_on_front_page(source, subject) and kiosk.has(source, setup, subject) {
+      is_reached(plan.subjects, arrivals, subject)
+    }
+  }
+
+  prove every from: Subject {
+    every to: Subject {
+      if is_reached(plan.subjects, arrivals, from)
+          and kiosk.leads_to(source, from, to)
+          and kiosk.has(source, setup, to) {
+        is_reached(plan.subjects, arrivals, to)
+      }
+    }
+  }
+}
+
 // The subjects on the way from the front page to a screen.
 spec fn way_to(subjects: [Subject], arrivals: [Arrival?], at: Int) -> [Subject] {
   decreases arrivals.size - at

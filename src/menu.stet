@@ -1,11 +1,11 @@
 // One restaurant's menu, as its kiosks get it.
 import json { Json }
 import ./agreement
-import ./catalog { Catalog, Group }
+import ./catalog { Catalog, Group, Option }
 import ./findings { Findings, Listing }
 import ./kiosk { Subject }
 import ./names { Id }
-import ./orders
+import ./orders { Order }
 import ./plan { Plan }
 import ./setup { Setup }
 
@@ -104,10 +104,29 @@ spec fn Menu.has(self, subject: Subject) -> Bool {
   }
 }
 
+// A kiosk that has only this menu never gets stuck: all that it names is in it, each group has
+// enough options, and what's preselected can be accepted as it is.
+pub spec fn Menu.is_whole(self) -> Bool {
+  (every entry in @listed { @has(:item(entry.item)) })
+    and (every item in @items {
+      every id in item.groups { @has(:group(id)) }
+    })
+    and every group in @groups {
+      can_be_filled(group) and every option in group.options { @has(:item(option.item)) }
+    }
+}
+
+spec fn can_be_filled(group: Group) -> Bool {
+  group.options.size >= group.min
+    and (every item in group.defaults { kiosk.is_option(group, item) })
+    and (group.defaults.is_empty() or group.min <= group.defaults.size <= group.max)
+}
+
 // Returns none if the restaurant has a problem.
 pub fn Inspection.menu(self) -> Menu? {
   claim (result is none) == (@found.count() > 0)
   claim result is none or is_sound(@plan, @offered)
+  claim if result is some(shown) { shown.is_whole() }
   claim if result is some(shown) {
     shown.is_of(@plan.catalog.value, @setup)
       and every entry in shown.listed { is_true_entry(self, entry) }
@@ -141,6 +160,8 @@ pub fn Inspection.menu(self) -> Menu? {
   }
 
   proof agreement.same_reach(@plan, @setup, @offered, @found.arrivals)
+  proof agreement.reach_goes_on(@plan, @setup, @offered, @found.arrivals)
+  proof true_menu_is_whole(menu, @plan.catalog.value, @setup)
   menu
 }
 
@@ -207,4 +228,78 @@ pub fn Inspection.offers(self, item: Id) -> Bool {
   claim result == kiosk.offers(@plan.catalog.value, @setup, item)
 
   @plan.screen_of(item) is some(at) and @offered[at]
+}
+
+proof fn true_menu_is_whole(menu: Menu, source: Catalog, setup: Setup) {
+  require menu.is_of(source, setup),
+    kiosk.passes(source, setup),
+    agreement.has_onward_taps(source, setup)
+  claim menu.is_whole()
+
+  prove every entry in menu.listed { menu.has(:item(entry.item)) } by {
+    prove kiosk.is_on_front_page(source, :item(entry.item))
+    prove kiosk.can_reach(source, setup, :item(entry.item))
+  }
+
+  prove every item in menu.items {
+    every id in item.groups { menu.has(:group(id)) }
+  } by {
+    prove menu.has(:item(item.id))
+    prove kiosk.leads_to(source, :item(item.id), :group(id))
+    prove kiosk.can_finish(source, setup, :item(item.id))
+    prove source.groups.has(id)
+    prove kiosk.can_reach(source, setup, :group(id))
+  }
+
+  prove every group in menu.groups {
+    every option in group.options { menu.has(:item(option.item)) }
+  } by {
+    prove menu.has(:group(group.id))
+    prove kiosk.offers(source, setup, option.item)
+    prove source.groups[group.id].options.has(option)
+    leads_to_option(source, group.id, option)
+    prove kiosk.can_reach(source, setup, :item(option.item))
+  }
+
+  prove every group in menu.groups { can_be_filled(group) } by {
+    prove menu.has(:group(group.id))
+    prove kiosk.can_finish(source, setup, :group(group.id))
+    prove every order: Order {
+      if kiosk.is_complete(source, setup, :group(group.id), order) {
+        group.options.size >= group.min
+      }
+    } by {
+      needs_its_minimum(source, setup, group, order)
+    }
+
+    prove kiosk.has_valid_defaults(source, setup, source.groups[group.id])
+  }
+}
+
+proof fn needs_its_minimum(source: Catalog, setup: Setup, shown: Group, order: Order) {
+  require is_true_group(source, setup, shown),
+    kiosk.is_complete(source, setup, :group(shown.id), order)
+  claim shown.options.size >= shown.min
+
+  spec left = kiosk.options_left(source, source.groups[shown.id])
+  prove every i in 0..left.size {
+    order.picks[i] is none or kiosk.offers(source, setup, left[i].item)
+  }
+
+  prove order.picks.count(pick => pick is not none)
+    <= left.count(option => kiosk.offers(source, setup, option.item))
+  prove left.count(option => kiosk.offers(source, setup, option.item)) <= shown.options.size
+}
+
+proof fn leads_to_option(source: Catalog, id: Id, option: Option) {
+  require source.groups.get(id) is some(group) and group.options.has(option),
+    source.items.has(option.item)
+  claim kiosk.leads_to(source, :group(id), :item(option.item))
+
+  spec left = kiosk.options_left(source, source.groups[id])
+  prove left.has(option)
+  if left.find(option) is some(i) {
+    prove kiosk.page_of(source, :group(id)) is some(page)
+      and page.choices[i].to == Subject.item(option.item)
+  }
 }
