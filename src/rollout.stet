@@ -21,6 +21,7 @@ pub type Rollout {
 }
   claim every _, verdict in @verdicts {
     verdict.problem_count == count_problems(@plan.value, verdict.setup.value)
+      and (verdict.problem_count == 0) == kiosk.passes(@plan.catalog.value, verdict.setup.value)
   }
 
 pub fn Rollout.new(batch: Str, take plan: Plan) -> Rollout {
@@ -35,6 +36,7 @@ pub fn Rollout.check_early(edit self, restaurant: Str, setup: Frozen<Setup>) {
 pub fn Rollout.problem_count(self, restaurant: Str, setup: Frozen<Setup>) -> Size {
   // An early verdict is never out of date.
   claim result == count_problems(@plan.value, setup.value)
+  claim (result == 0) == kiosk.passes(@plan.catalog.value, setup.value)
 
   if @verdicts.get(restaurant) is some(verdict) and verdict.setup == setup {
     return verdict.problem_count

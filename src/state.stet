@@ -6,11 +6,13 @@ import server/store
 import ./access { Role }
 import ./catalog { Catalog }
 import ./changes { Change }
+import ./equal_catalogs
+import ./kiosk
 import ./menu
 import ./names { Id, Name }
 import ./plan { Plan }
 import ./problems { Problem }
-import ./rollout { Rollout, count_problems }
+import ./rollout { Rollout }
 import ./setup { Setup }
 
 pub const max_restaurants = 5_000
@@ -76,14 +78,21 @@ pub State is saved_state.Stored {
   }
 }
 
+// The catalog that's stored for the batch passes with the restaurant's setup.
+spec fn State.passes_with(self, batch: Text, restaurant: Restaurant) -> Bool {
+  @catalogs.row(batch) is some(stored) and kiosk.passes(stored.value, restaurant.setup.value)
+}
+
 // The first 100 problems that a restaurant's committed menu would have with a new setup.
 pub data WouldBreak { problems: List<Problem> }
 
 pub fn State.put_restaurant(edit self, id: Id, take restaurant: Restaurant) {
-  // A new setup is only saved if the committed menu passes with it.
-  claim if succeeds and (old @live).row(id) is some(batch) {
-    count_problems((old self).plan_of(batch), (old restaurant).setup.value) == 0
-  }
+  // A new setup is saved if the committed menu passes with it, and otherwise nothing changes.
+  claim succeeds
+    == ((old @live).row(id) is not some(batch) or (old self).passes_with(batch, old restaurant))
+  claim if succeeds { @restaurants.row(id) == old restaurant } else { identical(self, old self) }
+  claim identical(self, State { ..old self, restaurants: @restaurants })
+    and @restaurants.differs_only_at(old @restaurants, id)
 
   if @live.get(id) is some(batch) {
     plan = @plan_of(batch)
@@ -113,6 +122,12 @@ pub fn State.status(self, id: Str, batch: Batch) -> Status {
   } else {
     if @latest == id { :latest } else { :superseded }
   }
+}
+
+// The batch is a draft that builds on the latest one, or is the latest itself.
+spec fn State.is_open(self, id: Text) -> Bool {
+  @batches.row(id) is some(batch)
+    and if batch.committed is none { batch.base == @latest } else { @latest == id }
 }
 
 // Returns the catalog of a batch that can still be committed.
@@ -162,6 +177,12 @@ pub fn State.discard(edit self, id: Str) {
 
 // The slow half of a commit, which only reads.
 pub fn State.prepare(self, batch: Str) -> Rollout {
+  claim if succeeds {
+    result.batch == batch
+      and @catalogs.row(batch) is some(stored)
+      and identical(result.plan.catalog, stored)
+  }
+
   var prepared = Rollout(batch, Plan.of_saved(@open_catalog(batch)))
   for row in @restaurants.all() { prepared.check_early(row.key(), row.value().setup) }
   prepared
@@ -170,16 +191,42 @@ pub fn State.prepare(self, batch: Str) -> Rollout {
 pub data Held { restaurant: Text, problem_count: Int }
 pub data Outcome is Json { committed: List<Text> = [], held: List<Held> = [] }
 
+spec fn Outcome.holds(self, id: Text) -> Bool {
+  any held in @held { held.restaurant == id }
+}
+
+spec fn State.is_due(self, id: Text, batch: Text) -> Bool {
+  @restaurants.row(id) is some(restaurant) and @passes_with(batch, restaurant)
+}
+
 // The latest batch can be committed again, for restaurants that are new or have been put right.
 pub fn State.commit(edit self, tx: Tx, prepared: Rollout) -> Outcome {
-  // Each restaurant that passes gets the batch, and every other keeps the one that it had.
+  spec before = old self
+
+  // It's only refused if the batch is out of date, or passes nowhere.
+  claim succeeds
+    == (before.is_open(prepared.batch) and any id: Text { before.is_due(id, prepared.batch) })
+
+  // Each restaurant that passes with the stored catalog gets the batch, and every other keeps the
+  // one that it had. The outcome says which are which.
   claim if succeeds {
     every id: Text {
-      has_its_due(@live, old @live, old @restaurants, prepared, id)
+      if before.is_due(id, prepared.batch) {
+        @live.row(id) == prepared.batch and result.committed.has(id) and not result.holds(id)
+      } else {
+        @live.row(id) == before.live.row(id)
+          and not result.committed.has(id)
+          and result.holds(id) == (@restaurants.row(id) is not none)
+      }
     }
   }
 
-  _ = @open_catalog(prepared.batch)
+  claim identical(@restaurants, before.restaurants)
+
+  stored = @open_catalog(prepared.batch)
+  if stored != prepared.plan.catalog { panic("a batch's catalog never changes once it's checked") }
+  proof equal_catalogs.pass_alike(stored.value, prepared.plan.catalog.value)
+
   outcome = move_those_that_pass(edit @live, @restaurants, prepared)
 
   // Later batches would otherwise build on a catalog that works nowhere.
@@ -197,19 +244,9 @@ pub fn State.commit(edit self, tx: Tx, prepared: Rollout) -> Outcome {
   outcome
 }
 
-spec fn has_its_due(
-  live: store.Table<Text, Text>,
-  previous: store.Table<Text, Text>,
-  restaurants: store.Table<Text, Restaurant>,
-  prepared: Rollout,
-  id: Text,
-) -> Bool {
-  if restaurants.row(id) is some(restaurant)
-      and count_problems(prepared.plan.value, restaurant.setup.value) == 0 {
-    live.row(id) == prepared.batch
-  } else {
-    live.row(id) == previous.row(id)
-  }
+spec fn passes(restaurants: store.Table<Text, Restaurant>, prepared: Rollout, id: Text) -> Bool {
+  restaurants.row(id) is some(restaurant)
+    and kiosk.passes(prepared.plan.catalog.value, restaurant.setup.value)
 }
 
 fn move_those_that_pass(
@@ -217,14 +254,29 @@ fn move_those_that_pass(
   restaurants: store.Table<Text, Restaurant>,
   prepared: Rollout,
 ) -> Outcome {
-  claim every id: Text { has_its_due(live, old live, restaurants, prepared, id) }
+  claim every id: Text {
+    result.committed.has(id) == passes(restaurants, prepared, id)
+      and result.holds(id)
+        == (restaurants.row(id) is not none and not passes(restaurants, prepared, id))
+      and live.row(id)
+        == if result.committed.has(id) { some(prepared.batch) } else { (old live).row(id) }
+  }
 
   var outcome = Outcome {}
   ids = restaurants.all().keys()
   for done, id in ids {
     invariant every other: Text {
-      has_its_due(live, old live, restaurants, prepared, other)
-        or (live.row(other) == (old live).row(other) and ids[done..].has(other))
+      outcome.committed.has(other)
+        == (ids[..done].has(other) and passes(restaurants, prepared, other))
+    }
+
+    invariant every other: Text {
+      outcome.holds(other) == (ids[..done].has(other) and not passes(restaurants, prepared, other))
+    }
+
+    invariant every other: Text {
+      live.row(other)
+        == if outcome.committed.has(other) { some(prepared.batch) } else { (old live).row(other) }
     }
 
     restaurant = restaurants.get(id) else panic("that's one of its keys")
