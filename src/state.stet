@@ -75,8 +75,41 @@ pub State is saved_state.Stored {
       restaurants.size() <= max_restaurants,
       message: "There can be at most 5,000 restaurants.",
     )
+
+    // Checking every menu would take a minute, so this is proved of each route and never run.
+    if not tx.skips_proof {
+      proved require if before.is_valid() { after.is_valid() }
+    }
   }
 }
+
+// What's always true of the saved data.
+spec fn State.is_valid(self) -> Bool { @has_sound_menus() and @has_sound_history() }
+
+// Each committed menu belongs to a restaurant, its catalog is still stored, and the two pass.
+spec fn State.has_sound_menus(self) -> Bool {
+  every id: Text {
+    if @live.row(id) is some(batch) { @is_due(id, batch) and @is_committed(batch) }
+  }
+}
+
+// Batches only build on committed ones, and a catalog is stored for each that's still open.
+spec fn State.has_sound_history(self) -> Bool {
+  (if @latest is some(id) { @is_committed(id) })
+    and (every id: Text {
+      if @batches.row(id)?.base is some(base) { @is_committed(base) }
+    })
+    and (every id: Text {
+      if @is_open(id) { @catalogs.row(id) is not none }
+    })
+    and every id: Text {
+      if @catalogs.row(id) is not none { @batches.row(id) is not none }
+    }
+}
+
+spec fn State.is_committed(self, id: Text) -> Bool { @batches.row(id)?.committed is not none }
+
+pub proof fn new_state_is_valid() { claim State {}.is_valid() }
 
 // The catalog that's stored for the batch passes with the restaurant's setup.
 spec fn State.passes_with(self, batch: Text, restaurant: Restaurant) -> Bool {
@@ -222,6 +255,7 @@ pub fn State.commit(edit self, tx: Tx, prepared: Rollout) -> Outcome {
   }
 
   claim identical(@restaurants, before.restaurants)
+  claim if succeeds and before.is_valid() { @is_valid() }
 
   stored = @open_catalog(prepared.batch)
   if stored != prepared.plan.catalog { panic("a batch's catalog never changes once it's checked") }
@@ -293,9 +327,23 @@ fn move_those_that_pass(
 }
 
 fn State.remove_unused_catalogs(edit self) {
+  claim identical(self, State { ..old self, catalogs: @catalogs })
+  claim @keeps_used_catalogs(old self)
+
   shown = Set.of(@live.all().values())
   for id in @catalogs.all().keys() {
+    invariant @keeps_used_catalogs(old self)
+
     batch = @batches.get(id) else panic("a catalog is removed with its batch")
     if @status(id, batch) is :stale | :superseded and not shown.has(id) { @catalogs.remove(id) }
+  }
+}
+
+spec fn State.keeps_used_catalogs(self, before: State) -> Bool {
+  every id: Text {
+    identical(@catalogs.row(id), before.catalogs.row(id))
+      or (@catalogs.row(id) is none
+        and not before.is_open(id)
+        and every restaurant: Text { before.live.row(restaurant) != id })
   }
 }
