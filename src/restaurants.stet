@@ -4,7 +4,6 @@ import json { Json }
 import server/http { Request, Response, SignedIn }
 import server/verbs { Verbs }
 import ./access { Manager }
-import ./menu { Menu }
 import ./names { Id, Name }
 import ./paging { Wanted }
 import ./problems { Problem }
@@ -49,17 +48,8 @@ fn show(_: SignedIn<Text>, request: Request, id: Id) -> RestaurantView {
   database.read(request, state => view(state, id, error.found(state.restaurants.get(id))))
 }
 
-data MenuView is Json { batch: Text, menu: Menu }
-
 fn show_menu(_: SignedIn<Text>, request: Request, id: Id) -> Response {
-  database.read(request, state => {
-    restaurant = error.found(state.restaurants.get(id))
-    batch = state.live.get(id) else fail error.not_found("It has no committed menu yet.")
-    plan = state.plan_of(batch)
-    shown = menu.inspect(plan, restaurant.setup.value).menu()
-      else panic("a restaurant's setup and its committed catalog always pass together")
-    http.json_of(200, MenuView { batch, menu: shown })
-  })
+  database.read(request, state => http.json_of(200, state.menu_of(id)))
 }
 
 // Both lists are required, so that leaving one out can't clear it by accident.

@@ -8,7 +8,7 @@ import ./catalog { Catalog }
 import ./changes { Change }
 import ./equal_catalogs
 import ./kiosk
-import ./menu
+import ./menu { Menu }
 import ./names { Id, Name }
 import ./plan { Plan }
 import ./problems { Problem }
@@ -144,7 +144,34 @@ pub fn State.remove_restaurant(edit self, id: Id) {
   @live.remove(id)
 }
 
-pub fn State.plan_of(self, batch: Str) -> Plan { Plan.of_saved(@catalog_of(batch)) }
+pub data Served is Json { batch: Text, menu: Menu }
+
+// Returns what a restaurant's kiosks show.
+pub fn State.menu_of(self, id: Id) -> Served {
+  claim succeeds == (@restaurants.row(id) is not none and @live.row(id) is not none)
+  claim if succeeds {
+    @live.row(id) == result.batch
+      and @catalogs.row(result.batch) is some(stored)
+      and @restaurants.row(id) is some(restaurant)
+      and result.menu.is_of(stored.value, restaurant.setup.value)
+      and result.menu.is_whole()
+  }
+
+  claim if @is_valid() { broken_menu never called and lost_catalog never called }
+
+  restaurant = error.found(@restaurants.get(id))
+  batch = @live.get(id) else fail error.not_found("It has no committed menu yet.")
+  plan = @plan_of(batch)
+  Served { batch, menu: menu.inspect(plan, restaurant.setup.value).menu() else broken_menu() }
+}
+
+fn broken_menu() -> never {
+  panic("a restaurant's setup and its committed catalog always pass together")
+}
+
+fn lost_catalog() -> never { panic("a catalog is kept for as long as it may be used") }
+
+fn State.plan_of(self, batch: Str) -> Plan { Plan.of_saved(@catalog_of(batch)) }
 
 // A stale batch was never committed, and now can't be, since that would undo the one that was.
 pub type Status = draft | stale | latest | superseded
@@ -173,7 +200,7 @@ pub fn State.open_catalog(self, id: Str) -> Frozen<Catalog> {
 }
 
 fn State.catalog_of(self, batch: Str) -> Frozen<Catalog> {
-  @catalogs.get(batch) else panic("a catalog is kept for as long as it may be used")
+  @catalogs.get(batch) else lost_catalog()
 }
 
 // Saves a draft, and returns its id. Fails with a Rejection if the changes can't be made.
