@@ -61,14 +61,17 @@ pub State is saved_state.Stored {
       if restaurants.has(id) { batch == latest } else { batch is none }
     })
 
-    tx.guard_rule("a restaurant only ever moves to the latest batch", moves_to_latest)
+    kept_moves_to_latest =
+      tx.keeps_rule("a restaurant only ever moves to the latest batch", moves_to_latest)
+    proved require kept_moves_to_latest
 
     is_editor = tx.role >= Role.editor.rank
     by_editor = batches.all_changes(before.batches, (_, _, _) => is_editor)
     tx.guard_rule("a viewer can't change a batch", by_editor)
 
     is_fixed = catalogs.all_changes(before.catalogs, (_, was, now) => was is none or now is none)
-    tx.guard_rule("a batch's catalog never changes", is_fixed)
+    kept_is_fixed = tx.keeps_rule("a batch's catalog never changes", is_fixed)
+    proved require kept_is_fixed
 
     tx.guard_rule(
       "there are at most 5,000 restaurants",
