@@ -19,6 +19,21 @@ pub type Inspection {
   claim @plan.is_offer(@setup, @offered)
   claim findings.is_explored(@plan.layout, @offered, @found.arrivals)
   claim (@found.count() == 0) == kiosk.passes(@plan.catalog.value, @setup)
+  claim every at in @found.dead_ends {
+    @plan.subjects.get(at) is some(subject)
+      and not kiosk.can_finish(@plan.catalog.value, @setup, subject)
+  }
+  claim every preset in @found.invalid_defaults {
+    @plan.subjects.get(preset.at) is some(:group(id))
+      and @plan.catalog.groups.get(id) is some(group)
+      and not kiosk.has_valid_defaults(@plan.catalog.value, @setup, group)
+  }
+  claim every listing in @found.wrong_prices {
+    @plan.layout.listings.has(listing)
+      and @offered.get(listing.at) == true
+      and listing.advertised_cents is some(cents)
+      and not findings.starts_at(@plan.layout.graph, @offered, listing, cents)
+  }
   claim @found.count() > 0 or is_sound(@plan, @offered)
   claim every at, best in @found.cheapest {
     orders.is_cheapest(@plan.layout.graph, @offered, at, best)

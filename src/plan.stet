@@ -240,6 +240,12 @@ pub fn Plan.offered(self, setup: Setup) -> List<Bool> {
 // Returns none if the catalog has no such item.
 pub fn Plan.screen_of(self, item: Id) -> Size? { @item_screens.get(item) }
 
+pub fn Plan.id_at(self, at: Size) -> Id {
+  match @subjects[at] {
+    :item(id) | :group(id) => id
+  }
+}
+
 pub fn Plan.item_at(self, at: Size) -> read Item {
   :item(id) = @subjects[at] else panic("only groups and the front page link to items")
   @catalog.items[id]

@@ -1,11 +1,15 @@
 // Explains what the check found, with the taps that show each problem.
 import json { Json }
-import ./catalog { Group }
+import ./agreement
+import ./catalog { Catalog }
 import ./findings { Listing, Preset }
+import ./kiosk { Subject }
 import ./menu { Inspection }
 import ./names { Id }
 import ./orders { Link, Order }
+import ./plan { Plan }
 import ./reach
+import ./setup { Setup }
 
 // A tap on an item. The first is on the front page, at level 0. Each later one is in a group of the
 // last item that was tapped one level up.
@@ -26,8 +30,56 @@ pub data WrongPrice { message: Text, taps: List<Tap>, advertised_cents: Int, che
 
 pub Problem is Json { tag = :member("kind") }
 
+// The problem is a real one. If it's with a group, a customer who makes its taps is shown that.
+spec fn is_real(source: Catalog, setup: Setup, problem: Problem) -> Bool {
+  match problem {
+    :dead_end(found) => open_group(source, setup, found.taps, found.group)
+      and not kiosk.can_finish(source, setup, :group(found.group))
+    :invalid_default(found) => open_group(source, setup, found.taps, found.group)
+      and source.groups.get(found.group) is some(group)
+      and not kiosk.has_valid_defaults(source, setup, group)
+    :wrong_price(found) => found.taps.first() is some(first)
+      and is_first_tap(source, setup, first)
+      and source.items.get(first.item)?.advertised_cents == found.advertised_cents
+      and kiosk.starts_at(source, setup, first.item, found.cheapest_cents)
+      and found.advertised_cents != found.cheapest_cents
+  }
+}
+
+spec fn open_group(source: Catalog, setup: Setup, taps: [Tap], group: Id) -> Bool {
+  taps.size > 0
+    and is_first_tap(source, setup, taps[0])
+    and (every i in 1..taps.size { is_next_tap(source, setup, taps[i - 1], taps[i]) })
+    and opens(source, taps[taps.size - 1].item, group)
+}
+
+spec fn is_first_tap(source: Catalog, setup: Setup, tap: Tap) -> Bool {
+  tap.level == 0
+    and tap.group is none
+    and kiosk.offers(source, setup, tap.item)
+    and source.items.get(tap.item)?.price_cents == tap.cents
+}
+
+spec fn is_next_tap(source: Catalog, setup: Setup, previous: Tap, tap: Tap) -> Bool {
+  tap.level == previous.level + 1
+    and kiosk.offers(source, setup, tap.item)
+    and tap.group is some(id)
+    and opens(source, previous.item, id)
+    and source.groups.get(id) is some(group)
+    and any option in group.options { option.item == tap.item and option.extra_cents == tap.cents }
+}
+
+spec fn opens(source: Catalog, id: Id, group: Id) -> Bool {
+  source.items.get(id) is some(item) and item.groups.has(group)
+}
+
 // Returns up to `limit` problems, after skipping `skip`. Dead ends come first, and prices last.
 pub fn list(inspection: Inspection, skip: Size, limit: Size) -> List<Problem> {
+  claim result.size == min(limit, max(inspection.found.count() - skip, 0))
+  claim every problem in result {
+    is_real(inspection.plan.catalog.value, inspection.setup, problem)
+  }
+
   found = inspection.found
   first_default = found.dead_ends.size
   first_price = first_default + found.invalid_defaults.size
@@ -50,14 +102,21 @@ pub fn list(inspection: Inspection, skip: Size, limit: Size) -> List<Problem> {
 }
 
 fn dead_end(inspection: Inspection, at: Size) -> Problem {
+  proved require inspection.found.dead_ends.has(at)
+  claim is_real(inspection.plan.catalog.value, inspection.setup, result)
+
   group = inspection.plan.group_at(at)
   unavailable = group.options.filter_map(option => why_not(inspection, option.item))
   left = group.options.size - unavailable.size
   message = "{group.name} needs {group.min.with_noun("choice", "choices")}, and offers {left}."
-  :dead_end(GroupProblem { message, taps: taps_to(inspection, at), group: group.id, unavailable })
+  taps = taps_to(inspection, at)
+  :dead_end(GroupProblem { message, taps, group: inspection.plan.id_at(at), unavailable })
 }
 
 fn invalid_default(inspection: Inspection, preset: Preset) -> Problem {
+  proved require inspection.found.invalid_defaults.has(preset)
+  claim is_real(inspection.plan.catalog.value, inspection.setup, result)
+
   group = inspection.plan.group_at(preset.at)
   var unavailable = List<Unavailable>()
   for position, item in group.defaults {
@@ -76,15 +135,31 @@ fn invalid_default(inspection: Inspection, preset: Preset) -> Problem {
   }
 
   taps = taps_to(inspection, preset.at)
-  :invalid_default(GroupProblem { message, taps, group: group.id, unavailable })
+  :invalid_default(GroupProblem {
+    message,
+    taps,
+    group: inspection.plan.id_at(preset.at),
+    unavailable,
+  })
 }
 
 fn wrong_price(inspection: Inspection, listing: Listing) -> Problem {
+  proved require inspection.found.wrong_prices.has(listing)
+  claim is_real(inspection.plan.catalog.value, inspection.setup, result)
+
   advertised_cents = listing.advertised_cents else panic("only an advertised price can be wrong")
   best = inspection.found.cheapest[listing.at] else panic("it was compared with the cheapest")
   cheapest_cents = listing.price_cents + best.cents
 
   var taps: List<Tap> = [front_page_tap(inspection, listing.at)]
+  proof agreement.same_start(
+    inspection.plan,
+    inspection.setup,
+    inspection.offered,
+    listing,
+    taps[0].item,
+    cheapest_cents,
+  )
   add_taps(inspection, listing.at, best.order.value, 1, edit taps)
   message =
     "{taps[0].name} is advertised at {advertised_cents} cents, and starts at {cheapest_cents}."
@@ -105,12 +180,40 @@ fn why_not(inspection: Inspection, item: Id) -> Unavailable? {
 
 // A path alternates between items and groups, and this one ends at a group.
 fn taps_to(inspection: Inspection, group_at: Size) -> List<Tap> {
+  spec source = inspection.plan.catalog.value
+  spec subjects = inspection.plan.subjects
+  claim if subjects.get(group_at) is some(:group(id)) {
+    open_group(source, inspection.setup, result, id)
+  }
+
   path = reach.path_to(inspection.found.arrivals, group_at)
   var taps: List<Tap> = [front_page_tap(inspection, path[0])]
-  for step in 2..path.size by 2 {
+  prove every at in path { inspection.offered.get(at) == true }
+  prove every i in 1..path.size {
+    reach.links_to(inspection.plan.layout.graph, path[i - 1], path[i])
+  }
+
+  for depth in 1..path.size.ceil_div(2) {
+    invariant taps.size == depth and is_first_tap(source, inspection.setup, taps[0])
+    invariant every i in 1..taps.size {
+      is_next_tap(source, inspection.setup, taps[i - 1], taps[i])
+    }
+
+    invariant taps[depth - 1].level == depth - 1
+      and subjects.get(path[2 * depth - 2]) == Subject.item(taps[depth - 1].item)
+
+    step = 2 * depth
+    proof item_links_to_group(inspection.plan, taps[depth - 1].item, path[step - 2], path[step - 1])
     links = inspection.plan.layout.graph.screens[path[step - 1]].links
     link = links.first_where(it => it.to == path[step]) else panic("a path follows links")
-    taps.push(option_tap(inspection, inspection.plan.group_at(path[step - 1]), link, taps.size))
+    proof group_links_to_option(inspection.plan, path[step - 1], link)
+    taps.push(option_tap(inspection, path[step - 1], link, depth))
+  }
+
+  prove if path.size % 2 == 0 {
+    subjects.get(group_at) is some(:group(id)) and opens(source, taps[taps.size - 1].item, id)
+  } by {
+    item_links_to_group(inspection.plan, taps[taps.size - 1].item, path[path.size - 2], group_at)
   }
 
   taps
@@ -118,12 +221,14 @@ fn taps_to(inspection: Inspection, group_at: Size) -> List<Tap> {
 
 // Adds a tap for each option in an order of the item at `at`.
 fn add_taps(inspection: Inspection, at: Size, order: Order, level: Int, edit taps: List<Tap>) {
+  claim (old taps).is_prefix_of(taps)
+
   screens = inspection.plan.layout.graph.screens
   for position, to_group in screens[at].links {
     in_group = order.picks[position] else panic("a complete order fills all of an item's groups")
     for option, link in screens[to_group.to].links {
       inner = in_group.picks[option] else continue
-      taps.push(option_tap(inspection, inspection.plan.group_at(to_group.to), link, level))
+      taps.push(option_tap(inspection, to_group.to, link, level))
       add_taps(inspection, link.to, inner.value, level + 1, edit taps)
     }
   }
@@ -132,10 +237,25 @@ fn add_taps(inspection: Inspection, at: Size, order: Order, level: Int, edit tap
 fn front_page_tap(inspection: Inspection, at: Size) -> Tap {
   item = inspection.plan.item_at(at)
   cents = item.price_cents else panic("an item on the front page has a price")
-  Tap { level: 0, group: none, item: item.id, name: item.name, cents }
+  Tap { level: 0, group: none, item: inspection.plan.id_at(at), name: item.name, cents }
 }
 
-fn option_tap(inspection: Inspection, group: Group, link: Link, level: Int) -> Tap {
-  item = inspection.plan.item_at(link.to)
-  Tap { level, group: group.id, item: item.id, name: item.name, cents: link.cents }
+fn option_tap(inspection: Inspection, group_at: Size, link: Link, level: Int) -> Tap {
+  plan = inspection.plan
+  name = plan.item_at(link.to).name
+  Tap { level, group: plan.id_at(group_at), item: plan.id_at(link.to), name, cents: link.cents }
+}
+
+proof fn item_links_to_group(plan: Plan, item: Id, from: Int, to: Int) {
+  require plan.subjects.get(from) == Subject.item(item), reach.links_to(plan.layout.graph, from, to)
+  claim plan.subjects.get(to) is some(:group(id)) and opens(plan.catalog.value, item, id)
+}
+
+proof fn group_links_to_option(plan: Plan, from: Int, link: Link) {
+  require plan.subjects.get(from) is some(:group(_)),
+    plan.layout.graph.screens[from].links.has(link)
+  claim plan.subjects.get(from) is some(:group(id))
+    and plan.subjects.get(link.to) is some(:item(item))
+    and plan.catalog.groups.get(id) is some(group)
+    and any option in group.options { option.item == item and option.extra_cents == link.cents }
 }

@@ -82,57 +82,57 @@ test "problems of each kind are listed together, a page at a time" {
 }
 
 // Returns what the taps cost. Each has to be a tap that the model's kiosk would take.
-fn replay(kiosk: Kiosk, taps: [Tap]) -> Int {
-  first = kiosk.catalog.items[taps[0].item]
-  expect kiosk.has(first.id) and first.price_cents == taps[0].cents and taps[0].level == 0
+fn replay(plain: Kiosk, taps: [Tap]) -> Int {
+  first = plain.catalog.items[taps[0].item]
+  expect plain.has(first.id) and first.price_cents == taps[0].cents and taps[0].level == 0
 
   var open: List<Id> = [first.id]
   for tap in taps[1..] {
     open.truncate(Size(tap.level))
-    group = kiosk.catalog.groups[tap.group else panic("it's in a group")]
-    expect kiosk.catalog.items[open[tap.level - 1]].groups.has(group.id)
-    expect kiosk.options(group).has(Option { item: tap.item, extra_cents: Cents(tap.cents) })
+    group = plain.catalog.groups[tap.group else panic("it's in a group")]
+    expect plain.catalog.items[open[tap.level - 1]].groups.has(group.id)
+    expect plain.options(group).has(Option { item: tap.item, extra_cents: Cents(tap.cents) })
     open.push(tap.item)
   }
 
   taps.sum(tap => tap.cents)
 }
 
-fn opens(kiosk: Kiosk, problem: GroupProblem) -> Bool {
-  _ = replay(kiosk, problem.taps)
-  kiosk.catalog.items[problem.taps[problem.taps.size - 1].item].groups.has(problem.group)
+fn opens(plain: Kiosk, problem: GroupProblem) -> Bool {
+  _ = replay(plain, problem.taps)
+  plain.catalog.items[problem.taps[problem.taps.size - 1].item].groups.has(problem.group)
 }
 
 // Returns the kinds of problem that the kiosk had.
-fn compare_with_model(kiosk: Kiosk) -> List<Text> {
-  plan = Plan.of(Frozen.of(kiosk.catalog))
-  inspection = menu.inspect(plan, kiosk.setup)
+fn compare_with_model(plain: Kiosk) -> List<Text> {
+  plan = Plan.of(Frozen.of(plain.catalog))
+  inspection = menu.inspect(plan, plain.setup)
   var named = List<Text>()
   for problem in list(inspection, 0, 1_000) {
     match problem {
       :dead_end(found) => {
-        expect opens(kiosk, found)
+        expect opens(plain, found)
         named.push("dead_end {found.group}")
       }
       :invalid_default(found) => {
-        expect opens(kiosk, found)
+        expect opens(plain, found)
         named.push("invalid_default {found.group}")
       }
       :wrong_price(found) => {
-        expect replay(kiosk, found.taps) == found.cheapest_cents
-        expect kiosk.totals(found.taps[0].item).min() == found.cheapest_cents - found.taps[0].cents
+        expect replay(plain, found.taps) == found.cheapest_cents
+        expect plain.totals(found.taps[0].item).min() == found.cheapest_cents - found.taps[0].cents
         named.push("wrong_price {found.taps[0].item}")
       }
     }
   }
 
-  expect named.sorted() == kiosk.problems()
+  expect named.sorted() == plain.problems()
   shown = inspection.menu()
   expect (shown is none) == not named.is_empty()
   if shown is some(passed) {
-    expect passed.listed.map(it => (it.item, it.starting_cents)) == kiosk.starting_prices()
-    expect passed.groups.map(it => it.id).sorted() == kiosk.open_groups()
-    expect passed.groups.all(it => it.options == kiosk.options(kiosk.catalog.groups[it.id]))
+    expect passed.listed.map(it => (it.item, it.starting_cents)) == plain.starting_prices()
+    expect passed.groups.map(it => it.id).sorted() == plain.open_groups()
+    expect passed.groups.all(it => it.options == plain.options(plain.catalog.groups[it.id]))
   }
 
   named.map(name => name.cut(' ').0)

@@ -1,7 +1,7 @@
 // Which screens a customer can get to, and by which taps.
 import ./orders { Graph }
 
-spec fn links_to(graph: Graph, from: Int, to: Int) -> Bool {
+pub spec fn links_to(graph: Graph, from: Int, to: Int) -> Bool {
   0 <= from < graph.screens.size and any link in graph.screens[from].links { link.to == to }
 }
 
@@ -95,8 +95,19 @@ pub fn explore(graph: Graph, offered: [Bool], starts: [Size]) -> List<Arrival?> 
 
 // Returns the screens that lead from a start to `to`, including both.
 pub fn path_to(arrivals: [Arrival?], to: Size) -> List<Size> {
+  claim result.size > 0 and result[result.size - 1] == to
+  claim arrivals.get(result[0]) is some(some(first)) and first.via is none
+  claim every i in 1..result.size {
+    arrivals.get(result[i]) is some(some(next)) and next.via == result[i - 1]
+  }
+
   var path: List<Size> = [to], at = to
   while (arrivals[at] else panic("only a screen that's reached has a path")).via is some(from) {
+    invariant path.size > 0 and path[0] == to and path[path.size - 1] == at
+    invariant every i in 1..path.size {
+      arrivals.get(path[i - 1]) is some(some(next)) and next.via == path[i]
+    }
+
     path.push(from)
     at = from
   }
