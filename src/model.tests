@@ -1,7 +1,8 @@
 // A slow and obvious kiosk, written from the spec's words. It goes by names and tries every order,
-// and shares nothing with the real check but its inputs' types.
+// and shares nothing with the real check but its inputs' and its menu's types.
 import random
 import ./catalog { Catalog, Cents, Group, Item, Maximum, Minimum, Option }
+import ./menu { Listed, Menu, ShownItem }
 import ./names { Id }
 import ./setup { Setup }
 
@@ -64,6 +65,43 @@ pub fn Kiosk.starting_prices(self) -> List<(Id, Int)> {
   @front_page().filter_map(item => (item.id, (try item.price_cents) + (try @totals(item.id).min())))
 }
 
+// The fewest taps after which the group is on the screen.
+pub fn Kiosk.distance(self, group: Id) -> Int? {
+  var items = @front_page().map(item => item.id), taps = 1
+  while not items.is_empty() {
+    opened = items.flat_map(id => @catalog.items[id].groups)
+    if opened.has(group) { return taps }
+    items = opened.flat_map(id => @options(@catalog.groups[id]).map(option => option.item))
+    taps += 1
+  }
+
+  none
+}
+
+fn Kiosk.menu(self) -> Menu {
+  listed = @starting_prices().map(((item, starting_cents)) => {
+    Listed { item, price_cents: @catalog.items[item].price_cents else 0, starting_cents }
+  })
+
+  groups = @open_groups()
+    .map(id => Group { ..@catalog.groups[id], options: @options(@catalog.groups[id]) })
+  items = @catalog.items.values()
+    .filter(item => {
+      listed.any(entry => entry.item == item.id)
+        or groups.any(group => group.options.any(option => option.item == item.id))
+    })
+    .map(item => ShownItem { id: item.id, name: item.name, groups: item.groups })
+
+  Menu { listed, items: items.sorted_by(item => item.id), groups }
+}
+
+// Only the front page has an order.
+pub fn Kiosk.expect_menu(self, shown: Menu) {
+  items = shown.items.sorted_by(item => item.id)
+  groups = shown.groups.sorted_by(group => group.id)
+  expect Menu { listed: shown.listed, items, groups } == @menu()
+}
+
 pub fn Kiosk.problems(self) -> List<Text> {
   var found = List<Text>()
   for id in @open_groups() {
@@ -105,7 +143,7 @@ pub fn random_kiosk(seed: u64) -> Kiosk {
     min = Minimum(rng.below(1 + items.size))
     group = Group {
       id: "g{number}",
-      name: "G",
+      name: "G{number}",
       min,
       max: Maximum(max(1, min + rng.below(2))),
       options,
@@ -116,7 +154,7 @@ pub fn random_kiosk(seed: u64) -> Kiosk {
     is_listed = rng.below(2) == 0
     item = Item {
       id: "i{number}",
-      name: "I",
+      name: "I{number}",
       price_cents: if is_listed { some(Cents(rng.below(2))) } else { none },
       advertised_cents: if is_listed and rng.below(4) == 0 {
         some(Cents(rng.below(3)))

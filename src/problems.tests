@@ -1,4 +1,4 @@
-import ./catalog { Cents, Option }
+import ./catalog { Cents, Group, Option }
 import ./model { Kiosk }
 import ./plan { Plan }
 import ./samples { catalog_after }
@@ -95,12 +95,49 @@ fn replay(plain: Kiosk, taps: [Tap]) -> Int {
     open.push(tap.item)
   }
 
+  expect taps.all(tap => tap.name == plain.catalog.items[tap.item].name)
   taps.sum(tap => tap.cents)
 }
 
-fn opens(plain: Kiosk, problem: GroupProblem) -> Bool {
+// Each item that's tapped gets enough and not too many in each of its groups, and none twice.
+fn is_whole_order(plain: Kiosk, taps: [Tap]) -> Bool {
+  for at, tap in taps {
+    later = taps[at + 1..]
+    inside = later[..later.find_where(it => it.level <= tap.level) else later.size]
+    for id in plain.catalog.items[tap.item].groups {
+      group = plain.catalog.groups[id]
+      picked = inside.filter(it => it.level == tap.level + 1 and it.group == id).map(it => it.item)
+      if not group.min <= picked.size <= group.max or Set.of(picked).size < picked.size {
+        return false
+      }
+    }
+  }
+
+  true
+}
+
+// Which of these items the group doesn't offer, and why.
+fn reasons(plain: Kiosk, group: Group, items: [Id]) -> List<Unavailable> {
+  items.filter_map(item => {
+    found = plain.catalog.items.get(item) else return Unavailable { item, why: :removed }
+    equipment = found.requires.filter(needed => not plain.setup.equipment.has(needed))
+    if not group.options.any(option => option.item == item) {
+      some(Unavailable { item, why: :not_an_option })
+    } else if not equipment.is_empty() {
+      some(Unavailable { item, why: :no_equipment, equipment })
+    } else if plain.setup.excluded.has(item) {
+      some(Unavailable { item, why: :excluded })
+    } else {
+      none
+    }
+  })
+}
+
+fn expect_explained(plain: Kiosk, problem: GroupProblem, items: [Id]) {
   _ = replay(plain, problem.taps)
-  plain.catalog.items[problem.taps[problem.taps.size - 1].item].groups.has(problem.group)
+  expect plain.catalog.items[problem.taps[problem.taps.size - 1].item].groups.has(problem.group)
+  expect problem.taps.size == plain.distance(problem.group)
+  expect problem.unavailable == reasons(plain, plain.catalog.groups[problem.group], items)
 }
 
 // Returns the kinds of problem that the kiosk had.
@@ -111,15 +148,16 @@ fn compare_with_model(plain: Kiosk) -> List<Text> {
   for problem in list(inspection, 0, 1_000) {
     match problem {
       :dead_end(found) => {
-        expect opens(plain, found)
+        expect_explained(plain, found, plain.catalog.groups[found.group].options.map(it => it.item))
         named.push("dead_end {found.group}")
       }
       :invalid_default(found) => {
-        expect opens(plain, found)
+        expect_explained(plain, found, plain.catalog.groups[found.group].defaults)
         named.push("invalid_default {found.group}")
       }
       :wrong_price(found) => {
         expect replay(plain, found.taps) == found.cheapest_cents
+        expect is_whole_order(plain, found.taps)
         expect plain.totals(found.taps[0].item).min() == found.cheapest_cents - found.taps[0].cents
         named.push("wrong_price {found.taps[0].item}")
       }
@@ -129,12 +167,7 @@ fn compare_with_model(plain: Kiosk) -> List<Text> {
   expect named.sorted() == plain.problems()
   shown = inspection.menu()
   expect (shown is none) == not named.is_empty()
-  if shown is some(passed) {
-    expect passed.listed.map(it => (it.item, it.starting_cents)) == plain.starting_prices()
-    expect passed.groups.map(it => it.id).sorted() == plain.open_groups()
-    expect passed.groups.all(it => it.options == plain.options(plain.catalog.groups[it.id]))
-  }
-
+  if shown is some(passed) { plain.expect_menu(passed) }
   named.map(name => name.cut(' ').0)
 }
 
