@@ -1,3 +1,6 @@
+import random
+import ./model
+import ./plan { Plan }
 import ./samples { catalog_after }
 
 fn prices_after(change: Str) -> (Int?, Int?) {
@@ -53,4 +56,37 @@ test "a change that contradicts itself isn't read" {
 test "a new price doesn't put a sauce on the front page" {
   change = `{"op":"set_price","id":"bbq","price_cents":45}`
   expect catalog_after([change]) fails Rejection.not_listed("bbq")
+}
+
+// Returns how each of a run of batches ended. Each builds on the last that was accepted.
+fn compare_with_model(seed: u64) -> List<Text> {
+  var rng = random.new(seed), base = model.random_kiosk(seed).catalog, endings = List<Text>()
+  for _ in 0..10 {
+    batch = model.random_batch(edit rng, is_whole: rng.below(8) == 0)
+    expected = model.catalog_after(base, batch)
+    plan = Plan.of(Frozen.of(apply(base, batch))) catch Rejection(why) {
+      expect expected is none
+      endings.push("{why}".cut('(').0)
+      continue
+    }
+
+    expect expected == plan.catalog.value
+    base = plan.catalog.value
+    endings.push("accepted")
+  }
+
+  endings
+}
+
+test "batches do to a catalog what they'd do to plain lists" (seed: u64) {
+  _ = compare_with_model(seed)
+}
+
+test "the model's batches are accepted, and refused in each way" {
+  var seen = Map<Text, Int>()
+  for seed in 0..300 {
+    for ending in compare_with_model(u64(seed)) { seen.increment(ending) }
+  }
+
+  expect seen.size == 5 and seen.all((_, count) => count >= 30)
 }

@@ -2,6 +2,7 @@
 // and shares nothing with the real check but its inputs' and its menu's types.
 import random
 import ./catalog { Catalog, Cents, Group, Item, Maximum, Minimum, Option }
+import ./changes { Change, NewPrice, Target }
 import ./menu { Listed, Menu, ShownItem }
 import ./names { Id }
 import ./setup { Setup }
@@ -122,6 +123,62 @@ pub fn Kiosk.problems(self) -> List<Text> {
   found.sorted()
 }
 
+// Returns none if the batch should be refused. Each change makes new lists from the old ones.
+pub fn catalog_after(base: Catalog, batch: [Change]) -> Catalog? {
+  var items = base.items.values(), groups = base.groups.values(), sent_groups = List<Id>()
+  for change in batch {
+    match change {
+      :put_item(item) => items = items.filter(it => it.id != item.id) + [item]
+      :put_group(group) => {
+        groups = groups.filter(it => it.id != group.id) + [group]
+        sent_groups.push(group.id)
+      }
+      :set_price(new) => {
+        if not items.any(it => it.id == new.id and it.price_cents is not none) { return none }
+        items = items.map(it => if it.id == new.id { repriced(it, new) } else { it })
+      }
+      :remove_item(Target { id }) => {
+        if not items.any(it => it.id == id) { return none }
+        items = items.filter(it => it.id != id)
+      }
+      :remove_group(Target { id }) => {
+        if not groups.any(it => it.id == id) { return none }
+        groups = groups.filter(it => it.id != id)
+      }
+    }
+  }
+
+  after = Catalog {
+    items: Map.of(items, it => (it.id, it)),
+    groups: Map.of(groups, it => (it.id, it)),
+  }
+
+  has_groups = items.all(item => item.groups.all(id => after.groups.has(id)))
+  has_options = groups.all(group => {
+    not sent_groups.has(group.id) or group.options.all(option => after.items.has(option.item))
+  })
+
+  if has_groups and has_options and not has_loop(after) { after } else { none }
+}
+
+fn repriced(item: Item, new: NewPrice) -> Item {
+  match new.advertised_cents {
+    none => Item { ..item, price_cents: new.price_cents }
+    some(advertised_cents) => Item { ..item, price_cents: new.price_cents, advertised_cents }
+  }
+}
+
+// Without a loop, a customer can't go down more levels than there are items.
+fn has_loop(whole: Catalog) -> Bool {
+  var level = whole.items.values()
+  for _ in 0..whole.items.size {
+    options = level.flat_map(item => item.groups).flat_map(id => whole.groups[id].options)
+    level = whole.items.values().filter(item => options.any(option => option.item == item.id))
+  }
+
+  not level.is_empty()
+}
+
 // Each of the ids below `count` is included with a chance of one in `odds`.
 fn some_ids(edit rng: random.Rng, prefix: Str, count: Int, odds: Int) -> List<Id> {
   var ids = List<Id>()
@@ -174,4 +231,37 @@ pub fn random_kiosk(seed: u64) -> Kiosk {
   }
 
   Kiosk { catalog: built, setup }
+}
+
+// The changes that build a random catalog, or else a few to one that may already be there.
+pub fn random_batch(edit rng: random.Rng, is_whole: Bool) -> List<Change> {
+  other = random_kiosk(u64(rng.below(1 << 30))).catalog
+  if not is_whole {
+    return List.filled_by(1 + rng.below(3), _ => random_change(edit rng, other))
+  }
+
+  var batch = other.items.values().map(item => Change.put_item(item))
+  batch.append(other.groups.values().map(group => Change.put_group(group)))
+  rng.shuffle(edit batch)
+  batch
+}
+
+fn random_change(edit rng: random.Rng, other: Catalog) -> Change {
+  item = rng.choice(other.items.values()) else Item { id: "i0", name: "I0" }
+  group = other.groups["g{rng.below(8)}"]
+  advertised_cents: Cents?? = match rng.below(3) {
+    0 => none
+    1 => some(none)
+    else => some(some(Cents(rng.below(3))))
+  }
+
+  match rng.below(10) {
+    0 | 1 => :put_item(item)
+    2 => :put_item(Item { ..item, groups: [group.id] })  // This may make a loop.
+    3 | 4 => :put_group(group)
+    5 | 6 =>
+      :set_price(NewPrice { id: item.id, price_cents: Cents(rng.below(3)), advertised_cents })
+    7 | 8 => :remove_item(Target { id: item.id })
+    else => :remove_group(Target { id: group.id })
+  }
 }
