@@ -1,9 +1,13 @@
 // These tests run the real server on a simulated network, disk and clock.
 import json
+import random
 import tasks
 import server/access_test { Customer }
 import server/request_search
-import server/scenarios { Reply, TestClient, anonymous, as_user, kill, start }
+import server/scenarios { Reply, TestClient, anonymous, as_user, kill, power_loss, start }
+import ./catalog { Group, Item }
+import ./chain { Action, Answer, Chain, restaurant_ids }
+import ./menu { Menu }
 import ./samples { opening_changes }
 
 fn with_server(scenario: fn()) {
@@ -295,6 +299,98 @@ test "whatever fails, a commit lands whole or not at all" with scenarios {
     }
 
     expect commit(owner, batch).json_at("committed") == `["airport","main"]`
+  })
+}
+
+// `paths` has the path of each batch that has been accepted.
+fn send(client: TestClient, action: Action, paths: [Text]) -> Reply {
+  match action {
+    :upload(batch) => try_upload(client, json.encode(batch))
+    :discard(at) => client.delete(paths[at])
+    :commit(at) => commit(client, paths[at])
+    :set_up(id, setup) => {
+      details = json.object()
+        .put("name", id)
+        .put("equipment", setup.equipment)
+        .put("excluded", setup.excluded)
+      client.put("/restaurants/{id}", details.finish())
+    }
+    :close(id) => client.delete("/restaurants/{id}")
+  }
+}
+
+fn expect_answer(reply: Reply, answer: Answer) {
+  expect reply.status() == answer.status
+  if answer.error is some(code) { expect reply.text_at("error") == code }
+  if answer.counts.is_empty() { return }
+
+  committed = answer.counts.filter(((_, count)) => count == 0).map(((id, _)) => id)
+  held = answer.counts
+    .filter(((_, count)) => count > 0)
+    .map(((restaurant, problem_count)) => state.Held { restaurant, problem_count })
+  expect reply.body == json.encode(state.Outcome { committed: committed.map(id => "{id}"), held })
+}
+
+fn expect_restaurants(client: TestClient, plain: Chain, paths: [Text]) {
+  expect client.get("/restaurants").int_at("restaurants.size") == plain.restaurants.size
+  for id in restaurant_ids {
+    served = client.get("/restaurants/{id}/menu")
+    if plain.restaurants.get(id) is some(restaurant) and restaurant.batch is some(at) {
+      expect "/batches/{served.text_at("batch")}" == paths[at]
+      restaurant.kiosk.expect_menu(json.decode_strict<Menu>(served.json_at("menu")))
+    } else {
+      expect served.status() == 404
+    }
+  }
+}
+
+fn expect_batch(client: TestClient, plain: Chain, at: Size, path: Str) {
+  batch = plain.batches[at]
+  (shown, whole, report) =
+    (client.get(path), client.get("{path}/catalog"), client.get("{path}/report"))
+  if batch.status == "discarded" {
+    expect [shown, whole, report].all(reply => reply.status() == 404)
+    return
+  }
+
+  expect shown.text_at("status") == batch.status
+  if batch.status is "stale" | "superseded" {
+    expect whole.status() == 409 and report.status() == 409
+    return
+  }
+
+  expect json.decode<List<Item>>(whole.json_at("items"))
+    == batch.catalog.items.values().sorted_by(it => it.id)
+  expect json.decode<List<Group>>(whole.json_at("groups"))
+    == batch.catalog.groups.values().sorted_by(it => it.id)
+  expect report.int_at("restaurants.size") == plain.restaurants.size
+  for row, (id, count) in plain.counts(at) {
+    expect report.text_at("restaurants.{row}.restaurant") == id
+    expect report.int_at("restaurants.{row}.problem_count") == count
+    expect report.json_at("restaurants.{row}.passes") == "{count == 0}"
+  }
+}
+
+test "the server agrees with a plain chain, through any history" (seed: u64) with scenarios {
+  set_time_limit(5m)
+  with_server(() => {
+    owner = log_in("olga")
+    var rng = random.new(seed), plain = Chain {}, paths = List<Text>()
+    for step in 1..=60 {
+      action = plain.random_action(edit rng)
+      reply = send(owner, action, paths)
+      expect_answer(reply, plain.act(action))
+      if plain.batches.size > paths.size { paths.push("/batches/{reply.text_at("id")}") }
+      if rng.below(30) == 0 {
+        power_loss()
+        start([])
+      }
+
+      expect_restaurants(owner, plain, paths)
+      if step % 20 == 0 {
+        for at, path in paths { expect_batch(owner, plain, at, path) }
+      }
+    }
   })
 }
 

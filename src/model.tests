@@ -225,12 +225,11 @@ pub fn random_kiosk(seed: u64) -> Kiosk {
     if rng.below(12) > 0 { built.items[item.id] = item }
   }
 
-  setup = Setup {
-    equipment: some_ids(edit rng, "e", 2, 2),
-    excluded: some_ids(edit rng, "i", 8, 12),
-  }
+  Kiosk { catalog: built, setup: random_setup(edit rng) }
+}
 
-  Kiosk { catalog: built, setup }
+pub fn random_setup(edit rng: random.Rng) -> Setup {
+  Setup { equipment: some_ids(edit rng, "e", 2, 2), excluded: some_ids(edit rng, "i", 8, 12) }
 }
 
 // The changes that build a random catalog, or else a few to one that may already be there.

@@ -1,0 +1,132 @@
+// A whole chain of plain kiosks, written from NOTES.md. It keeps every catalog, gives each
+// restaurant its own copy, and changes a batch's status when something happens to it.
+import random
+import ./catalog { Catalog }
+import ./changes { Change }
+import ./model { Kiosk }
+import ./names { Id }
+import ./setup { Setup }
+
+pub const restaurant_ids: List<Id> = ["airport", "main", "mall"]
+
+// A batch is named by its position among those that were accepted.
+pub type Action =
+  | upload(List<Change>)
+  | discard(Size)
+  | commit(Size)
+  | set_up(Id, Setup)
+  | close(Id)
+
+pub data PlainBatch { status: Text, catalog: Catalog }
+pub data PlainRestaurant { kiosk: Kiosk, batch: Size? }
+pub data Chain { batches: List<PlainBatch> = [], restaurants: Map<Id, PlainRestaurant> = Map() }
+
+// What the server should reply. For a commit, that includes each restaurant's count of problems.
+pub data Answer { status: Int, error: Text? = none, counts: List<(Id, Int)> = [] }
+
+pub fn Chain.act(edit self, action: Action) -> Answer {
+  match action {
+    :upload(batch) => {
+      base = @batches.first_where(it => it.status == "latest")?.catalog else Catalog {}
+      after = model.catalog_after(base, batch)
+        else return Answer { status: 422, error: "bad_batch" }
+      @batches.push(PlainBatch { status: "draft", catalog: after })
+      Answer { status: 201 }
+    }
+    :discard(at) => match @batches[at].status {
+      "discarded" => Answer { status: 404 }
+      "latest" | "superseded" => Answer { status: 409, error: "committed" }
+      else => {
+        @batches[at].status = "discarded"
+        Answer { status: 204 }
+      }
+    }
+    :commit(at) => @commit(at)
+    :set_up(id, setup) => {
+      if edit @restaurants.get(id) is some(known) {
+        changed = Kiosk { catalog: known.kiosk.catalog, setup }
+        if not changed.problems().is_empty() {
+          return Answer { status: 409, error: "would_break_menu" }
+        }
+
+        known.kiosk = changed
+        return Answer { status: 200 }
+      }
+
+      @restaurants[id] = PlainRestaurant {
+        kiosk: Kiosk { catalog: Catalog {}, setup },
+        batch: none,
+      }
+
+      Answer { status: 201 }
+    }
+    :close(id) => Answer { status: if @restaurants.swap_remove(id) is none { 404 } else { 204 } }
+  }
+}
+
+// How many problems each restaurant would have with a batch.
+pub fn Chain.counts(self, at: Size) -> List<(Id, Int)> {
+  restaurant_ids.filter_map(id => {
+    setup = (try @restaurants.get(id)).kiosk.setup
+    (id, Kiosk { catalog: @batches[at].catalog, setup }.problems().size)
+  })
+}
+
+fn Chain.commit(edit self, at: Size) -> Answer {
+  status = @batches[at].status
+  if status == "discarded" { return Answer { status: 404 } }
+  if status is "stale" | "superseded" { return Answer { status: 409, error: "out_of_date" } }
+  counts = @counts(at)
+  if counts.all(((_, count)) => count > 0) { return Answer { status: 409, error: "none_pass" } }
+
+  for (id, count) in counts {
+    if count > 0 { continue }
+    @restaurants[id].kiosk.catalog = @batches[at].catalog
+    @restaurants[id].batch = at
+  }
+
+  if status == "draft" {
+    for edit batch in @batches {
+      if batch.status == "latest" { batch.status = "superseded" }
+      if batch.status == "draft" { batch.status = "stale" }
+    }
+
+    @batches[at].status = "latest"
+  }
+
+  Answer { status: 200, counts }
+}
+
+// Most actions on a batch are on a recent one, since the older ones are soon out of date.
+pub fn Chain.random_action(self, edit rng: random.Rng) -> Action {
+  id = restaurant_ids[rng.below(restaurant_ids.size)]
+  kind = rng.below(20)
+  if kind == 0 { return :close(id) }
+  if kind < 7 or @restaurants.size < 2 { return :set_up(id, model.random_setup(edit rng)) }
+  if kind < 13 or @batches.is_empty() {
+    is_first = not @batches.any(it => it.status == "latest")
+    return :upload(model.random_batch(edit rng, is_whole: is_first or rng.below(4) == 0))
+  }
+
+  at = Size(if rng.below(3) == 0 { rng.below(@batches.size) } else { @batches.size - 1 })
+  if kind == 13 { :discard(at) } else { :commit(at) }
+}
+
+fn Chain.has_old_menu(self) -> Bool {
+  @restaurants.any((_, it) => it.batch is some(at) and @batches[at].status == "superseded")
+}
+
+test "drawn histories have each kind of answer, and leave restaurants on old menus" {
+  var seen = Map<Text, Int>()
+  for seed in 0..100 {
+    var rng = random.new(u64(seed)), chain = Chain {}
+    for _ in 0..60 {
+      answer = chain.act(chain.random_action(edit rng))
+      if answer.error is some(code) { seen.increment(code) }
+      if answer.counts.any(((_, count)) => count > 0) { seen.increment("held") }
+      if not answer.counts.is_empty() and chain.has_old_menu() { seen.increment("behind") }
+    }
+  }
+
+  expect seen.size == 7 and seen.all((_, count) => count >= 20)
+}
