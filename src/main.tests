@@ -9,6 +9,7 @@ import ./catalog { Group, Item }
 import ./chain { Action, Answer, Chain, restaurant_ids }
 import ./menu { Menu }
 import ./samples { opening_changes }
+import ./setup { Setup }
 
 fn with_server(scenario: fn()) {
   scenarios.run(main, settings: ["OWNER_NAME=olga", "OWNER_PASSWORD=olga password"], scenario)
@@ -319,16 +320,23 @@ fn send(client: TestClient, action: Action, paths: [Text]) -> Reply {
   }
 }
 
-fn expect_answer(reply: Reply, answer: Answer) {
-  expect reply.status() == answer.status
-  if answer.error is some(code) { expect reply.text_at("error") == code }
-  if answer.counts.is_empty() { return }
+fn is_answer(reply: Reply, answer: Answer) -> Bool {
+  if reply.status() != answer.status { return false }
+  if answer.error is some(code) { return reply.text_at("error") == code }
+  if answer.counts.is_empty() { return true }
 
   committed = answer.counts.filter(((_, count)) => count == 0).map(((id, _)) => id)
   held = answer.counts
     .filter(((_, count)) => count > 0)
     .map(((restaurant, problem_count)) => state.Held { restaurant, problem_count })
-  expect reply.body == json.encode(state.Outcome { committed: committed.map(id => "{id}"), held })
+  reply.body == json.encode(state.Outcome { committed: committed.map(id => "{id}"), held })
+}
+
+fn take_step(client: TestClient, action: Action, edit plain: Chain, edit paths: List<Text>) {
+  reply = send(client, action, paths)
+  answer = plain.act(action)
+  expect is_answer(reply, answer)
+  if plain.batches.size > paths.size { paths.push("/batches/{reply.text_at("id")}") }
 }
 
 fn expect_restaurants(client: TestClient, plain: Chain, paths: [Text]) {
@@ -377,10 +385,7 @@ test "the server agrees with a plain chain, through any history" (seed: u64) wit
     owner = log_in("olga")
     var rng = random.new(seed), plain = Chain {}, paths = List<Text>()
     for step in 1..=60 {
-      action = plain.random_action(edit rng)
-      reply = send(owner, action, paths)
-      expect_answer(reply, plain.act(action))
-      if plain.batches.size > paths.size { paths.push("/batches/{reply.text_at("id")}") }
+      take_step(owner, plain.random_action(edit rng), edit plain, edit paths)
       if rng.below(30) == 0 {
         power_loss()
         start([])
@@ -391,6 +396,55 @@ test "the server agrees with a plain chain, through any history" (seed: u64) wit
         for at, path in paths { expect_batch(owner, plain, at, path) }
       }
     }
+  })
+}
+
+fn has_same_restaurants(client: TestClient, plain: Chain, paths: [Text]) -> Bool {
+  restaurant_ids.all(id => {
+    shown = client.get("/restaurants/{id}")
+    restaurant = plain.restaurants.get(id) else return shown.status() == 404
+    if shown.status() != 200 { return false }
+    batch = json.parse(shown.body).at("batch").opt_text()
+    json.decode<Setup>(shown.body) == restaurant.kiosk.setup
+      and batch.map(it => "/batches/{it}") == restaurant.batch.map(at => paths[at])
+  })
+}
+
+const every_order: List<List<Size>> = [
+  [0, 1, 2],
+  [0, 2, 1],
+  [1, 0, 2],
+  [1, 2, 0],
+  [2, 0, 1],
+  [2, 1, 0],
+]
+
+// A commit checks the restaurants before its change begins, so others can act in between.
+test "a commit and any two other changes at once act as if they took turns" (seed: u64)
+    with scenarios {
+  set_time_limit(5m)
+  with_server(() => {
+    owner = log_in("olga")
+    var rng = random.new(seed), plain = Chain {}, paths = List<Text>()
+    while plain.batches.size < 3 or plain.batches.last()?.status != "draft" {
+      take_step(owner, plain.random_action(edit rng), edit plain, edit paths)
+    }
+
+    actions: List<Action> = [
+      :commit(paths.size - 1),
+      plain.random_action(edit rng),
+      plain.random_action(edit rng),
+    ]
+    replies = simulate(only: [], () => tasks.map_index(3, i => send(owner, actions[i], paths)))
+    for order in every_order {
+      var turns = copy plain
+      if order.all(i => is_answer(replies[i], turns.act(actions[i])))
+          and has_same_restaurants(owner, turns, paths) {
+        return expect_restaurants(owner, turns, paths)
+      }
+    }
+
+    panic("no order of the three gives these replies and these restaurants")
   })
 }
 
