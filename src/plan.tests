@@ -62,6 +62,16 @@ test "a catalog can have 5,000 items" {
   expect plan_of(tower(0, 5_001, 0, 1, 1)) fails Rejection.too_large
 }
 
+test "a catalog can have 5,000 groups" {
+  var built = Catalog {}
+  for number in 0..=5_000 {
+    if number == 5_000 { expect plan_of(built) succeeds }
+    built.groups["g{number}"] = Group { id: "g{number}", name: "G", min: 0, max: 1, options: [] }
+  }
+
+  expect plan_of(built) fails Rejection.too_large
+}
+
 test "a catalog can have 50,000 options and defaults" {
   var built = tower(1, 200, 0, 1, 1)
   for number in 3..252 {
