@@ -109,7 +109,6 @@ pub proof fn same_reach(plan: Plan, setup: Setup, offered: [Bool], arrivals: [Ar
     }
   } by {
     way_can_be_tapped(plan, setup, offered, arrivals, at)
-    path_reaches(plan.catalog.value, setup, way_to(plan.subjects, arrivals, at))
   }
 
   prove every path: List<Subject> {
@@ -195,14 +194,7 @@ proof fn way_can_be_tapped(
   if arrivals[at]?.via is some(from) {
     way_can_be_tapped(plan, setup, offered, arrivals, from)
     prove kiosk.leads_to(plan.catalog.value, plan.subjects[from], plan.subjects[at])
-  } else {
-    prove kiosk.is_on_front_page(plan.catalog.value, plan.subjects[at])
   }
-}
-
-proof fn path_reaches(source: Catalog, setup: Setup, path: [Subject]) {
-  require kiosk.can_tap(source, setup, path), path.size <= 1 << 48
-  claim kiosk.can_reach(source, setup, path[path.size - 1])
 }
 
 proof fn tap_is_reached(

@@ -53,15 +53,7 @@ proof fn same_page(a: Catalog, b: Catalog, subject: Subject) {
   require a == b
   claim page_of(a, subject) == page_of(b, subject)
 
-  prove every id: Id { a.items.has(id) == b.items.has(id) }
-
-  match subject {
-    :item(id) => { prove identical(a.items.get(id), b.items.get(id)) }
-    :group(id) => {
-      prove identical(a.groups.get(id), b.groups.get(id))
-      if a.groups.get(id) is some(group) { same_options(a, b, group.options) }
-    }
-  }
+  if subject is :group(id) and a.groups.get(id) is some(group) { same_options(a, b, group.options) }
 }
 
 proof fn same_options(a: Catalog, b: Catalog, options: [Option]) {

@@ -49,6 +49,8 @@ pub fn inspect(plan: Plan, setup: Setup) -> Inspection {
   offered = plan.offered(setup)
   found = findings.examine(plan.layout, offered)
   spec source = plan.catalog.value
+
+  // Each kind of problem is found on the screens just when the catalog has it.
   proof agreement.same_reach(plan, setup, offered, found.arrivals)
   proof agreement.same_finish(plan, setup, offered)
   prove found.dead_ends.is_empty() == kiosk.has_no_dead_end(source, setup)
@@ -149,11 +151,7 @@ pub fn Inspection.menu(self) -> Menu? {
 
   if @found.count() > 0 { return none }
   var menu = Menu { listed: @front_page(), items: [], groups: [] }
-  spec listed = menu.listed
   for at, subject in @plan.subjects {
-    invariant menu.listed == listed
-    invariant every shown in menu.items { is_true_item(@plan.catalog.value, shown) }
-    invariant every shown in menu.groups { is_true_group(@plan.catalog.value, @setup, shown) }
     invariant every shown in menu.items {
       agreement.is_reached(@plan.subjects, @found.arrivals, :item(shown.id))
     }
@@ -201,10 +199,6 @@ fn Inspection.front_page(self) -> List<Listed> {
   listings = @plan.layout.listings
   var entries = List<Listed>()
   for done, listing in listings {
-    invariant every entry in entries {
-      is_true_entry(self, entry) and is_priced_truly(@plan.catalog.value, @setup, entry)
-    }
-
     invariant every i in 0..done {
       not @offered[listings[i].at]
         or any entry in entries { @plan.subjects[listings[i].at] == Subject.item(entry.item) }
@@ -251,33 +245,22 @@ proof fn true_menu_is_whole(menu: Menu, source: Catalog, setup: Setup) {
     agreement.has_onward_taps(source, setup)
   claim menu.is_whole()
 
-  prove every entry in menu.listed { menu.has(:item(entry.item)) } by {
-    prove kiosk.is_on_front_page(source, :item(entry.item))
-    prove kiosk.can_reach(source, setup, :item(entry.item))
-  }
+  prove every entry in menu.listed { menu.has(:item(entry.item)) }
 
   prove every item in menu.items {
     every id in item.groups { menu.has(:group(id)) }
   } by {
     prove menu.has(:item(item.id))
-    prove kiosk.leads_to(source, :item(item.id), :group(id))
     prove kiosk.can_finish(source, setup, :item(item.id))
-    prove source.groups.has(id)
-    prove kiosk.can_reach(source, setup, :group(id))
   }
 
   prove every group in menu.groups {
     every option in group.options { menu.has(:item(option.item)) }
   } by {
-    prove menu.has(:group(group.id))
-    prove kiosk.offers(source, setup, option.item)
-    prove source.groups[group.id].options.has(option)
     leads_to_option(source, group.id, option)
-    prove kiosk.can_reach(source, setup, :item(option.item))
   }
 
   prove every group in menu.groups { can_be_filled(group) } by {
-    prove menu.has(:group(group.id))
     prove kiosk.can_finish(source, setup, :group(group.id))
     prove every order: Order {
       if kiosk.is_complete(source, setup, :group(group.id), order) {
@@ -303,18 +286,10 @@ proof fn needs_its_minimum(source: Catalog, setup: Setup, shown: Group, order: O
 
   prove order.picks.count(pick => pick is not none)
     <= left.count(option => kiosk.offers(source, setup, option.item))
-  prove left.count(option => kiosk.offers(source, setup, option.item)) <= shown.options.size
 }
 
 proof fn leads_to_option(source: Catalog, id: Id, option: Option) {
   require source.groups.get(id) is some(group) and group.options.has(option),
     source.items.has(option.item)
   claim kiosk.leads_to(source, :group(id), :item(option.item))
-
-  spec left = kiosk.options_left(source, source.groups[id])
-  prove left.has(option)
-  if left.find(option) is some(i) {
-    prove kiosk.page_of(source, :group(id)) is some(page)
-      and page.choices[i].to == Subject.item(option.item)
-  }
 }

@@ -135,7 +135,6 @@ pub fn Plan.of(source: Frozen<Catalog>) -> Plan {
   for done, id in ids {
     invariant draft.is_true(source.value)
     invariant every i in 0..done { draft.item_screens.has(ids[i]) }
-    invariant every listing in listings { is_true_listing(source.value, draft.subjects, listing) }
     invariant every i in 0..done {
       source.items.get(ids[i])?.price_cents is none or is_listed(draft.subjects, listings, ids[i])
     }
@@ -299,6 +298,8 @@ fn Draft.place_item(edit self, source: Catalog, id: Id, item: Item) -> Size fail
   var links = List<Link>(), extent = Extent { levels: 0, taps: 1 }
   for done, group_id in item.groups {
     invariant @is_true(source) and @extends(opened) and links.size == done
+
+    // Placing a later group doesn't move the screens that the links so far lead to.
     invariant every i, link in links {
       @subjects.get(link.to) == Subject.group(item.groups[i]) and link.cents == 0
     }

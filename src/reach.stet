@@ -72,6 +72,7 @@ pub fn explore(graph: Graph, offered: [Bool], starts: [Size]) -> List<Arrival?> 
 
   // Every screen that links to this one is later, so its arrival is final by now.
   for at in reverse 0..offered.size {
+    // The later screens have had all of their links followed.
     invariant every later in at..offered.size { is_followed(graph, offered, arrivals, later) }
 
     depth = (arrivals[at] else continue).depth + 1
@@ -79,7 +80,6 @@ pub fn explore(graph: Graph, offered: [Bool], starts: [Size]) -> List<Arrival?> 
     spec before = arrivals
     for done, link in links {
       invariant every i in 0..offered.size { before[i] is none or arrivals[i] is not none }
-      invariant every i in at..offered.size { arrivals[i] == before[i] }
       invariant every i in 0..done {
         not offered[links[i].to] or arrivals[links[i].to] is not none
       }

@@ -362,8 +362,6 @@ fn State.remove_unused_catalogs(edit self) {
 
   shown = Set.of(@live.all().values())
   for id in @catalogs.all().keys() {
-    invariant @keeps_used_catalogs(old self)
-
     batch = @batches.get(id) else panic("a catalog is removed with its batch")
     if @status(id, batch) is :stale | :superseded and not shown.has(id) { @catalogs.remove(id) }
   }
