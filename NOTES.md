@@ -20,6 +20,8 @@
 4. My restaurant gets the whole batch if it passes, and otherwise keeps the menu that it had.
 5. When my restaurant is held back, I get the taps that show each problem.
 6. Only a manager changes what a restaurant's kiosks show.
+7. I'm never offered an item that this restaurant has excluded, or hasn't the equipment to make.
+8. Once my restaurant has a menu, it's kept and can be served, whatever else changes.
 
 ## Other rules
 - A customer may open an item's groups in any order, so one dead end doesn't hide another.
@@ -31,7 +33,7 @@
 - Groups go on naming a removed item, so putting it back under the same id restores it in them.
 - A batch is refused outright (422) if it names something that doesn't exist, removes a group that's
   in use, reprices an item that's only an option, makes an item one of its own choices, or is over
-  a limit.
+  a limit. But a default that names no item is accepted, and reported as an invalid default.
 - A batch that passes nowhere can't be committed. Committing one draft makes all the others stale,
   and they have to be uploaded again. A stale or superseded batch has no report or catalog.
 - A commit checks again, with the setups as they are then, so it can differ from an earlier report.

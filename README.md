@@ -84,26 +84,50 @@ groups and 50,000 options and defaults. An item can need 10 kinds of equipment, 
 restaurants took 48 s, and the server used 1 GB.
 
 ## What's proved, and what's tested
-The check works on a catalog that has been laid out as numbered screens, with a list of those that
-the restaurant offers. From there on, this is **proved** for every menu:
-- If no problem is found, there's a complete order from every screen that a customer can tap to.
-- Each starting price in a menu, and each advertised price that passes, is what some complete order
-  costs, and none costs less.
-- If no problem is found, the defaults that a customer can see are offered, and fill their group.
-- A screen that's called a dead end has no complete order, and a price or a default that's called
-  wrong is wrong.
-- A commit that succeeds gives the batch to each restaurant that has no problem with its setup at
-  that moment, and leaves every other's as it was. A new setup is only saved if the restaurant's
-  committed menu passes with it.
+A catalog *passes* at a restaurant if there's a complete order from every item and group that a
+customer can tap to, those groups' defaults are offered and fill them, and each advertised price on
+the front page is the cheapest complete order's. src/kiosk.stet says that exactly, in terms of the
+catalog's own minimums, maximums and prices, and the restaurant's equipment and exclusions.
 
-**Only tested,** mostly against a plain kiosk that tries every order of random menus: laying a
-catalog out, deciding what equipment and exclusions leave on offer, the taps and messages, and which
-items, groups and options a served menu lists. Examples and simulations test applying a batch's
-changes, which catalog goes with which batch, the roles, and that a commit lands whole or not at all
-through races, crashes and a failing disk.
+**Proved,** for every catalog and setup:
+- The check finds no problem if the catalog passes, and at least one if it doesn't.
+- A served menu has just the items, groups and options that a customer can reach, as the stored
+  catalog has them. An item that's removed, excluded or lacks its equipment is never offered.
+- Its front page has every offered item that has a price. Each starting price is what some complete
+  order costs, and none costs less.
+- Every item and group that a menu names is in it, each group has enough options, and its defaults
+  are among them.
+- Each reported problem is real. A customer can make the taps of a dead end or an invalid default,
+  and they lead to that group. A wrong price comes with the true cheapest one.
+- A commit gives the batch to each restaurant where its stored catalog passes at that moment, leaves
+  every other's menu as it was, and says which are which. Of a restaurant's new setups, just those
+  are refused that its committed catalog wouldn't pass with. A commit is refused just if the batch
+  is unknown, out of date or passes nowhere.
 
-**Checked as it runs:** every change, that only a manager alters a restaurant or its menu, that a
-menu only moves to the latest batch, and that a batch's catalog never changes. A menu is checked
-again each time that it's served.
+**Proved of every route,** including any that's added later:
+- Each restaurant's committed catalog is still stored, and passes with its saved setup. The latest
+  batch and each draft still have their catalogs.
+- A menu only moves to the latest batch, and a batch's catalog is never edited.
+
+**Where the proofs stop.** They begin with a catalog that a batch's changes have been applied to,
+and end before a reply is written as JSON. They take the store's word for what it saves, and don't
+cover the library's own refusals, such as for a role or a full disk. They don't rule out every
+panic, or running out of time or memory. The rule about committed catalogs is proved from an empty
+store, and nothing scans rows that were saved before it.
+
+**Only tested:**
+- Against plain models, on drawn catalogs and histories: applying a batch's changes to the right
+  base, refusing a bad batch, a batch's status, and that each route passes on what it was sent and
+  sends what it worked out. So is a commit that races with two other changes.
+- Against a plain kiosk that tries every order: that every problem is listed, and just once; that
+  its taps are the fewest; that a wrong price's taps are the whole cheapest order; why an option is
+  unavailable; and the order of the front page.
+- By examples and simulations: the messages, the limits, paging, logins, each route's role, and that
+  a commit lands whole or not at all through crashes and a failing disk.
+
+**Checked as it runs:** in every change, that only a manager alters a restaurant or its menu, that a
+viewer alters no batch, and that there are at most 5,000 restaurants. A commit checks the
+restaurants before its change begins, so each one compares the catalog that it checked with the
+stored one, and its proof rests on that. A menu is checked again each time that it's served.
 
 NOTES.md has the decisions that the spec left open.
