@@ -111,7 +111,7 @@ catalog's own minimums, maximums and prices, and the restaurant's equipment and 
 
 **Where the proofs stop.** They begin with a catalog that a batch's changes have been applied to,
 and end before a reply is written as JSON. They take the store's word for what it saves, and don't
-cover the library's own refusals, such as for a role or a full disk. They don't rule out every
+cover refusals for a role, a malformed request, a limit or a full disk. They don't rule out every
 panic, or running out of time or memory. The rule about committed catalogs is proved from an empty
 store, and nothing scans rows that were saved before it.
 
