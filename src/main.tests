@@ -217,6 +217,17 @@ test "the latest batch can be committed again, and no other can" with scenarios 
   })
 }
 
+test "a commit that's sent again under its key says that it landed" with scenarios {
+  with_server(() => {
+    owner = log_in("olga")
+    _ = open_chain(owner)
+    (batch, keyed) = (upload(owner, drop_mustard), owner.with_header("idempotency-key", "spring"))
+    first = commit(keyed, batch)
+    expect first.status() == 200 and commit(owner, upload(owner, "[]")).status() == 200
+    expect commit(keyed, batch).body == first.body
+  })
+}
+
 test "a batch that passes nowhere isn't built on" with scenarios {
   with_server(() => {
     owner = log_in("olga")
