@@ -343,11 +343,17 @@ fn is_answer(reply: Reply, answer: Answer) -> Bool {
   reply.body == json.encode(state.Outcome { committed: committed.map(id => "{id}"), held })
 }
 
-fn take_step(client: TestClient, action: Action, edit plain: Chain, edit paths: List<Text>) {
+fn take_step(
+  client: TestClient,
+  action: Action,
+  edit plain: Chain,
+  edit paths: List<Text>,
+) -> Reply {
   reply = send(client, action, paths)
   answer = plain.act(action)
   expect is_answer(reply, answer)
   if plain.batches.size > paths.size { paths.push("/batches/{reply.text_at("id")}") }
+  reply
 }
 
 fn expect_restaurants(client: TestClient, plain: Chain, paths: [Text]) {
@@ -396,7 +402,7 @@ test "the server agrees with a plain chain, through any history" (seed: u64) wit
     owner = log_in("olga")
     var rng = random.new(seed), plain = Chain {}, paths = List<Text>()
     for step in 1..=60 {
-      take_step(owner, plain.random_action(edit rng), edit plain, edit paths)
+      _ = take_step(owner, plain.random_action(edit rng), edit plain, edit paths)
       if rng.below(30) == 0 {
         power_loss()
         start([])
@@ -407,6 +413,30 @@ test "the server agrees with a plain chain, through any history" (seed: u64) wit
         for at, path in paths { expect_batch(owner, plain, at, path) }
       }
     }
+  })
+}
+
+test "any write that's sent again under its key gets its first reply, and does nothing" (seed: u64)
+    with scenarios {
+  set_time_limit(5m)
+  with_server(() => {
+    owner = log_in("olga")
+    var rng = random.new(seed), plain = Chain {}, paths = List<Text>()
+    var saved = List<(TestClient, Action, Reply)>()
+    for step in 0..40 {
+      keyed = owner.with_header("idempotency-key", "step-{step}")
+      action = plain.random_action(edit rng)
+      reply = take_step(keyed, action, edit plain, edit paths)
+      if reply.status() < 300 { saved.push((keyed, action, reply)) }
+    }
+
+    for (keyed, action, first) in saved {
+      again = send(keyed, action, paths)
+      expect (again.status(), again.body) == (first.status(), first.body)
+    }
+
+    expect_restaurants(owner, plain, paths)
+    for at, path in paths { expect_batch(owner, plain, at, path) }
   })
 }
 
@@ -438,7 +468,7 @@ test "a commit and any two other changes at once act as if they took turns" (see
     owner = log_in("olga")
     var rng = random.new(seed), plain = Chain {}, paths = List<Text>()
     while plain.batches.size < 3 or plain.batches.last()?.status != "draft" {
-      take_step(owner, plain.random_action(edit rng), edit plain, edit paths)
+      _ = take_step(owner, plain.random_action(edit rng), edit plain, edit paths)
     }
 
     actions: List<Action> = [
