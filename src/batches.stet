@@ -88,7 +88,13 @@ fn discard(editor: Editor, request: Request, id: Str) -> Response {
 }
 
 fn commit(manager: Manager, request: Request, id: Str) -> Response {
-  prepared = database.read(request, state => Frozen.of(state.prepare(id)))
+  prepared = database.read(request, state => Frozen.of(state.prepare(id))) catch refusal {
+    if refusal.status != 409 { fail refusal }
+
+    // This may repeat a commit that landed, and then only a write can give its first reply.
+    return database.write(request, manager.caller, (_, _) => fail refusal)
+  }
+
   database.write(request, manager.caller, (state, tx) => {
     http.json_of(200, state.commit(tx, prepared.value))
   })
