@@ -1,0 +1,70 @@
+"""What the scripts here share: the largest catalog, and a client for the built server."""
+import http.client
+import json
+import os
+import subprocess
+import time
+
+SAUCES, MEALS, GROUPS, OPTIONS_EACH, GROUPS_EACH = 1000, 4000, 5000, 10, 20
+
+
+def full_id(prefix, number):
+    return f"{prefix}{number:04}".ljust(64, "x")
+
+
+def sauces_in(group):
+    return [(group + step * 97) % SAUCES for step in range(OPTIONS_EACH)]
+
+
+def groups_in(meal):
+    return [(meal + step * 250) % GROUPS for step in range(GROUPS_EACH)]
+
+
+def starting_cents(meal):
+    return 500 + sum(sum(sorted(sauces_in(group))[:9]) for group in groups_in(meal))
+
+
+EQUIPMENT = [full_id("e", number) for number in range(50)]
+
+
+def largest_changes():
+    item = {"op": "put_item", "name": "n" * 80, "requires": EQUIPMENT[:10]}
+    changes = [{**item, "id": full_id("s", sauce)} for sauce in range(SAUCES)]
+    for group in range(GROUPS):
+        options = [{"item": full_id("s", n), "extra_cents": n} for n in sauces_in(group)]
+        changes.append({"op": "put_group", "id": full_id("g", group), "name": "n" * 80,
+                        "min": 9, "max": 10, "options": options})
+    for meal in range(MEALS):
+        changes.append({**item, "id": full_id("m", meal), "price_cents": 500,
+                        "advertised_cents": starting_cents(meal),
+                        "groups": [full_id("g", group) for group in groups_in(meal)]})
+    return changes
+
+
+def start():
+    owner = {"OWNER_NAME": "olga", "OWNER_PASSWORD": "a long password"}
+    started = subprocess.Popen([os.environ["PROGRAM"]], env={**os.environ, **owner},
+                               stdout=subprocess.PIPE, stderr=open("server.log", "a"))
+    assert started.stdout.readline(), "the server didn't start"
+    return started
+
+
+headers = {"content-type": "application/json"}
+
+
+def call(method, path, body=None, status=200):
+    connection = http.client.HTTPConnection("127.0.0.1", int(os.environ["PORT"]), timeout=300)
+    sent = None if body is None else json.dumps(body)
+    began = time.monotonic()
+    connection.request(method, path, sent, headers)
+    response = connection.getresponse()
+    reply = response.read()
+    if (took := time.monotonic() - began) > 0.05:
+        print(f"{took:6.2f} s  {method} {path}, {len(sent or '')} bytes in, {len(reply)} out")
+    assert response.status == status, (method, path, response.status, reply[:300])
+    return json.loads(reply)
+
+
+def log_in_as_owner():
+    token = call("POST", "/login", {"name": "olga", "password": "a long password"})["token"]
+    headers["authorization"] = f"Bearer {token}"
