@@ -33,10 +33,15 @@ pub fn Rollout.check_early(edit self, restaurant: Str, setup: Frozen<Setup>) {
   @verdicts[restaurant] = Verdict { setup, problem_count }
 }
 
+pub fn Rollout.has_checked(self, restaurant: Str, setup: Frozen<Setup>) -> Bool {
+  @verdicts.get(restaurant) is some(verdict) and verdict.setup == setup
+}
+
 pub fn Rollout.problem_count(self, restaurant: Str, setup: Frozen<Setup>) -> Size {
   // An early verdict is never out of date.
   claim result == count_problems(@plan.value, setup.value)
   claim (result == 0) == kiosk.passes(@plan.catalog.value, setup.value)
+  claim if @has_checked(restaurant, setup) { count_problems never called }
 
   if @verdicts.get(restaurant) is some(verdict) and verdict.setup == setup {
     return verdict.problem_count

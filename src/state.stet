@@ -18,6 +18,9 @@ import ./setup { Setup }
 pub const max_restaurants = 5_000
 pub const max_drafts = 50
 
+// How many restaurants a commit may check while other writers wait. Each can take 30 ms.
+const max_late_checks = 20
+
 pub data Restaurant { name: Name, setup: Frozen<Setup> }
 
 // Who did something, by their account's id, and when.
@@ -251,6 +254,13 @@ pub fn State.prepare(self, batch: Str) -> Rollout {
   prepared
 }
 
+// So few restaurants are new or changed since they were checked that a change can check the rest.
+pub fn State.is_ready(self, prepared: Rollout) -> Bool {
+  late_count =
+    @restaurants.all().to_list().count(((id, it)) => not prepared.has_checked(id, it.setup))
+  late_count <= max_late_checks
+}
+
 pub data Held { restaurant: Text, problem_count: Int }
 pub data Outcome is Json { committed: List<Text> = [], held: List<Held> = [] }
 
@@ -264,6 +274,7 @@ spec fn State.is_due(self, id: Text, batch: Text) -> Bool {
 
 // The latest batch can be committed again, for restaurants that are new or have been put right.
 pub fn State.commit(edit self, tx: Tx, prepared: Rollout) -> Outcome {
+  proved require @is_ready(prepared)
   spec before = old self
 
   // It's only refused if the batch is out of date, or passes nowhere.
