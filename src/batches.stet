@@ -8,6 +8,7 @@ import ./catalog { Group, Item, Rejection }
 import ./changes { Change }
 import ./names { Name }
 import ./paging { Wanted }
+import ./rollout { Rollout }
 import ./state { database, Batch, Stamp, State, Status }
 
 pub fn add_routes(edit router: http.Router<Text>) {
@@ -88,14 +89,30 @@ fn discard(editor: Editor, request: Request, id: Str) -> Response {
 }
 
 fn commit(manager: Manager, request: Request, id: Str) -> Response {
-  prepared = database.read(request, state => Frozen.of(state.prepare(id))) catch refusal {
+  var prepared = database.read(request, state => Frozen.of(state.prepare(id))) catch refusal {
     if refusal.status != 409 { fail refusal }
 
     // This may repeat a commit that landed, and then only a write can give its first reply.
     return database.write(request, manager.caller, (_, _) => fail refusal)
   }
 
+  // The route's time limit ends this, if setups keep changing faster than they can be checked.
+  loop {
+    if commit_if_ready(manager, request, prepared.value) is some(response) { return response }
+    prepared = database.read(request, state => Frozen.of(state.catch_up(prepared.value)))
+  }
+}
+
+// Returns none, and saves nothing, if too many setups have changed since they were checked.
+fn commit_if_ready(manager: Manager, request: Request, prepared: Rollout) -> Response? {
   database.write(request, manager.caller, (state, tx) => {
-    http.json_of(200, state.commit(tx, prepared.value))
-  })
+    if not state.is_ready(prepared) {
+      tx.rollback()  // so that this request may write again
+      fail error.conflict(code: "not_ready")
+    }
+
+    http.json_of(200, state.commit(tx, prepared))
+  }) catch error.Error { code: "not_ready", .. } {
+    return none
+  }
 }

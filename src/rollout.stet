@@ -1,5 +1,5 @@
 // Checking thousands of restaurants takes too long to hold up other writers. So a commit checks
-// them first, and its change only checks again those whose setups have changed since.
+// them first, and its change only checks again the few whose setups have changed since.
 import ./kiosk
 import ./menu
 import ./plan { Plan }
@@ -29,6 +29,7 @@ pub fn Rollout.new(batch: Str, take plan: Plan) -> Rollout {
 }
 
 pub fn Rollout.check_early(edit self, restaurant: Str, setup: Frozen<Setup>) {
+  if @has_checked(restaurant, setup) { return }
   problem_count = count_problems(@plan.value, setup.value)
   @verdicts[restaurant] = Verdict { setup, problem_count }
 }
@@ -43,9 +44,6 @@ pub fn Rollout.problem_count(self, restaurant: Str, setup: Frozen<Setup>) -> Siz
   claim (result == 0) == kiosk.passes(@plan.catalog.value, setup.value)
   claim if @has_checked(restaurant, setup) { count_problems never called }
 
-  if @verdicts.get(restaurant) is some(verdict) and verdict.setup == setup {
-    return verdict.problem_count
-  }
-
+  if @has_checked(restaurant, setup) { return @verdicts[restaurant].problem_count }
   count_problems(@plan.value, setup.value)
 }

@@ -249,7 +249,13 @@ pub fn State.prepare(self, batch: Str) -> Rollout {
       and identical(result.plan.catalog, stored)
   }
 
-  var prepared = Rollout(batch, Plan.of_saved(@open_catalog(batch)))
+  @catch_up(Rollout(batch, Plan.of_saved(@open_catalog(batch))))
+}
+
+// Checks each restaurant that hasn't been checked with the setup that it has now.
+pub fn State.catch_up(self, take prepared: Rollout) -> Rollout {
+  claim result.batch == (old prepared).batch and identical(result.plan, (old prepared).plan)
+
   for row in @restaurants.all() { prepared.check_early(row.key(), row.value().setup) }
   prepared
 }

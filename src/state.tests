@@ -87,6 +87,21 @@ test "a commit goes by the setups as they are when it's saved" {
   expect state.live.all().keys() == ["mends", "opens"]
 }
 
+test "a commit is ready with 20 restaurants left to check, and catches up with any more" {
+  var state = State {}, tx = saved_state.fake_tx("ann", Moment.epoch())
+  state.put_restaurant("main", restaurant([]))
+  prepared = state.prepare(upload_json(edit state, edit tx, samples.opening_changes))
+  add_restaurants(edit state, 20)
+  expect state.is_ready(prepared)
+  state.put_restaurant("main", restaurant(["bbq", "mustard"]))
+  expect not state.is_ready(prepared)
+
+  caught_up = state.catch_up(prepared)
+  expect state.is_ready(caught_up)
+  outcome = state.commit(tx, caught_up)
+  expect outcome.committed.size == 20 and outcome.held.map(it => it.restaurant) == ["main"]
+}
+
 test "a batch that's overtaken while it's being checked isn't committed" {
   var state = State {}, tx = saved_state.fake_tx("ann", Moment.epoch())
   state.put_restaurant("main", restaurant([]))
