@@ -52,11 +52,12 @@ def start():
 headers = {"content-type": "application/json"}
 
 
-def call(method, path, body=None, status=200):
+def call(method, path, body=None, status=200, token=None):
     connection = http.client.HTTPConnection("127.0.0.1", int(os.environ["PORT"]), timeout=300)
     sent = None if body is None else json.dumps(body)
     began = time.monotonic()
-    connection.request(method, path, sent, headers)
+    caller = {"authorization": f"Bearer {token}"} if token else {}
+    connection.request(method, path, sent, {**headers, **caller})
     response = connection.getresponse()
     reply = response.read()
     if (took := time.monotonic() - began) > 0.05:
