@@ -9,6 +9,7 @@ import server/config
 import server/http
 import server/members
 import server/saved_state
+import server/slots
 import ./access { Role }
 import ./accounts
 import ./batches
@@ -36,7 +37,7 @@ fn main() {
 
   // Check the settings first, since opening the data may upgrade it, and that can't be undone.
   http_config.validate(host)
-  with saved_state.Store = database.open() {
+  with saved_state.Store = database.open(), slots.Slots = slots.SlotTable.new() {
     members.add_admin_from_env("OWNER_NAME", "OWNER_PASSWORD", database, Role.owner.rank)
     cores.each(config.core_count(port), _ => {
       http.serve(

@@ -3,6 +3,7 @@
 import error
 import json { Json }
 import server/http { Request, SignedIn }
+import server/slots
 import server/verbs { Verbs }
 import ./menu
 import ./names { Id }
@@ -31,7 +32,18 @@ fn report(plan: Plan, id: Str, restaurant: Restaurant, skip: Size, limit: Size) 
 
 data Reports is Json { restaurants: List<Report>, next: Text? }
 
+// A page can take seconds, so callers take turns, and leave time for commits and menus.
 fn show_all(_: SignedIn<Text>, request: Request, id: Str, wanted: Wanted) -> Reports {
+  slots.run_when_free(
+    "reports",
+    () => 2,
+    20s,
+    max_per_tenant: 1,
+    () => read_page(request, id, wanted),
+  ) else fail error.new(429, "Too many reports are under way.", code: "busy")
+}
+
+fn read_page(request: Request, id: Str, wanted: Wanted) -> Reports {
   database.read(request, state => {
     plan = Plan.of_saved(state.open_catalog(id))
     page = state.restaurants.all().page(wanted.from, wanted.limit, (key, restaurant) => {
