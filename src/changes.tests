@@ -21,6 +21,14 @@ test "a removed item is still named by its groups" {
   expect after.groups["sauce"].options.map(option => option.item) == ["bbq", "mustard"]
 }
 
+test "a batch can edit a group, and then remove one of its sauces" {
+  group = `{"op":"put_group","id":"sauce","name":"Dip","min":1,"max":1,"options":[{"item":"bbq"}]}`
+  removal = `{"op":"remove_item","id":"bbq"}`
+  after = catalog_after([group, removal])
+  expect not after.items.has("bbq") and after.groups["sauce"].name == "Dip"
+  expect catalog_after([removal, group]) fails Rejection.unknown_item("bbq")
+}
+
 test "a group can only be removed along with its uses" {
   removal = `{"op":"remove_group","id":"sauce"}`
   expect catalog_after([removal]) fails Rejection.unknown_group("sauce")
