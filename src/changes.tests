@@ -90,6 +90,19 @@ test "batches do to a catalog what they'd do to plain lists" (seed: u64) {
   _ = compare_with_model(seed)
 }
 
+// This needs no model, so it can't share a mistake with one.
+test "batches that are accepted in turn do the same when they're sent as one" (seed: u64) {
+  var rng = random.new(seed), joined = List<Change>()
+  base = model.random_kiosk(seed).catalog
+  var in_turn = base
+  for _ in 0..20 {
+    batch = model.random_batch(edit rng, is_whole: false)
+    in_turn = apply(in_turn, batch) catch Rejection(_) { continue }
+    joined.append(batch)
+    expect apply(base, joined) == in_turn
+  }
+}
+
 test "the model's batches are accepted, and refused in each way" {
   var seen = Map<Text, Int>()
   for seed in 0..300 {
