@@ -29,11 +29,15 @@ pub fn apply(base: Catalog, changes: [Change]) -> Catalog {
   }
 
   // An older group may name a removed item, but in a new one that's most likely a typing error.
-  for change in changes {
+  var removed_later = Set<Id>()
+  for change in reverse changes {
+    if change is :remove_item(Target { id }) { removed_later.add(id) }
     :put_group(put) = change else continue
     group = next.groups.get(put.id) else continue
     for option in group.options {
-      if not next.items.has(option.item) { fail Rejection.unknown_item(option.item) }
+      if not next.items.has(option.item) and not removed_later.has(option.item) {
+        fail Rejection.unknown_item(option.item)
+      }
     }
   }
 

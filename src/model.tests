@@ -125,13 +125,20 @@ pub fn Kiosk.problems(self) -> List<Text> {
 
 // Returns none if the batch should be refused. Each change makes new lists from the old ones.
 pub fn catalog_after(base: Catalog, batch: [Change]) -> Catalog? {
-  var items = base.items.values(), groups = base.groups.values(), sent_groups = List<Id>()
+  var items = base.items.values(), groups = base.groups.values()
+  var awaited = List<(Id, Id)>()  // A group that was sent, and an option that has yet to be added.
   for change in batch {
     match change {
-      :put_item(item) => items = items.filter(it => it.id != item.id) + [item]
+      :put_item(item) => {
+        items = items.filter(it => it.id != item.id) + [item]
+        awaited.retain(it => it.1 != item.id)
+      }
       :put_group(group) => {
         groups = groups.filter(it => it.id != group.id) + [group]
-        sent_groups.push(group.id)
+        awaited.retain(it => it.0 != group.id)
+        for option in group.options {
+          if not items.any(it => it.id == option.item) { awaited.push((group.id, option.item)) }
+        }
       }
       :set_price(new) => {
         if not items.any(it => it.id == new.id and it.price_cents is not none) { return none }
@@ -144,6 +151,7 @@ pub fn catalog_after(base: Catalog, batch: [Change]) -> Catalog? {
       :remove_group(Target { id }) => {
         if not groups.any(it => it.id == id) { return none }
         groups = groups.filter(it => it.id != id)
+        awaited.retain(it => it.0 != id)
       }
     }
   }
@@ -154,11 +162,7 @@ pub fn catalog_after(base: Catalog, batch: [Change]) -> Catalog? {
   }
 
   has_groups = items.all(item => item.groups.all(id => after.groups.has(id)))
-  has_options = groups.all(group => {
-    not sent_groups.has(group.id) or group.options.all(option => after.items.has(option.item))
-  })
-
-  if has_groups and has_options and not has_loop(after) { after } else { none }
+  if has_groups and awaited.is_empty() and not has_loop(after) { after } else { none }
 }
 
 fn repriced(item: Item, new: NewPrice) -> Item {
