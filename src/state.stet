@@ -61,18 +61,36 @@ pub State is saved_state.Stored {
     tx.guard_rule("only a manager changes what a restaurant shows", by_manager)
 
     moves_to_latest = live.all_changes(before.live, (id, _, batch) => {
-      if restaurants.has(id) { batch == latest } else { batch is none }
+      if restaurants.has(id) { batch is not none and batch == latest } else { batch is none }
     })
 
     kept_moves_to_latest =
       tx.keeps_rule("a restaurant only ever moves to the latest batch", moves_to_latest)
     proved require kept_moves_to_latest
 
+    moves_on = latest == before.latest
+      or (latest is some(id)
+        and before.batches.get(id) is some(batch)
+        and before.status(id, batch) is :draft)
+    kept_moves_on = tx.keeps_rule("only a draft becomes the latest batch", moves_on)
+    proved require kept_moves_on
+
+    keeps_history = batches.all_changes(before.batches, (_, was, now) => {
+      was is none or (was?.committed is none and (now is none or now?.base == was?.base))
+    })
+
+    kept_history =
+      tx.keeps_rule("a batch keeps its base, and a committed one is final", keeps_history)
+    proved require kept_history
+
     is_editor = tx.role >= Role.editor.rank
     by_editor = batches.all_changes(before.batches, (_, _, _) => is_editor)
     tx.guard_rule("a viewer can't change a batch", by_editor)
 
-    is_fixed = catalogs.all_changes(before.catalogs, (_, was, now) => was is none or now is none)
+    is_fixed = catalogs.all_changes(before.catalogs, (id, was, now) => {
+      now is none or (was is none and not before.batches.has(id))
+    })
+
     kept_is_fixed = tx.keeps_rule("a batch's catalog never changes", is_fixed)
     proved require kept_is_fixed
 

@@ -42,6 +42,8 @@ test "a batch's catalog never changes" {
   add_draft(edit before)
   other = Frozen.of(samples.catalog_after([]))
   expect not is_allowed(before, :owner, state => state.catalogs.put("b", other))
+  before.catalogs.remove("b")
+  expect not is_allowed(before, :owner, state => state.catalogs.put("b", other))
 }
 
 // Restaurant r0 has no menu yet, and "b" is the latest batch.
@@ -59,6 +61,44 @@ test "only a manager changes a menu, and only to the latest batch" {
   expect not is_allowed(before, :editor, state => state.latest = none)
   expect not is_allowed(before, :manager, state => state.live.put("r0", "a"))
   expect not is_allowed(before, :manager, state => state.live.put("r1", "b"))
+}
+
+test "a restaurant keeps its menu, even if there's no latest batch" {
+  var before = State { ..before_first_menu(), latest: none }
+  before.live.put("r0", "b")
+  expect not is_allowed(before, :owner, state => state.live.remove("r0"))
+}
+
+// Each batch is named after its status.
+fn with_history() -> State {
+  var state = State { latest: "latest" }
+  stamp = Stamp { by: "ann", at: Moment.epoch() }
+  first = Batch { title: "B", base: none, uploaded: stamp }
+  state.batches.put("superseded", Batch { ..first, committed: stamp })
+  state.batches.put("stale", first)
+  state.batches.put("latest", Batch { ..first, base: "superseded", committed: stamp })
+  state.batches.put("draft", Batch { ..first, base: "latest" })
+  state
+}
+
+test "only a draft becomes the latest batch, and only by a manager" {
+  id = each("draft", "stale", "superseded", "unknown")
+  expect is_allowed(with_history(), :manager, state => state.latest = id) == (id == "draft")
+  expect not is_allowed(with_history(), :editor, state => state.latest = id)
+  expect not is_allowed(with_history(), :manager, state => state.latest = none)
+}
+
+test "a batch keeps its base, and a committed one is final" {
+  before = with_history()
+  expect is_allowed(before, :owner, state => state.batches.remove("stale"))
+  expect not is_allowed(before, :owner, state => state.batches.remove("superseded"))
+  expect not is_allowed(before, :owner, state => {
+    _ = state.batches.update("stale", batch => { batch.base = "latest" })
+  })
+
+  expect not is_allowed(before, :owner, state => {
+    _ = state.batches.update("superseded", batch => { batch.committed = none })
+  })
 }
 
 fn restaurant(excluded: List<Id>) -> Restaurant {
