@@ -1,5 +1,7 @@
 // Who may do what. A server belongs to one chain, so everyone with an account may read all of it.
+import error
 import server/http
+import server/saved_state { Tx }
 import server/verbs
 
 // Each role includes those above it.
@@ -18,3 +20,8 @@ pub fn Role.of_rank(rank: Int) -> Role {
 pub type Editor = verbs.HasRole<Text, 1>
 pub type Manager = verbs.HasRole<Text, 2>
 pub type Owner = http.Staff<Text>  // main makes the owner's role the staff role.
+
+// A proof doesn't know what a handler's parameter required, so each change begins with this.
+pub fn check_role(tx: Tx, needed: Role) {
+  if tx.role < needed.rank { fail error.forbidden() }
+}

@@ -72,6 +72,7 @@ data Refusal is Json { error: Text, message: Text }
 
 fn upload(editor: Editor, request: Request, new: NewBatch) -> Response {
   database.write(request, editor.caller, (state, tx) => {
+    access.check_role(tx, :editor)
     id = state.upload(edit tx, new.title, new.changes) catch Rejection(why) {
       return http.json(422, json.encode(Refusal { error: "bad_batch", message: why.message() }))
     }
@@ -82,7 +83,8 @@ fn upload(editor: Editor, request: Request, new: NewBatch) -> Response {
 }
 
 fn discard(editor: Editor, request: Request, id: Str) -> Response {
-  database.write(request, editor.caller, (state, _) => {
+  database.write(request, editor.caller, (state, tx) => {
+    access.check_role(tx, :editor)
     state.discard(id)
     http.empty(204)
   })
@@ -106,6 +108,7 @@ fn commit(manager: Manager, request: Request, id: Str) -> Response {
 // Returns none, and saves nothing, if too many setups have changed since they were checked.
 fn commit_if_ready(manager: Manager, request: Request, prepared: Rollout) -> Response? {
   database.write(request, manager.caller, (state, tx) => {
+    access.check_role(tx, :manager)
     if not state.is_ready(prepared) {
       tx.rollback()  // so that this request may write again
       fail error.conflict(code: "not_ready")

@@ -60,7 +60,8 @@ data Refusal is Json { error: Text, message: Text, problems: List<Problem> }
 fn put(manager: Manager, request: Request, id: Id, details: Details) -> Response {
   setup = Setup { equipment: details.equipment, excluded: details.excluded }
   restaurant = Restaurant { name: details.name, setup: Frozen.of(setup) }
-  database.write(request, manager.caller, (state, _) => {
+  database.write(request, manager.caller, (state, tx) => {
+    access.check_role(tx, :manager)
     status: u16 = if state.restaurants.has(id) { 200 } else { 201 }
     state.put_restaurant(id, restaurant) catch WouldBreak(broken) {
       message = "The committed menu wouldn't pass with this setup."
@@ -73,7 +74,8 @@ fn put(manager: Manager, request: Request, id: Id, details: Details) -> Response
 }
 
 fn remove(manager: Manager, request: Request, id: Id) -> Response {
-  database.write(request, manager.caller, (state, _) => {
+  database.write(request, manager.caller, (state, tx) => {
+    access.check_role(tx, :manager)
     state.remove_restaurant(id)
     http.empty(204)
   })

@@ -58,7 +58,8 @@ pub State is saved_state.Stored {
     by_manager = restaurants.all_changes(before.restaurants, (_, _, _) => is_manager)
       and live.all_changes(before.live, (_, _, _) => is_manager)
       and (is_manager or latest == before.latest)
-    tx.guard_rule("only a manager changes what a restaurant shows", by_manager)
+    kept_by_manager = tx.keeps_rule("only a manager changes what a restaurant shows", by_manager)
+    proved require kept_by_manager
 
     moves_to_latest = live.all_changes(before.live, (id, _, batch) => {
       if restaurants.has(id) { batch is not none and batch == latest } else { batch is none }
@@ -85,7 +86,8 @@ pub State is saved_state.Stored {
 
     is_editor = tx.role >= Role.editor.rank
     by_editor = batches.all_changes(before.batches, (_, _, _) => is_editor)
-    tx.guard_rule("a viewer can't change a batch", by_editor)
+    kept_by_editor = tx.keeps_rule("a viewer can't change a batch", by_editor)
+    proved require kept_by_editor
 
     is_fixed = catalogs.all_changes(before.catalogs, (id, was, now) => {
       now is none or (was is none and not before.batches.has(id))
