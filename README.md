@@ -51,7 +51,9 @@ For a `dead_end` or an `invalid_default`, the taps lead to the item that opens t
 
 ## Routes
 The roles are viewer, editor, manager and owner, and each includes those before it. A list takes
-`limit` (up to 200), and `from`, which is the `next` of the page before.
+`limit` (up to 200), and `from`, which is the `next` of the page before. A page of large rows can
+be short, so go on until there's no `next`. A write to a batch or a restaurant that's sent again with
+the same `idempotency-key` header isn't done twice.
 
 | Route | Role | |
 |-|-|-|
@@ -81,7 +83,12 @@ A batch's changes are made in order, to the last batch that was committed. `?` m
 exclusions, and 50 drafts, each of 20,000 changes or 16 MiB. A catalog can have 5,000 items, 5,000
 groups and 50,000 options and defaults. An item can need 10 kinds of equipment, have 20 groups of
 200 options, nest 16 levels deep and demand 200 taps. Committing a catalog at those totals to 5,000
-restaurants took 48 s, and the server used 1 GB.
+restaurants took 48 s, and the server used 1 GB. Groups that demand nearly 200 choices can double
+that time, and a server that's full with kiosks' requests took five times as long. Each draft, and
+each older catalog that's still shown, is a whole copy, which is 22 MB at those totals.
+
+Two pages of `GET /batches/:id/report` are worked out at once, and one for each account. The others
+wait their turn, and get 429 after 20 s.
 
 ## What's proved, and what's tested
 A catalog *passes* at a restaurant if there's a complete order from every item and group that a
@@ -103,11 +110,17 @@ catalog's own minimums, maximums and prices, and the restaurant's equipment and 
   every other's menu as it was, and says which are which. Of a restaurant's new setups, just those
   are refused that its committed catalog wouldn't pass with. A commit is refused just if the batch
   is unknown, out of date or passes nowhere.
+- A commit is only saved once at most 20 restaurants are left to check, since other writers wait for
+  those.
 
 **Proved of every route,** including any that's added later:
 - Each restaurant's committed catalog is still stored, and passes with its saved setup. The latest
   batch and each draft still have their catalogs.
-- A menu only moves to the latest batch, and a batch's catalog is never edited.
+- A restaurant never loses its menu, which only moves to the latest batch. Only a draft that builds
+  on the latest batch can take its place.
+- A batch's base and catalog are never replaced, and a committed batch is never edited or discarded.
+- Only a manager or an owner alters a restaurant or its menu, and a viewer alters no batch. That
+  rests on each change testing its caller's role.
 
 **Where the proofs stop.** They begin with a catalog that a batch's changes have been applied to,
 and end before a reply is written as JSON. They take the store's word for what it saves, and don't
@@ -118,16 +131,18 @@ store, and nothing scans rows that were saved before it.
 **Only tested:**
 - Against plain models, on drawn catalogs and histories: applying a batch's changes to the right
   base, refusing a bad batch, a batch's status, and that each route passes on what it was sent and
-  sends what it worked out. So is a commit that races with two other changes.
+  sends what it worked out. So are a commit that races with two other changes, and writes that are
+  sent again.
 - Against a plain kiosk that tries every order: that every problem is listed, and just once; that
   its taps are the fewest; that a wrong price's taps are the whole cheapest order; why an option is
   unavailable; and the order of the front page.
 - By examples and simulations: the messages, the limits, paging, logins, each route's role, and that
   a commit lands whole or not at all through crashes and a failing disk.
+- On the built server: the largest catalog, and that a commit lands while setups keep changing or a
+  kiosk asks for many reports. Nothing proves that a commit ever catches up with the setups.
 
-**Checked as it runs:** in every change, that only a manager alters a restaurant or its menu, that a
-viewer alters no batch, and that there are at most 5,000 restaurants. A commit checks the
-restaurants before its change begins, so each one compares the catalog that it checked with the
+**Checked as it runs:** in every change, that there are at most 5,000 restaurants. A commit checks
+the restaurants before its change begins, so each one compares the catalog that it checked with the
 stored one, and its proof rests on that. A menu is checked again each time that it's served.
 
 NOTES.md has the decisions that the spec left open.
