@@ -110,8 +110,8 @@ catalog's own minimums, maximums and prices, and the restaurant's equipment and 
   every other's menu as it was, and says which are which. Of a restaurant's new setups, just those
   are refused that its committed catalog wouldn't pass with. A commit is refused just if the batch
   is unknown, out of date or passes nowhere.
-- A commit is only saved once at most 20 restaurants are left to check, since other writers wait for
-  those.
+- A commit goes ahead only when it has counted at most 20 restaurants left to check, since other
+  writers wait for those. The counting is only tested.
 
 **Proved of every route,** including any that's added later:
 - Each restaurant's committed catalog is still stored, and passes with its saved setup. The latest
