@@ -5,9 +5,11 @@ import tasks
 import server/access_test { Customer }
 import server/request_search
 import server/scenarios { Reply, TestClient, anonymous, as_user, kill, power_loss, start }
-import ./catalog { Group, Item }
+import ./catalog { Cents, Group, Item, Requirements }
 import ./chain { Action, Answer, Chain, restaurant_ids }
+import ./changes { Change }
 import ./menu { Menu }
+import ./names { Id }
 import ./samples { opening_changes }
 import ./setup { Setup }
 
@@ -264,6 +266,35 @@ test "a restaurant that's removed and added again has no menu" with scenarios {
     expect batch == "/batches/{listed.text_at("restaurants.0.batch")}"
     expect not listed.json_at("restaurants.1").contains("batch")
     expect owner.get("/restaurants/main/menu").status() == 404
+  })
+}
+
+fn put_item(id: Id, price_cents: Cents?, requires: Requirements) -> Change {
+  :put_item(Item { id, name: "An item", price_cents, requires })
+}
+
+fn set_equipment(manager: TestClient, id: Str, equipment: List<Id>) {
+  details = json.object().put("name", id).put("equipment", equipment).put("excluded", List<Id>())
+  set_up(manager, id, details.finish())
+}
+
+// Both restaurants have a fryer, and sell nuggets and cola. Only one has a grill.
+fn open_with_nuggets(manager: TestClient) {
+  set_equipment(manager, "main", ["fryer", "grill"])
+  set_equipment(manager, "air", ["fryer"])
+  opening = [put_item("nuggets", 450, ["fryer"]), put_item("cola", 150, [])]
+  expect commit(manager, upload(manager, json.encode(opening))).json_at("held") == "[]"
+}
+
+test "a batch with mistyped equipment is refused" with scenarios {
+  with_server(() => {
+    owner = log_in("olga")
+    open_with_nuggets(owner)
+    refused = try_upload(owner, json.encode([put_item("nuggets", 450, ["fryr"])]))
+    expect refused.status() == 422 and refused.text_at("error") == "bad_batch"
+    expect refused.json_at("unknown_equipment") == `[{"equipment":"fryr","item":"nuggets"}]`
+    expect ["fryr", "nuggets", "new_equipment"].all(it => refused.text_at("message").contains(it))
+    expect owner.get("/batches").int_at("batches.size") == 1
   })
 }
 
