@@ -9,6 +9,7 @@ import ./changes { Change }
 import ./names { Name }
 import ./paging { Wanted }
 import ./rollout { Rollout }
+import ./setup { Equipment }
 import ./state { database, Batch, Stamp, State, Status }
 
 pub fn add_routes(edit router: http.Router<Text>) {
@@ -65,7 +66,7 @@ fn show_catalog(_: SignedIn<Text>, request: Request, id: Str) -> Response {
 }
 
 type Changes = List<Change> where it.size <= 20_000, "can have at most 20,000 entries"
-data NewBatch is Json { title: Name, changes: Changes }
+data NewBatch is Json { title: Name, changes: Changes, new_equipment: Equipment = [] }
 
 // The library's errors can't carry an id that the client sent, so this has their shape.
 data Refusal is Json { error: Text, message: Text }

@@ -1,7 +1,7 @@
 // A whole chain of plain kiosks, written from NOTES.md. It keeps every catalog, gives each
 // restaurant its own copy, and changes a batch's status when something happens to it.
 import random
-import ./catalog { Catalog }
+import ./catalog { Catalog, Item }
 import ./changes { Change }
 import ./model { Kiosk }
 import ./names { Id }
@@ -11,7 +11,7 @@ pub const restaurant_ids: List<Id> = ["airport", "main", "mall"]
 
 // A batch is named by its position among those that were accepted.
 pub type Action =
-  | upload(List<Change>)
+  | upload(changes: List<Change>, new_equipment: List<Id>)
   | discard(Size)
   | commit(Size)
   | set_up(Id, Setup)
@@ -22,14 +22,24 @@ pub data PlainRestaurant { kiosk: Kiosk, batch: Size? }
 pub data Chain { batches: List<PlainBatch> = [], restaurants: Map<Id, PlainRestaurant> = Map() }
 
 // What the server should reply. For a commit, that includes each restaurant's count of problems.
-pub data Answer { status: Int, error: Text? = none, counts: List<(Id, Int)> = [] }
+pub data Answer {
+  status: Int,
+  error: Text? = none,
+  counts: List<(Id, Int)> = [],
+  unknown_equipment: List<(Id, Id)> = [],  // Each kind, and an item that needs it.
+}
 
 pub fn Chain.act(edit self, action: Action) -> Answer {
   match action {
-    :upload(batch) => {
+    :upload(batch, declared) => {
       base = @batches.first_where(it => it.status == "latest")?.catalog else Catalog {}
       after = model.catalog_after(base, batch)
         else return Answer { status: 422, error: "bad_batch" }
+      unknown_equipment = @unknown_equipment(base, declared, after)
+      if not unknown_equipment.is_empty() {
+        return Answer { status: 422, error: "bad_batch", unknown_equipment }
+      }
+
       @batches.push(PlainBatch { status: "draft", catalog: after })
       Answer { status: 201 }
     }
@@ -62,6 +72,19 @@ pub fn Chain.act(edit self, action: Action) -> Answer {
     }
     :close(id) => Answer { status: if @restaurants.swap_remove(id) is none { 404 } else { 204 } }
   }
+}
+
+fn Chain.unknown_equipment(self, base: Catalog, declared: [Id], after: Catalog) -> List<(Id, Id)> {
+  var found = List<(Id, Id)>()
+  needs = after.items.values().flat_map(item => item.requires.map(kind => (kind, item.id)))
+  for (kind, item) in needs.sorted() {
+    is_known = @restaurants.any((_, it) => it.kiosk.setup.equipment.has(kind))
+      or base.items.any((_, it) => it.requires.has(kind))
+      or declared.has(kind)
+    if not is_known and not found.any(it => it.0 == kind) { found.push((kind, item)) }
+  }
+
+  found.first_items(100)
 }
 
 // How many problems each restaurant would have with a batch.
@@ -105,11 +128,26 @@ pub fn Chain.random_action(self, edit rng: random.Rng) -> Action {
   if kind < 7 or @restaurants.size < 2 { return :set_up(id, model.random_setup(edit rng)) }
   if kind < 13 or @batches.is_empty() {
     is_first = not @batches.any(it => it.status == "latest")
-    return :upload(model.random_batch(edit rng, is_whole: is_first or rng.below(4) == 0))
+    is_whole = is_first or rng.below(4) == 0
+    return random_upload(edit rng, is_whole)
   }
 
   at = Size(if rng.below(3) == 0 { rng.below(@batches.size) } else { @batches.size - 1 })
   if kind == 13 { :discard(at) } else { :commit(at) }
+}
+
+// Restaurants only ever have e0 and e1, so the other kinds are new machines, or typing errors.
+fn random_upload(edit rng: random.Rng, is_whole: Bool) -> Action {
+  var batch = model.random_batch(edit rng, is_whole)
+  if rng.below(3) == 0 {
+    for edit change in batch {
+      :put_item(item) = change else continue
+      change = :put_item(Item { ..item, requires: model.some_ids(edit rng, "e", 5, 4) })
+    }
+  }
+
+  odds_of_declaring = 1 + rng.below(4)
+  :upload(batch, model.some_ids(edit rng, "e", 5, odds_of_declaring))
 }
 
 fn Chain.has_old_menu(self) -> Bool {
@@ -124,9 +162,10 @@ test "drawn histories have each kind of answer, and leave restaurants on old men
       answer = chain.act(chain.random_action(edit rng))
       if answer.error is some(code) { seen.increment(code) }
       if answer.counts.any(((_, count)) => count > 0) { seen.increment("held") }
+      if not answer.unknown_equipment.is_empty() { seen.increment("unknown_equipment") }
       if not answer.counts.is_empty() and chain.has_old_menu() { seen.increment("behind") }
     }
   }
 
-  expect seen.size == 7 and seen.all((_, count) => count >= 20)
+  expect seen.size == 8 and seen.all((_, count) => count >= 20)
 }

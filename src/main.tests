@@ -36,6 +36,12 @@ fn try_upload(client: TestClient, changes: Str) -> Reply {
   client.post("/batches", `{"title":"Spring","changes":` + changes + "}")
 }
 
+fn try_changes(client: TestClient, changes: [Change], new_equipment: [Id] = []) -> Reply {
+  if new_equipment.is_empty() { return try_upload(client, json.encode(changes)) }
+  body = json.object().put("title", "Spring").put("changes", changes)
+  client.post("/batches", body.put("new_equipment", new_equipment).finish())
+}
+
 // Returns the new batch's path.
 fn upload(client: TestClient, changes: Str) -> Text {
   "/batches/{try_upload(client, changes).text_at("id")}"
@@ -290,7 +296,7 @@ test "a batch with mistyped equipment is refused" with scenarios {
   with_server(() => {
     owner = log_in("olga")
     open_with_nuggets(owner)
-    refused = try_upload(owner, json.encode([put_item("nuggets", 450, ["fryr"])]))
+    refused = try_changes(owner, [put_item("nuggets", 450, ["fryr"])])
     expect refused.status() == 422 and refused.text_at("error") == "bad_batch"
     expect refused.json_at("unknown_equipment") == `[{"equipment":"fryr","item":"nuggets"}]`
     expect ["fryr", "nuggets", "new_equipment"].all(it => refused.text_at("message").contains(it))
@@ -348,7 +354,7 @@ test "whatever fails, a commit lands whole or not at all" with scenarios {
 // `paths` has the path of each batch that has been accepted.
 fn send(client: TestClient, action: Action, paths: [Text]) -> Reply {
   match action {
-    :upload(batch) => try_upload(client, json.encode(batch))
+    :upload(batch, declared) => try_changes(client, batch, declared)
     :discard(at) => client.delete(paths[at])
     :commit(at) => commit(client, paths[at])
     :set_up(id, setup) => {
@@ -362,9 +368,20 @@ fn send(client: TestClient, action: Action, paths: [Text]) -> Reply {
   }
 }
 
+fn unknown_equipment(reply: Reply) -> List<(Id, Id)> {
+  if not reply.contains("unknown_equipment") { return [] }
+  List.filled_by(reply.int_at("unknown_equipment.size"), at => {
+    entry = "unknown_equipment.{at}"
+    (Id(reply.text_at("{entry}.equipment")), Id(reply.text_at("{entry}.item")))
+  })
+}
+
 fn is_answer(reply: Reply, answer: Answer) -> Bool {
   if reply.status() != answer.status { return false }
-  if answer.error is some(code) { return reply.text_at("error") == code }
+  if answer.error is some(code) {
+    return reply.text_at("error") == code and unknown_equipment(reply) == answer.unknown_equipment
+  }
+
   if answer.counts.is_empty() { return true }
 
   committed = answer.counts.filter(((_, count)) => count == 0).map(((id, _)) => id)

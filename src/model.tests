@@ -184,7 +184,7 @@ fn has_loop(whole: Catalog) -> Bool {
 }
 
 // Each of the ids below `count` is included with a chance of one in `odds`.
-fn some_ids(edit rng: random.Rng, prefix: Str, count: Int, odds: Int) -> List<Id> {
+pub fn some_ids(edit rng: random.Rng, prefix: Str, count: Int, odds: Int) -> List<Id> {
   var ids = List<Id>()
   for number in 0..count {
     if rng.below(odds) == 0 { ids.push("{prefix}{number}") }
