@@ -74,7 +74,7 @@ data Refusal is Json { error: Text, message: Text }
 fn upload(editor: Editor, request: Request, new: NewBatch) -> Response {
   database.write(request, editor.caller, (state, tx) => {
     access.check_role(tx, :editor)
-    id = state.upload(edit tx, new.title, new.changes) catch Rejection(why) {
+    id = state.upload(edit tx, new.title, new.changes, new.new_equipment) catch Rejection(why) {
       return http.json(422, json.encode(Refusal { error: "bad_batch", message: why.message() }))
     }
 

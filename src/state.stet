@@ -7,6 +7,7 @@ import ./access { Role }
 import ./catalog { Catalog }
 import ./changes { Change }
 import ./equal_catalogs
+import ./equipment
 import ./kiosk
 import ./menu { Menu }
 import ./names { Id, Name }
@@ -229,8 +230,32 @@ fn State.catalog_of(self, batch: Str) -> Frozen<Catalog> {
   @catalogs.get(batch) else lost_catalog()
 }
 
+// Equipment is known to a new batch if a restaurant has it, the catalog that the batch builds on
+// needs it, or the batch declares it.
+spec fn State.knows(self, declared: [Id], kind: Id) -> Bool {
+  (any id: Text {
+    @restaurants.row(id) is some(it) and it.setup.equipment.has(kind)
+  })
+    or (@latest is some(id)
+      and @catalogs.row(id) is some(base)
+      and equipment.is_needed(base.value, kind))
+    or declared.has(kind)
+}
+
 // Saves a draft, and returns its id. Fails with a Rejection if the changes can't be made.
-pub fn State.upload(edit self, edit tx: Tx, title: Name, edits: [Change]) -> Text {
+pub fn State.upload(edit self, edit tx: Tx, title: Name, edits: [Change], declared: [Id]) -> Text {
+  spec before = old self
+
+  // A draft needs only equipment that was known to it.
+  claim if succeeds {
+    @catalogs.row(result) is some(saved) and every kind: Id {
+      if equipment.is_needed(saved.value, kind) { before.knows(declared, kind) }
+    }
+  }
+
+  // A refusal saves nothing, and a declaration gives no restaurant anything.
+  claim if fails { identical(self, before) } else { identical(@restaurants, before.restaurants) }
+
   if @drafts().size >= max_drafts {
     fail error.conflict("There can be at most {max_drafts} drafts.", code: "too_many_drafts")
   }

@@ -106,7 +106,7 @@ fn restaurant(excluded: List<Id>) -> Restaurant {
 }
 
 fn upload_json(edit state: State, edit tx: Tx, text: Str) -> Text {
-  state.upload(edit tx, "B", json.decode<List<Change>>(text))
+  state.upload(edit tx, "B", json.decode<List<Change>>(text), [])
 }
 
 test "a commit goes by the setups as they are when it's saved" {
