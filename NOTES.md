@@ -1,9 +1,7 @@
 # Notes
 
 ## Open questions about the spec
-- **Should a batch pass if it takes items off a menu by accident?** It does. An item that needs
-  "fryr" is offered nowhere, and even an empty menu has no problem. The alternative is to report
-  equipment that no restaurant has, or to hold back a restaurant that would have nothing to sell.
+None.
 
 ## Rules that must always hold
 1. Whatever I tap on a committed menu, I can finish my order.
@@ -15,6 +13,9 @@
 7. I'm never offered an item that this restaurant has excluded, or hasn't the equipment to make.
 8. Once my restaurant has a menu, it's kept and can be served, whatever else changes.
 9. A committed batch is final, and only a draft that builds on it can follow it.
+10. No batch brings in a need for equipment that no restaurant has and no earlier item needs, unless
+    I declared it.
+11. A batch is never refused for equipment that's known to it.
 
 ## Other rules
 - A customer may open an item's groups in any order, so one dead end doesn't hide another.
@@ -34,7 +35,7 @@
 - Groups go on naming a removed item, so putting it back under the same id restores it in them.
 - A batch is refused outright (422) if it names something that doesn't exist, removes a group that's
   in use, reprices an item that's only an option, makes an item one of its own choices, or is over
-  a limit.
+  a limit. Its equipment is only judged once there's no other reason to refuse it.
 - An option's item has to exist when its group is sent, or be added later in the batch. So a group
   that's sent again has to leave out the items that were removed before.
 - A batch that passes nowhere can't be committed. Committing one draft makes all the others stale,

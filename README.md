@@ -78,6 +78,17 @@ A batch's changes are made in order, to the last batch that was committed. `?` m
 | `set_price` | `id`, `price_cents`, `advertised_cents`?, which stays if it's left out and is withdrawn by null |
 | `remove_item`, `remove_group` | `id` |
 
+**Equipment.** An upload gets 422 `bad_batch`, and saves nothing, if any item needs unknown equipment
+once all of its changes are made, even an item that's only an option. A kind is *known* to a batch
+if a restaurant has it at the moment of the upload, an item in the catalog that the batch builds on
+needs it, or the batch declares it. So for a machine that's yet to be installed, send
+`"new_equipment":["oven"]` beside `title` and `changes`. That takes up to 50 ids, counts for that
+batch alone, and gives no restaurant any equipment.
+
+The refusal's `unknown_equipment` has the first 100 unknown kinds by id, each with the first item by
+id that needs it, as in `[{"equipment":"fryr","item":"nuggets"}]`. Only an upload is judged so. This
+doesn't catch naming the wrong one of two known kinds, or a typing error in a restaurant's setup.
+
 **Limits.** An id is up to 64 of `a-z`, `0-9`, `-` and `_`, a name 80 characters, and a price
 100,000,000 cents. There can be 5,000 restaurants, each with 50 kinds of equipment and 2,000
 exclusions, and 50 drafts, each of 20,000 changes or 16 MiB. A catalog can have 5,000 items, 5,000

@@ -6,6 +6,7 @@ import server/verbs { Verbs }
 import ./access { Editor, Manager }
 import ./catalog { Group, Item, Rejection }
 import ./changes { Change }
+import ./equipment { Need, UnknownEquipment }
 import ./names { Name }
 import ./paging { Wanted }
 import ./rollout { Rollout }
@@ -69,13 +70,21 @@ type Changes = List<Change> where it.size <= 20_000, "can have at most 20,000 en
 data NewBatch is Json { title: Name, changes: Changes, new_equipment: Equipment = [] }
 
 // The library's errors can't carry an id that the client sent, so this has their shape.
-data Refusal is Json { error: Text, message: Text }
+data Refusal is Json { error: Text, message: Text, unknown_equipment: List<Need>? }
+
+fn bad_batch(message: Str, unknown_equipment: List<Need>? = none) -> Response {
+  http.json(422, json.encode(Refusal { error: "bad_batch", message, unknown_equipment }))
+}
 
 fn upload(editor: Editor, request: Request, new: NewBatch) -> Response {
   database.write(request, editor.caller, (state, tx) => {
     access.check_role(tx, :editor)
-    id = state.upload(edit tx, new.title, new.changes, new.new_equipment) catch Rejection(why) {
-      return http.json(422, json.encode(Refusal { error: "bad_batch", message: why.message() }))
+    id = state.upload(edit tx, new.title, new.changes, new.new_equipment) catch failure {
+      return match failure {
+        Rejection(why) => bad_batch(why.message())
+        UnknownEquipment(why) => bad_batch(why.message(), why.needs)
+        error.Error(other) => fail other
+      }
     }
 
     batch = state.batches.get(id) else panic("it has just been saved")

@@ -103,6 +103,7 @@ test "an editor uploads a draft, and can discard it" with scenarios {
   with_server(() => {
     owner = log_in("olga")
     (editor, viewer) = (hire(owner, "eve", "editor"), hire(owner, "val", "viewer"))
+    set_up(owner, "main", full_kitchen)
     expect try_upload(viewer, opening_changes).status() == 403
     batch = upload(editor, opening_changes)
 

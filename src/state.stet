@@ -7,7 +7,7 @@ import ./access { Role }
 import ./catalog { Catalog }
 import ./changes { Change }
 import ./equal_catalogs
-import ./equipment
+import ./equipment { UnknownEquipment }
 import ./kiosk
 import ./menu { Menu }
 import ./names { Id, Name }
@@ -230,19 +230,24 @@ fn State.catalog_of(self, batch: Str) -> Frozen<Catalog> {
   @catalogs.get(batch) else lost_catalog()
 }
 
+spec fn State.is_installed(self, kind: Id) -> Bool {
+  any id: Text {
+    @restaurants.row(id) is some(it) and it.setup.equipment.has(kind)
+  }
+}
+
 // Equipment is known to a new batch if a restaurant has it, the catalog that the batch builds on
 // needs it, or the batch declares it.
 spec fn State.knows(self, declared: [Id], kind: Id) -> Bool {
-  (any id: Text {
-    @restaurants.row(id) is some(it) and it.setup.equipment.has(kind)
-  })
+  @is_installed(kind)
     or (@latest is some(id)
       and @catalogs.row(id) is some(base)
       and equipment.is_needed(base.value, kind))
     or declared.has(kind)
 }
 
-// Saves a draft, and returns its id. Fails with a Rejection if the changes can't be made.
+// Saves a draft, and returns its id. Fails with a Rejection if the changes can't be made, and
+// otherwise with UnknownEquipment if an item would need a kind that isn't known to the batch.
 pub fn State.upload(edit self, edit tx: Tx, title: Name, edits: [Change], declared: [Id]) -> Text {
   spec before = old self
 
@@ -251,6 +256,11 @@ pub fn State.upload(edit self, edit tx: Tx, title: Name, edits: [Change], declar
     @catalogs.row(result) is some(saved) and every kind: Id {
       if equipment.is_needed(saved.value, kind) { before.knows(declared, kind) }
     }
+  }
+
+  // No batch is refused for equipment that's known to it.
+  claim if fails UnknownEquipment { needs } {
+    every need in needs { not before.knows(declared, need.equipment) }
   }
 
   // A refusal saves nothing, and a declaration gives no restaurant anything.
@@ -262,6 +272,12 @@ pub fn State.upload(edit self, edit tx: Tx, title: Name, edits: [Change], declar
 
   base = if @latest is some(id) { @catalog_of(id) } else { Frozen.of(Catalog {}) }
   plan = Plan.of(Frozen.of(changes.apply(base.value, edits)))
+
+  var unknown = equipment.new_needs(base.value, plan.catalog.value)
+  equipment.remove_kinds(edit unknown, declared)
+  @remove_installed(edit unknown)
+  if not unknown.is_empty() { fail UnknownEquipment(unknown) }
+
   id = tx.new_id()
   @batches.insert(id, Batch {
     title,
@@ -271,6 +287,23 @@ pub fn State.upload(edit self, edit tx: Tx, title: Name, edits: [Change], declar
 
   @catalogs.insert(id, plan.catalog)
   id
+}
+
+// Removes each kind of equipment that some restaurant has.
+fn State.remove_installed(self, edit needs: Map<Id, Id>) {
+  claim every kind: Id {
+    needs.has(kind) == ((old needs).has(kind) and not @is_installed(kind))
+  }
+
+  rows = @restaurants.all().values()
+  for done, restaurant in rows {
+    invariant every kind: Id {
+      needs.has(kind)
+        == ((old needs).has(kind) and every i in 0..done { not rows[i].setup.equipment.has(kind) })
+    }
+
+    equipment.remove_kinds(edit needs, restaurant.setup.equipment)
+  }
 }
 
 fn State.drafts(self) -> List<Text> {
