@@ -7,7 +7,7 @@ import server/request_search
 import server/scenarios { Reply, TestClient, anonymous, as_user, kill, power_loss, start }
 import ./catalog { Cents, Group, Item, Requirements }
 import ./chain { Action, Answer, Chain, restaurant_ids }
-import ./changes { Change }
+import ./changes { Change, Target }
 import ./menu { Menu }
 import ./names { Id }
 import ./samples { opening_changes }
@@ -305,6 +305,93 @@ test "a batch with mistyped equipment is refused" with scenarios {
   })
 }
 
+test "a refusal lists each undeclared kind, with the first item that needs it" with scenarios {
+  with_server(() => {
+    owner = log_in("olga")
+    open_with_nuggets(owner)
+    batch = [put_item("wings", 500, ["oven", "fryr"]), put_item("bacon", none, ["grill", "oven"])]
+    refused = try_changes(owner, batch)
+    expect refused.status() == 422
+    expect unknown_equipment(refused) == [("fryr", "wings"), ("oven", "bacon")]
+    expect refused.text_at("message").starts_with("Item wings needs fryr,")
+    with_oven = try_changes(owner, batch, ["oven"])
+    expect with_oven.status() == 422 and unknown_equipment(with_oven) == [("fryr", "wings")]
+  })
+}
+
+test "a declaration is for one batch, whose items make it known once committed" with scenarios {
+  with_server(() => {
+    owner = log_in("olga")
+    open_with_nuggets(owner)
+    pizza = try_changes(owner, [put_item("pizza", 900, ["oven"])], ["oven"])
+    calzone = [put_item("calzone", 800, ["oven"])]
+    expect pizza.status() == 201 and try_changes(owner, calzone).status() == 422
+    expect_commit_without(owner, pizza, "pizza")
+    expect try_changes(owner, calzone).status() == 201
+  })
+}
+
+// Both restaurants get the batch that was uploaded, and neither lists the item.
+fn expect_commit_without(manager: TestClient, uploaded: Reply, item: Str) {
+  outcome = commit(manager, "/batches/{uploaded.text_at("id")}")
+  expect outcome.json_at("committed") == `["air","main"]`
+  for id in ["air", "main"] {
+    expect not manager.get("/restaurants/{id}/menu").json_at("menu").contains(item)
+  }
+}
+
+test "equipment is judged once all of a batch's changes are made" with scenarios {
+  with_server(() => {
+    owner = log_in("olga")
+    open_with_nuggets(owner)
+    mended = [put_item("nuggets", 450, ["fryr"]), put_item("nuggets", 450, ["fryer"])]
+    expect try_changes(owner, mended).status() == 201
+    removed = [put_item("wings", 500, ["fryr"]), Change.remove_item(Target { id: "wings" })]
+    expect try_changes(owner, removed).status() == 201
+  })
+}
+
+test "equipment is judged at the upload, and not at the commit" with scenarios {
+  with_server(() => {
+    owner = log_in("olga")
+    open_with_nuggets(owner)
+    burger = [put_item("burger", 600, ["grill"])]
+    first = try_changes(owner, burger)
+    set_equipment(owner, "main", ["fryer"])
+    expect first.status() == 201 and try_changes(owner, burger).status() == 422
+    expect_commit_without(owner, first, "burger")
+  })
+}
+
+test "any other refusal comes before one for equipment" with scenarios {
+  with_server(() => {
+    owner = log_in("olga")
+    open_with_nuggets(owner)
+    nuggets = Item { id: "nuggets", name: "Nuggets", price_cents: 450, requires: ["fryr"] }
+    no_group = try_changes(owner, [:put_item(Item { ..nuggets, groups: ["nope"] })])
+    expect no_group.status() == 422
+    expect no_group.body == `{"error":"bad_batch","message":"There's no group nope."}`
+    looped = opening_changes.replace(`"BBQ"`, `"BBQ","requires":["fryr"],"groups":["sauce"]`)
+    expect try_upload(owner, looped).text_at("message") == "Item bbq is one of its own choices."
+
+    for _ in 0..50 { _ = upload(owner, "[]") }
+    expect try_changes(owner, [:put_item(nuggets)]).text_at("error") == "too_many_drafts"
+  })
+}
+
+test "a chain with no restaurants declares its equipment, up to 50 ids" with scenarios {
+  with_server(() => {
+    owner = log_in("olga")
+    batch = [put_item("nuggets", 450, ["fryer"])]
+    expect try_changes(owner, batch).status() == 422
+    expect try_changes(owner, batch, ["fryer", "fryer", "oven"]).status() == 201
+    expect try_changes(owner, batch, List.filled(50, Id("fryer"))).status() == 201
+    expect try_changes(owner, batch, List.filled(51, Id("fryer"))).status() == 400
+    not_an_id = `{"title":"Spring","changes":[],"new_equipment":["Fryer"]}`
+    expect owner.post("/batches", not_an_id).status() == 400
+  })
+}
+
 test "of two drafts that are committed at once, just one lands" with scenarios {
   with_server(() => {
     owner = log_in("olga")
@@ -559,6 +646,7 @@ fn set_up_staff(name: Str) -> Customer {
   _ = open_chain(manager)
   _ = upload(editor, drop_mustard)
   _ = upload(editor, one_of_each_change)
+  expect try_changes(editor, [put_item("pizza", 900, ["oven"])], ["oven", "wok"]).status() == 201
   passwords = json.object()
     .put("old_password", "{name}-spare password")
     .put("new_password", "something-secret")
