@@ -258,9 +258,13 @@ pub fn State.upload(edit self, edit tx: Tx, title: Name, edits: [Change], declar
     }
   }
 
-  // No batch is refused for equipment that's known to it.
+  // A batch is only refused for equipment that it would need, and that isn't known to it.
   claim if fails UnknownEquipment { needs } {
-    every need in needs { not before.knows(declared, need.equipment) }
+    any changes.apply(_, _) returned next {
+      every need in needs {
+        equipment.is_needed(next, need.equipment) and not before.knows(declared, need.equipment)
+      }
+    }
   }
 
   // A refusal saves nothing, and a declaration gives no restaurant anything.
