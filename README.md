@@ -123,6 +123,9 @@ catalog's own minimums, maximums and prices, and the restaurant's equipment and 
   is unknown, out of date or passes nowhere.
 - A commit goes ahead only when it has counted at most 20 restaurants left to check, since other
   writers wait for those. The counting is only tested.
+- An upload saves a draft only if all the equipment that its items need is known to it. A refusal
+  for equipment lists only kinds that an item would need, and that aren't known to the batch. A
+  refused upload saves nothing, and no upload changes a restaurant.
 
 **Proved of every route,** including any that's added later:
 - Each restaurant's committed catalog is still stored, and passes with its saved setup. The latest
@@ -141,16 +144,17 @@ store, and nothing scans rows that were saved before it.
 
 **Only tested:**
 - Against plain models, on drawn catalogs and histories: applying a batch's changes to the right
-  base, refusing a bad batch, a batch's status, and that each route passes on what it was sent and
-  sends what it worked out. So are a commit that races with two other changes, and writes that are
-  sent again.
+  base, a bad batch's other refusals, that each unknown kind of equipment is listed in order with
+  its first item, a batch's status, and that each route passes on what it was sent and sends what it
+  worked out. So are a commit that races with two other changes, and writes that are sent again.
 - Against a plain kiosk that tries every order: that every problem is listed, and just once; that
   its taps are the fewest; that a wrong price's taps are the whole cheapest order; why an option is
   unavailable; and the order of the front page.
 - By examples and simulations: the messages, the limits, paging, logins, each route's role, and that
   a commit lands whole or not at all through crashes and a failing disk.
-- On the built server: the largest catalog, and that a commit lands while setups keep changing or a
-  kiosk asks for many reports. Nothing proves that a commit ever catches up with the setups.
+- On the built server: the largest catalog, that a refusal stops at 100 kinds of equipment, and that
+  a commit lands while setups keep changing or a kiosk asks for many reports. Nothing proves that a
+  commit ever catches up with the setups.
 
 **Checked as it runs:** in every change, that there are at most 5,000 restaurants. A commit checks
 the restaurants before its change begins, so each one compares the catalog that it checked with the
