@@ -16,6 +16,13 @@ None.
 10. No batch brings in a need for equipment that no restaurant has and no earlier item needs, unless
     I declared it.
 11. A batch is never refused for equipment that's known to it.
+12. My kiosks show my own price, extra or defaults wherever I have an entry that isn't idle, and the
+    chain's everywhere else.
+13. My entries never change which items, groups and options a catalog offers me, another
+    restaurant's menu from it, or the catalog itself.
+14. With my own values too, every order can be finished, defaults are valid, and each starting or
+    advertised price is the cheapest complete order's, to the cent.
+15. No batch alters one of my entries.
 
 ## Other rules
 - A customer may open an item's groups in any order, so one dead end doesn't hide another.
@@ -28,8 +35,13 @@ None.
 - A default that names no item is accepted, and holds back each restaurant that can reach its group,
   as an invalid default.
 - An option can't be picked twice, or take money off. Use two groups, or a lower base price.
-- A restaurant has no prices of its own. An advertised price has to be right at every restaurant
-  that shows the item. An item with none shows each restaurant's own cheapest price.
+- The chain's advertised price has to be right at every restaurant that shows the item and doesn't
+  replace it. An item with none shows each restaurant's own cheapest price.
+- A restaurant may advertise a price for an item that the chain doesn't advertise.
+- In `local`, only `advertised_cents` may be null. Any other null gets 400, as does `"local":null`.
+- Defaults are shown in order, so a batch that only reorders a group's masks an entry for them.
+- An entry can be masked even if its item is excluded, or its own value is the chain's new one. A
+  restaurant with no menu has nothing masked.
 - A price is compared with the cheapest order, not with the defaults. An item with no complete order
   has a dead end, and its price isn't judged until that's mended.
 - Groups go on naming a removed item, so putting it back under the same id restores it in them.
