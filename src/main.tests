@@ -392,6 +392,100 @@ test "a chain with no restaurants declares its equipment, up to 50 ids" with sce
   })
 }
 
+fn put_local(client: TestClient, id: Str, equipment: List<Id>, local: Str) -> Reply {
+  lists = "\"equipment\":{json.encode(equipment)},\"excluded\":[]"
+  client.put("/restaurants/{id}", "\{\"name\":\"{id}\",{lists},\"local\":{local}}")
+}
+
+const one_of_each_entry = `{"prices":[{"item":"meal","advertised_cents":null},`
+  + `{"item":"fries","price_cents":300,"advertised_cents":300},{"item":"cola","price_cents":0}],`
+  + `"extras":[{"group":"side","item":"fries","extra_cents":0},`
+  + `{"group":"dip","item":"fries","extra_cents":100000000}],`
+  + `"defaults":[{"group":"side","items":[]},{"group":"sauce","items":["mustard","bbq"]}]}`
+
+test "a restaurant's entries are kept as they were sent, until it sends others" with scenarios {
+  with_server(() => {
+    owner = log_in("olga")
+    expect put_local(owner, "air", [], one_of_each_entry).json_at("local") == one_of_each_entry
+    set_equipment(owner, "air", ["fryer"])
+
+    kill()
+    start([])
+    expect owner.get("/restaurants/air").json_at("local") == one_of_each_entry
+    expect owner.get("/restaurants").json_at("restaurants.0.local") == one_of_each_entry
+    replaced = put_local(owner, "air", [], `{"defaults":[{"group":"dip","items":[]}]}`)
+    expect replaced.json_at("local")
+      == `{"prices":[],"extras":[],"defaults":[{"group":"dip","items":[]}]}`
+    expect put_local(owner, "air", [], `{}`).body
+      == `{"id":"air","name":"air","equipment":[],"excluded":[]}`
+  })
+}
+
+// A JSON list of `count` entries, each with its own number in place of the #.
+fn numbered(count: Size, entry: Str) -> Text {
+  "[{List.filled_by(count, number => entry.replace("#", "{number}")).join(",")}]"
+}
+
+fn many_entries(prices: Size, extras: Size, defaults: Size, items_each: Size) -> Text {
+  `{"prices":`
+    + numbered(prices, `{"item":"i#","price_cents":1}`)
+    + `,"extras":`
+    + numbered(extras, `{"group":"g","item":"i#","extra_cents":1}`)
+    + `,"defaults":`
+    + numbered(defaults, `{"group":"g#","items":` + numbered(items_each, `"i#"`) + "}")
+    + "}"
+}
+
+const malformed_entries: List<Text> = [
+  `{"prices":[{"item":"meal","price_cents":1},{"item":"meal","advertised_cents":1}]}`,
+  `{"prices":[{"item":"meal"}]}`,
+  `{"prices":[{"item":"meal","price_cents":null,"advertised_cents":1}]}`,
+  `{"prices":[{"item":"meal","advertised_cents":100000001}]}`,
+  `{"prices":[{"item":"Meal","price_cents":1}]}`,
+  `{"prices":[{"item":"meal","price_cents":1,"advertised":1}]}`,
+  `{"extras":[{"group":"side","item":"fries","extra_cents":-1}]}`,
+  `{"extras":[{"group":"side","item":"fries"}]}`,
+  `{"extras":[{"group":"g","item":"i","extra_cents":1},{"group":"g","item":"i","extra_cents":2}]}`,
+  `{"defaults":[{"group":"side","items":["apple","apple"]}]}`,
+  `{"defaults":[{"group":"side","items":[]},{"group":"side","items":["apple"]}]}`,
+  `{"defaults":[{"group":"side"}]}`,
+  `{"defaults":[{"group":"side","items":null}]}`,
+  `{"prices":null}`,
+  `{"price":[]}`,
+  `null`,
+  many_entries(600, 401, 0, 0),
+  many_entries(600, 400, 1, 0),
+  many_entries(0, 0, 7, 143),
+  many_entries(0, 0, 1, 201),
+]
+
+test "entries that are malformed, too many or an editor's change nothing" with scenarios {
+  with_server(() => {
+    owner = log_in("olga")
+    saved = put_local(owner, "air", [], many_entries(600, 395, 5, 200))
+    expect saved.status() == 201
+    for local in malformed_entries {
+      expect put_local(owner, "air", ["fryer"], local).status() == 400
+    }
+
+    expect put_local(hire(owner, "eve", "editor"), "air", [], one_of_each_entry).status() == 403
+    expect owner.get("/restaurants/air").body == saved.body
+  })
+}
+
+test "a setup that leaves out its entries doesn't undo those sent at the same time" with scenarios {
+  with_server(() => {
+    owner = log_in("olga")
+    set_up(owner, "main", full_kitchen)
+    _ = simulate(only: [], () => tasks.map_index(2, i => {
+      if i == 0 { return owner.put("/restaurants/main", no_fryer) }
+      put_local(owner, "main", [], one_of_each_entry)
+    }))
+
+    expect owner.get("/restaurants/main").json_at("local") == one_of_each_entry
+  })
+}
+
 test "of two drafts that are committed at once, just one lands" with scenarios {
   with_server(() => {
     owner = log_in("olga")
@@ -644,6 +738,7 @@ fn set_up_staff(name: Str) -> Customer {
   viewer = hire(owner, "{name}-viewer", "viewer")
   set_up(manager, "{name}-pier", full_kitchen.replace("Main", name))
   _ = open_chain(manager)
+  expect put_local(manager, "main", ["fryer", "grill"], one_of_each_entry).status() == 200
   _ = upload(editor, drop_mustard)
   _ = upload(editor, one_of_each_change)
   expect try_changes(editor, [put_item("pizza", 900, ["oven"])], ["oven", "wok"]).status() == 201

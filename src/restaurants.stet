@@ -4,6 +4,7 @@ import json { Json }
 import server/http { Request, Response, SignedIn }
 import server/verbs { Verbs }
 import ./access { Manager }
+import ./local { Local }
 import ./names { Id, Name }
 import ./paging { Wanted }
 import ./problems { Problem }
@@ -15,7 +16,7 @@ pub fn add_routes(edit router: http.Router<Text>) {
   router.read("GET /restaurants/:id", show)
   router.read("GET /restaurants/:id/menu", show_menu)
   router.write("DELETE /restaurants/:id", remove)
-  router.with(http.Options { max_body: 256 << 10 }, group => {
+  router.with(http.Options { max_body: 1 << 20 }, group => {
     group.write("PUT /restaurants/:id", put)
   })
 }
@@ -26,12 +27,20 @@ data RestaurantView is Json {
   name: Text,
   equipment: List<Id>,
   excluded: List<Id>,
+  local: Local?,
   batch: Text?,
 }
 
 fn view(state: State, id: Str, restaurant: Restaurant) -> RestaurantView {
-  Setup { equipment, excluded } = restaurant.setup.value
-  RestaurantView { id, name: restaurant.name, equipment, excluded, batch: state.live.get(id) }
+  Setup { equipment, excluded, local } = restaurant.setup.value
+  RestaurantView {
+    id,
+    name: restaurant.name,
+    equipment,
+    excluded,
+    local: if local.is_empty() { none } else { some(local) },
+    batch: state.live.get(id),
+  }
 }
 
 data RestaurantList is Json { restaurants: List<RestaurantView>, next: Text? }
@@ -52,16 +61,19 @@ fn show_menu(_: SignedIn<Text>, request: Request, id: Id) -> Response {
   database.read(request, state => http.json_of(200, state.menu_of(id)))
 }
 
-// Both lists are required, so that leaving one out can't clear it by accident.
-data Details is Json { name: Name, equipment: Equipment, excluded: Exclusions }
+// Both lists are required, so that leaving one out can't clear it by accident. Leaving out `local`
+// keeps it.
+data Details { name: Name, equipment: Equipment, excluded: Exclusions, local: Local? }
+Details is Json { null_is_none = false }
 
 data Refusal is Json { error: Text, message: Text, problems: List<Problem> }
 
 fn put(manager: Manager, request: Request, id: Id, details: Details) -> Response {
-  setup = Setup { equipment: details.equipment, excluded: details.excluded }
-  restaurant = Restaurant { name: details.name, setup: Frozen.of(setup) }
   database.write(request, manager.caller, (state, tx) => {
     access.check_role(tx, :manager)
+    local = details.local else state.restaurants.get(id)?.setup.local else Local {}
+    setup = Setup { equipment: details.equipment, excluded: details.excluded, local }
+    restaurant = Restaurant { name: details.name, setup: Frozen.of(setup) }
     status: u16 = if state.restaurants.has(id) { 200 } else { 201 }
     state.put_restaurant(id, restaurant) catch WouldBreak(broken) {
       message = "The committed menu wouldn't pass with this setup."
