@@ -97,7 +97,7 @@ pub spec fn is_reached(subjects: [Subject], arrivals: [Arrival?], subject: Subje
 
 // The check looks at just what a customer can reach.
 pub proof fn same_reach(plan: Plan, setup: Setup, offered: [Bool], arrivals: [Arrival?]) {
-  require plan.is_offer(setup, offered), findings.is_explored(plan.layout, offered, arrivals)
+  require plan.is_offer(setup, offered), findings.is_explored(plan.layout.value, offered, arrivals)
   claim every subject: Subject {
     is_reached(plan.subjects, arrivals, subject)
       == kiosk.can_reach(plan.catalog.value, setup, subject)
@@ -139,7 +139,7 @@ pub spec fn has_onward_taps(source: Catalog, setup: Setup) -> Bool {
 }
 
 pub proof fn reach_goes_on(plan: Plan, setup: Setup, offered: [Bool], arrivals: [Arrival?]) {
-  require plan.is_offer(setup, offered), findings.is_explored(plan.layout, offered, arrivals)
+  require plan.is_offer(setup, offered), findings.is_explored(plan.layout.value, offered, arrivals)
   claim has_onward_taps(plan.catalog.value, setup)
 
   spec source = plan.catalog.value
@@ -182,7 +182,7 @@ proof fn way_can_be_tapped(
   arrivals: [Arrival?],
   at: Int,
 ) {
-  require plan.is_offer(setup, offered), findings.is_explored(plan.layout, offered, arrivals)
+  require plan.is_offer(setup, offered), findings.is_explored(plan.layout.value, offered, arrivals)
   require arrivals.get(at) is some(some(_))
   decreases arrivals.size - at
 
@@ -205,7 +205,7 @@ proof fn tap_is_reached(
   path: [Subject],
   step: Int,
 ) {
-  require plan.is_offer(setup, offered), findings.is_explored(plan.layout, offered, arrivals)
+  require plan.is_offer(setup, offered), findings.is_explored(plan.layout.value, offered, arrivals)
   require kiosk.can_tap(plan.catalog.value, setup, path), 0 <= step < path.size
   claim is_reached(plan.subjects, arrivals, path[step])
 
@@ -216,7 +216,7 @@ proof fn tap_is_reached(
 
 pub proof fn same_advertising(plan: Plan, setup: Setup, offered: [Bool]) {
   require plan.is_offer(setup, offered)
-  claim findings.advertises_truly(plan.layout, offered)
+  claim findings.advertises_truly(plan.layout.value, offered)
     == kiosk.advertises_truly(plan.catalog.value, setup)
 
   prove every listing in plan.layout.listings {

@@ -3,9 +3,10 @@
 import random
 import ./catalog { Catalog, Item }
 import ./changes { Change }
+import ./local { Local }
 import ./model { Kiosk }
 import ./names { Id }
-import ./setup { Setup }
+import ./setup { Equipment, Exclusions, Setup }
 
 pub const restaurant_ids: List<Id> = ["airport", "main", "mall"]
 
@@ -14,7 +15,7 @@ pub type Action =
   | upload(changes: List<Change>, new_equipment: List<Id>)
   | discard(Size)
   | commit(Size)
-  | set_up(Id, Setup)
+  | set_up(Id, Equipment, Exclusions, Local?)
   | close(Id)
 
 pub data PlainBatch { status: Text, catalog: Catalog }
@@ -52,9 +53,14 @@ pub fn Chain.act(edit self, action: Action) -> Answer {
       }
     }
     :commit(at) => @commit(at)
-    :set_up(id, setup) => {
+    :set_up(id, equipment, excluded, local) => {
       if edit @restaurants.get(id) is some(known) {
-        changed = Kiosk { catalog: known.kiosk.catalog, setup }
+        changed = Kiosk(known.kiosk.chain, Setup {
+          equipment,
+          excluded,
+          local: local else known.kiosk.setup.local,
+        })
+
         if not changed.problems().is_empty() {
           return Answer { status: 409, error: "would_break_menu" }
         }
@@ -64,7 +70,7 @@ pub fn Chain.act(edit self, action: Action) -> Answer {
       }
 
       @restaurants[id] = PlainRestaurant {
-        kiosk: Kiosk { catalog: Catalog {}, setup },
+        kiosk: Kiosk(Catalog {}, Setup { equipment, excluded, local: local else Local {} }),
         batch: none,
       }
 
@@ -91,7 +97,7 @@ fn Chain.unknown_equipment(self, base: Catalog, declared: [Id], after: Catalog) 
 pub fn Chain.counts(self, at: Size) -> List<(Id, Int)> {
   restaurant_ids.filter_map(id => {
     setup = (try @restaurants.get(id)).kiosk.setup
-    (id, Kiosk { catalog: @batches[at].catalog, setup }.problems().size)
+    (id, Kiosk(@batches[at].catalog, setup).problems().size)
   })
 }
 
@@ -104,7 +110,7 @@ fn Chain.commit(edit self, at: Size) -> Answer {
 
   for (id, count) in counts {
     if count > 0 { continue }
-    @restaurants[id].kiosk.catalog = @batches[at].catalog
+    @restaurants[id].kiosk = Kiosk(@batches[at].catalog, @restaurants[id].kiosk.setup)
     @restaurants[id].batch = at
   }
 
@@ -125,7 +131,11 @@ pub fn Chain.random_action(self, edit rng: random.Rng) -> Action {
   id = restaurant_ids[rng.below(restaurant_ids.size)]
   kind = rng.below(20)
   if kind == 0 { return :close(id) }
-  if kind < 7 or @restaurants.size < 2 { return :set_up(id, model.random_setup(edit rng)) }
+  if kind < 7 or @restaurants.size < 2 {
+    Setup { equipment, excluded, local } = model.random_setup(edit rng)
+    return :set_up(id, equipment, excluded, if rng.below(3) == 0 { none } else { some(local) })
+  }
+
   if kind < 13 or @batches.is_empty() {
     is_first = not @batches.any(it => it.status == "latest")
     is_whole = is_first or rng.below(4) == 0

@@ -35,3 +35,7 @@ pub Local is Json
 pub fn Local.is_empty(self) -> Bool {
   @prices.is_empty() and @extras.is_empty() and @defaults.is_empty()
 }
+
+pub fn Local.price_for(self, item: Id) -> read LocalPrice? {
+  @prices.last_where(entry => entry.item == item)
+}

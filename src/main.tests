@@ -539,11 +539,10 @@ fn send(client: TestClient, action: Action, paths: [Text]) -> Reply {
     :upload(batch, declared) => try_changes(client, batch, declared)
     :discard(at) => client.delete(paths[at])
     :commit(at) => commit(client, paths[at])
-    :set_up(id, setup) => {
-      details = json.object()
-        .put("name", id)
-        .put("equipment", setup.equipment)
-        .put("excluded", setup.excluded)
+    :set_up(id, equipment, excluded, local) => {
+      var details =
+        json.object().put("name", id).put("equipment", equipment).put("excluded", excluded)
+      if local is some(entries) { details = details.put("local", entries) }
       client.put("/restaurants/{id}", details.finish())
     }
     :close(id) => client.delete("/restaurants/{id}")

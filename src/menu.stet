@@ -2,8 +2,9 @@
 import json { Json }
 import ./agreement
 import ./catalog { Catalog, Group, Option }
-import ./findings { Findings, Listing }
+import ./findings { Findings, Layout, Listing }
 import ./kiosk { Subject }
+import ./local_layout
 import ./names { Id }
 import ./orders { Order }
 import ./plan { Plan }
@@ -13,11 +14,12 @@ import ./setup { Setup }
 pub type Inspection {
   pub readonly plan: read Plan,
   pub readonly setup: read Setup,
+  pub readonly layout: Frozen<Layout>,  // with the restaurant's own values
   pub readonly offered: List<Bool>,
   pub readonly found: Findings,
 }
   claim @plan.is_offer(@setup, @offered)
-  claim findings.is_explored(@plan.layout, @offered, @found.arrivals)
+  claim findings.is_explored(@layout.value, @offered, @found.arrivals)
   claim (@found.count() == 0) == kiosk.passes(@plan.catalog.value, @setup)
   claim every at in @found.dead_ends {
     @plan.subjects.get(at) is some(subject)
@@ -29,25 +31,24 @@ pub type Inspection {
       and not kiosk.has_valid_defaults(@plan.catalog.value, @setup, group)
   }
   claim every listing in @found.wrong_prices {
-    @plan.layout.listings.has(listing)
+    @layout.listings.has(listing)
       and @offered.get(listing.at) == true
       and listing.advertised_cents is some(cents)
-      and not findings.starts_at(@plan.layout.graph, @offered, listing, cents)
+      and not findings.starts_at(@layout.graph, @offered, listing, cents)
   }
   claim @found.count() > 0 or is_sound(@plan, @offered)
-  claim every at, best in @found.cheapest {
-    orders.is_cheapest(@plan.layout.graph, @offered, at, best)
-  }
+  claim every at, best in @found.cheapest { orders.is_cheapest(@layout.graph, @offered, at, best) }
 
 pub spec fn is_sound(plan: Plan, offered: [Bool]) -> Bool {
-  findings.can_always_finish(plan.layout, offered)
-    and findings.advertises_truly(plan.layout, offered)
-    and findings.shows_valid_defaults(plan.layout, offered)
+  findings.can_always_finish(plan.layout.value, offered)
+    and findings.advertises_truly(plan.layout.value, offered)
+    and findings.shows_valid_defaults(plan.layout.value, offered)
 }
 
 pub fn inspect(plan: Plan, setup: Setup) -> Inspection {
   offered = plan.offered(setup)
-  found = findings.examine(plan.layout, offered)
+  layout = local_layout.of(plan, setup.local)
+  found = findings.examine(layout.value, offered)
   spec source = plan.catalog.value
 
   // Each kind of problem is found on the screens just when the catalog has it.
@@ -57,7 +58,7 @@ pub fn inspect(plan: Plan, setup: Setup) -> Inspection {
   proof agreement.same_defaults(plan, setup, offered)
   prove found.invalid_defaults.is_empty() == kiosk.shows_valid_defaults(source, setup)
   proof agreement.same_advertising(plan, setup, offered)
-  Inspection { plan, setup, offered, found }
+  Inspection { plan, setup, layout, offered, found }
 }
 
 pub data Listed { item: Id, price_cents: Int, starting_cents: Int }
@@ -69,11 +70,11 @@ pub Menu is Json
 
 // The entry is for an item that's offered, and has the price of its cheapest complete order.
 spec fn is_true_entry(inspection: Inspection, entry: Listed) -> Bool {
-  any listing in inspection.plan.layout.listings {
+  any listing in inspection.layout.listings {
     inspection.plan.subjects.get(listing.at) is some(:item(id))
       and id == entry.item
       and findings.starts_at(
-        inspection.plan.layout.graph, inspection.offered, listing, entry.starting_cents,
+        inspection.layout.graph, inspection.offered, listing, entry.starting_cents,
       )
   }
 }
@@ -182,7 +183,13 @@ fn Inspection.shown_group(self, id: Id) -> Group {
   claim result.id == id and is_true_group(@plan.catalog.value, @setup, result)
 
   group = @plan.catalog.groups[id]
-  Group { ..group, id, options: group.options.filter(option => @offers(option.item)) }
+  extras = @setup.local.extras.filter(entry => entry.group == id)
+  options = group.options.filter(option => @offers(option.item)).map(option => {
+    own = extras.last_where(entry => entry.item == option.item)
+    Option { ..option, extra_cents: own?.extra_cents else option.extra_cents }
+  })
+
+  Group { ..group, id, options }
 }
 
 fn Inspection.front_page(self) -> List<Listed> {
@@ -196,7 +203,7 @@ fn Inspection.front_page(self) -> List<Listed> {
     }
   }
 
-  listings = @plan.layout.listings
+  listings = @layout.listings
   var entries = List<Listed>()
   for done, listing in listings {
     invariant every i in 0..done {
@@ -211,9 +218,9 @@ fn Inspection.front_page(self) -> List<Listed> {
 }
 
 fn Inspection.listed(self, listing: Listing) -> Listed {
-  proved require @plan.layout.listings.has(listing)
+  proved require @layout.listings.has(listing)
   claim @plan.subjects.get(listing.at) is some(:item(id)) and id == result.item
-  claim findings.starts_at(@plan.layout.graph, @offered, listing, result.starting_cents)
+  claim findings.starts_at(@layout.graph, @offered, listing, result.starting_cents)
   claim is_priced_truly(@plan.catalog.value, @setup, result)
 
   :item(item) = @plan.subjects[listing.at] else panic("only items are listed")

@@ -1,3 +1,4 @@
+import ./local { Local }
 import ./samples { catalog_after }
 
 fn menu_for(equipment: List<Id>, excluded: List<Id>, edits: [Str]) -> Menu? {
@@ -27,4 +28,15 @@ test "a menu has only what can be reached" {
 test "a restaurant with a problem has no menu" {
   expect menu_for(["grill"], [], []) is none
   expect menu_for(["grill", "fryer"], ["bbq", "mustard"], []) is none
+}
+
+test "a restaurant's own extra counts at any depth, and its own price only on the front page" {
+  local = json.decode<Local>(
+    `{"prices":[{"item":"fries","price_cents":1}],"extras":[`
+      + `{"group":"side","item":"fries","extra_cents":90},`
+      + `{"group":"sauce","item":"bbq","extra_cents":5}]}`
+  )
+  plan = Plan.of(Frozen.of(catalog_after([unadvertised])))
+  setup = Setup { equipment: ["grill", "fryer"], excluded: [], local }
+  expect prices(inspect(plan, setup).menu()) == [("fries", 1), ("meal", 700 + 50 + 5)]
 }

@@ -3,11 +3,36 @@
 import random
 import ./catalog { Catalog, Cents, Group, Item, Maximum, Minimum, Option }
 import ./changes { Change, NewPrice, Target }
+import ./local { Local, LocalExtra, LocalPrice }
 import ./menu { Listed, Menu, ShownItem }
 import ./names { Id }
 import ./setup { Setup }
 
-pub data Kiosk { catalog: Catalog, setup: Setup }
+// `catalog` is a copy of the chain's, with the restaurant's entries written into it.
+pub data Kiosk { chain: Catalog, catalog: Catalog, setup: Setup }
+
+pub fn Kiosk.new(chain: Catalog, setup: Setup) -> Kiosk {
+  var own = chain
+  for entry in setup.local.prices {
+    edit item = own.items.get(entry.item) else continue
+    if item.price_cents is none { continue }
+    if entry.price_cents is some(cents) { item.price_cents = cents }
+    if entry.advertised_cents is some(sent) { item.advertised_cents = sent }
+  }
+
+  for entry in setup.local.extras {
+    edit group = own.groups.get(entry.group) else continue
+    group.options = group.options.map(option => {
+      if option.item == entry.item {
+        Option { ..option, extra_cents: entry.extra_cents }
+      } else {
+        option
+      }
+    })
+  }
+
+  Kiosk { chain, catalog: own, setup }
+}
 
 pub fn Kiosk.has(self, id: Id) -> Bool {
   @catalog.items.get(id) is some(item)
@@ -103,6 +128,10 @@ pub fn Kiosk.expect_menu(self, shown: Menu) {
   expect Menu { listed: shown.listed, items, groups } == @menu()
 }
 
+pub fn problem_name(kind: Str, id: Id, is_local: Bool) -> Text {
+  if is_local { "local_{kind} {id}" } else { "{kind} {id}" }
+}
+
 pub fn Kiosk.problems(self) -> List<Text> {
   var found = List<Text>()
   for id in @open_groups() {
@@ -116,7 +145,8 @@ pub fn Kiosk.problems(self) -> List<Text> {
 
   for (id, cents) in @starting_prices() {
     if @catalog.items[id].advertised_cents is some(advertised) and advertised != cents {
-      found.push("wrong_price {id}")
+      is_local = @setup.local.prices.any(it => it.item == id and it.advertised_cents is not none)
+      found.push(problem_name("wrong_price", id, is_local))
     }
   }
 
@@ -229,11 +259,43 @@ pub fn random_kiosk(seed: u64) -> Kiosk {
     if rng.below(12) > 0 { built.items[item.id] = item }
   }
 
-  Kiosk { catalog: built, setup: random_setup(edit rng) }
+  Kiosk(built, random_setup(edit rng))
 }
 
 pub fn random_setup(edit rng: random.Rng) -> Setup {
-  Setup { equipment: some_ids(edit rng, "e", 2, 2), excluded: some_ids(edit rng, "i", 8, 12) }
+  Setup {
+    equipment: some_ids(edit rng, "e", 2, 2),
+    excluded: some_ids(edit rng, "i", 8, 12),
+    local: if rng.below(2) == 0 { random_local(edit rng) } else { Local {} },
+  }
+}
+
+// No catalog has i8 or g8.
+fn random_local(edit rng: random.Rng) -> Local {
+  prices = some_ids(edit rng, "i", 9, 2).map(item => {
+    advertised_cents = random_advertised(edit rng)
+    has_price = advertised_cents is none or rng.below(2) == 0
+    price_cents = if has_price { some(Cents(rng.below(3))) } else { none }
+    LocalPrice { item, price_cents, advertised_cents }
+  })
+
+  var extras = List<LocalExtra>()
+  for group in some_ids(edit rng, "g", 9, 2) {
+    for item in some_ids(edit rng, "i", 9, 2) {
+      extras.push(LocalExtra { group, item, extra_cents: Cents(rng.below(3)) })
+    }
+  }
+
+  rng.shuffle(edit extras)
+  Local { prices, extras }
+}
+
+fn random_advertised(edit rng: random.Rng) -> Cents?? {
+  match rng.below(3) {
+    0 => none
+    1 => some(none)
+    else => some(some(Cents(rng.below(3))))
+  }
 }
 
 // The changes that build a random catalog, or else a few to one that may already be there.
@@ -252,12 +314,7 @@ pub fn random_batch(edit rng: random.Rng, is_whole: Bool) -> List<Change> {
 fn random_change(edit rng: random.Rng, other: Catalog) -> Change {
   item = rng.choice(other.items.values()) else Item { id: "i0", name: "I0" }
   group = other.groups["g{rng.below(8)}"]
-  advertised_cents: Cents?? = match rng.below(3) {
-    0 => none
-    1 => some(none)
-    else => some(some(Cents(rng.below(3))))
-  }
-
+  advertised_cents = random_advertised(edit rng)
   match rng.below(10) {
     0 | 1 => :put_item(item)
     2 => :put_item(Item { ..item, groups: [group.id] })  // This may make a loop.

@@ -8,9 +8,10 @@ import ./setup { Setup }
 
 pub type Plan {
   pub readonly catalog: Frozen<Catalog>,
-  pub readonly layout: Layout,
+  pub readonly layout: Frozen<Layout>,   // with the chain's own values
   pub readonly subjects: List<Subject>,  // by screen
   item_screens: Map<Id, Size>,
+  group_screens: Map<Id, Size>,
   screens_needing: Map<Id, List<Size>>,  // by equipment
 }
   claim has_true_screens(@catalog.value, @subjects, @layout.graph.screens)
@@ -146,10 +147,10 @@ pub fn Plan.of(source: Frozen<Catalog>) -> Plan {
     }
   }
 
-  Draft { screens, subjects, item_screens, presets, .. } = take draft
-  layout = Layout { graph: Graph { screens }, listings, presets }
+  Draft { screens, subjects, item_screens, group_screens, presets, .. } = take draft
+  layout = Frozen.of(Layout { graph: Graph { screens }, listings, presets })
   screens_needing = screens_by_equipment(source.value, subjects)
-  Plan { catalog: source, layout, subjects, item_screens, screens_needing }
+  Plan { catalog: source, layout, subjects, item_screens, group_screens, screens_needing }
 }
 
 fn screens_by_equipment(source: Catalog, subjects: [Subject]) -> Map<Id, List<Size>> {
@@ -238,6 +239,9 @@ pub fn Plan.offered(self, setup: Setup) -> List<Bool> {
 
 // Returns none if the catalog has no such item.
 pub fn Plan.screen_of(self, item: Id) -> Size? { @item_screens.get(item) }
+
+// Returns none unless some item has the group.
+pub fn Plan.screen_of_group(self, group: Id) -> Size? { @group_screens.get(group) }
 
 pub fn Plan.id_at(self, at: Size) -> Id {
   match @subjects[at] {

@@ -25,8 +25,15 @@ pub type Problem = dead_end(GroupProblem) | invalid_default(GroupProblem) | wron
 // The taps lead to the item that opens the group.
 pub data GroupProblem { message: Text, taps: List<Tap>, group: Id, unavailable: List<Unavailable> }
 
-// The taps are a whole order, and the cheapest one.
-pub data WrongPrice { message: Text, taps: List<Tap>, advertised_cents: Int, cheapest_cents: Int }
+// The taps are a whole order, and the cheapest one. `local` is true if the restaurant set the
+// advertised price, and is otherwise left out.
+pub data WrongPrice {
+  message: Text,
+  taps: List<Tap>,
+  advertised_cents: Int,
+  cheapest_cents: Int,
+  local: Bool? = none,
+}
 
 pub Problem is Json { tag = :member("kind") }
 
@@ -163,7 +170,10 @@ fn wrong_price(inspection: Inspection, listing: Listing) -> Problem {
   add_taps(inspection, listing.at, best.order.value, 1, edit taps)
   message =
     "{taps[0].name} is advertised at {advertised_cents} cents, and starts at {cheapest_cents}."
-  :wrong_price(WrongPrice { message, taps, advertised_cents, cheapest_cents })
+  is_local = inspection.setup.local.price_for(taps[0].item) is some(entry)
+    and entry.advertised_cents is not none
+  local = if is_local { some(true) } else { none }
+  :wrong_price(WrongPrice { message, taps, advertised_cents, cheapest_cents, local })
 }
 
 // Returns none if the restaurant offers the item.
@@ -190,7 +200,7 @@ fn taps_to(inspection: Inspection, group_at: Size) -> List<Tap> {
   var taps: List<Tap> = [front_page_tap(inspection, path[0])]
   prove every at in path { inspection.offered.get(at) == true }
   prove every i in 1..path.size {
-    reach.links_to(inspection.plan.layout.graph, path[i - 1], path[i])
+    reach.links_to(inspection.layout.graph, path[i - 1], path[i])
   }
 
   for depth in 1..path.size.ceil_div(2) {
@@ -204,7 +214,7 @@ fn taps_to(inspection: Inspection, group_at: Size) -> List<Tap> {
 
     step = 2 * depth
     proof item_links_to_group(inspection.plan, taps[depth - 1].item, path[step - 2], path[step - 1])
-    links = inspection.plan.layout.graph.screens[path[step - 1]].links
+    links = inspection.layout.graph.screens[path[step - 1]].links
     link = links.first_where(it => it.to == path[step]) else panic("a path follows links")
     proof group_links_to_option(inspection.plan, path[step - 1], link)
     taps.push(option_tap(inspection, path[step - 1], link, depth))
@@ -223,7 +233,7 @@ fn taps_to(inspection: Inspection, group_at: Size) -> List<Tap> {
 fn add_taps(inspection: Inspection, at: Size, order: Order, level: Int, edit taps: List<Tap>) {
   claim (old taps).is_prefix_of(taps)
 
-  screens = inspection.plan.layout.graph.screens
+  screens = inspection.layout.graph.screens
   for position, to_group in screens[at].links {
     in_group = order.picks[position] else panic("a complete order fills all of an item's groups")
     for option, link in screens[to_group.to].links {
@@ -236,8 +246,10 @@ fn add_taps(inspection: Inspection, at: Size, order: Order, level: Int, edit tap
 
 fn front_page_tap(inspection: Inspection, at: Size) -> Tap {
   item = inspection.plan.item_at(at)
-  cents = item.price_cents else panic("an item on the front page has a price")
-  Tap { level: 0, group: none, item: inspection.plan.id_at(at), name: item.name, cents }
+  id = inspection.plan.id_at(at)
+  chain_cents = item.price_cents else panic("an item on the front page has a price")
+  cents = inspection.setup.local.price_for(id)?.price_cents else chain_cents
+  Tap { level: 0, group: none, item: id, name: item.name, cents }
 }
 
 fn option_tap(inspection: Inspection, group_at: Size, link: Link, level: Int) -> Tap {

@@ -142,7 +142,7 @@ fn expect_explained(plain: Kiosk, problem: GroupProblem, items: [Id]) {
 
 // Returns the kinds of problem that the kiosk had.
 fn compare_with_model(plain: Kiosk) -> List<Text> {
-  plan = Plan.of(Frozen.of(plain.catalog))
+  plan = Plan.of(Frozen.of(plain.chain))
   inspection = menu.inspect(plan, plain.setup)
   var named = List<Text>()
   for problem in list(inspection, 0, 1_000) {
@@ -159,7 +159,7 @@ fn compare_with_model(plain: Kiosk) -> List<Text> {
         expect replay(plain, found.taps) == found.cheapest_cents
         expect is_whole_order(plain, found.taps)
         expect plain.totals(found.taps[0].item).min() == found.cheapest_cents - found.taps[0].cents
-        named.push("wrong_price {found.taps[0].item}")
+        named.push(model.problem_name("wrong_price", found.taps[0].item, found.local is not none))
       }
     }
   }
@@ -183,5 +183,5 @@ test "the model's menus pass, and fail in each way" {
     if kinds.is_empty() { seen.increment("passed") }
   }
 
-  expect seen.size == 4 and seen.all((_, count) => count >= 100)
+  expect seen.size == 5 and seen.all((_, count) => count >= 100)
 }
