@@ -39,3 +39,7 @@ pub fn Local.is_empty(self) -> Bool {
 pub fn Local.price_for(self, item: Id) -> read LocalPrice? {
   @prices.last_where(entry => entry.item == item)
 }
+
+pub fn Local.defaults_for(self, group: Id) -> read LocalDefaults? {
+  @defaults.last_where(entry => entry.group == group)
+}

@@ -1,7 +1,7 @@
 // Writes one restaurant's entries into a copy of a plan's layout. That's much quicker than laying
 // out a catalog of its own, which a commit would have to do for every restaurant.
-import ./findings { Layout, Listing }
-import ./local { Local, LocalExtra, LocalPrice }
+import ./findings { Layout, Listing, Preset }
+import ./local { Local, LocalDefaults, LocalExtra, LocalPrice }
 import ./orders { Graph, Screen }
 import ./plan { Plan }
 
@@ -10,7 +10,7 @@ pub fn of(plan: Plan, local: Local) -> Frozen<Layout> {
   Frozen.of(Layout {
     graph: Graph { screens: screens_with(plan, local.extras) },
     listings: listings_with(plan, local.prices),
-    presets: plan.layout.presets,
+    presets: presets_with(plan, local.defaults),
   })
 }
 
@@ -45,4 +45,21 @@ fn listings_with(plan: Plan, prices: [LocalPrice]) -> List<Listing> {
       },
     }
   })
+}
+
+fn presets_with(plan: Plan, defaults: [LocalDefaults]) -> List<Preset> {
+  var by_screen = Map<Size, Preset>()
+  for entry in defaults {
+    at = plan.screen_of_group(entry.group) else continue
+    by_screen[at] = Preset { at, picks: entry.items.map(item => plan.screen_of_option(at, item)) }
+  }
+
+  var presets = plan.layout.presets.filter(preset => not by_screen.has(preset.at))
+  for _, preset in by_screen {
+    if not preset.picks.is_empty() { presets.push(preset) }
+  }
+
+  // Problems are listed in this order, whoever set the defaults.
+  presets.sort_by(preset => preset.at)
+  presets
 }

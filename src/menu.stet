@@ -189,7 +189,8 @@ fn Inspection.shown_group(self, id: Id) -> Group {
     Option { ..option, extra_cents: own?.extra_cents else option.extra_cents }
   })
 
-  Group { ..group, id, options }
+  defaults = @setup.local.defaults_for(id)?.items else group.defaults
+  Group { ..group, id, options, defaults }
 }
 
 fn Inspection.front_page(self) -> List<Listed> {

@@ -3,7 +3,7 @@
 import random
 import ./catalog { Catalog, Cents, Group, Item, Maximum, Minimum, Option }
 import ./changes { Change, NewPrice, Target }
-import ./local { Local, LocalExtra, LocalPrice }
+import ./local { Local, LocalDefaults, LocalExtra, LocalPrice }
 import ./menu { Listed, Menu, ShownItem }
 import ./names { Id }
 import ./setup { Setup }
@@ -29,6 +29,10 @@ pub fn Kiosk.new(chain: Catalog, setup: Setup) -> Kiosk {
         option
       }
     })
+  }
+
+  for entry in setup.local.defaults {
+    if edit own.groups.get(entry.group) is some(group) { group.defaults = entry.items }
   }
 
   Kiosk { chain, catalog: own, setup }
@@ -140,7 +144,10 @@ pub fn Kiosk.problems(self) -> List<Text> {
     if offered.size < group.min { found.push("dead_end {id}") }
     are_valid =
       group.defaults.all(it => offered.has(it)) and group.min <= group.defaults.size <= group.max
-    if not group.defaults.is_empty() and not are_valid { found.push("invalid_default {id}") }
+    if not group.defaults.is_empty() and not are_valid {
+      is_local = @setup.local.defaults.any(it => it.group == id)
+      found.push(problem_name("invalid_default", id, is_local))
+    }
   }
 
   for (id, cents) in @starting_prices() {
@@ -287,7 +294,11 @@ fn random_local(edit rng: random.Rng) -> Local {
   }
 
   rng.shuffle(edit extras)
-  Local { prices, extras }
+  defaults = some_ids(edit rng, "g", 9, 3).map(group => {
+    LocalDefaults { group, items: some_ids(edit rng, "i", 4, 4) }
+  })
+
+  Local { prices, extras, defaults }
 }
 
 fn random_advertised(edit rng: random.Rng) -> Cents?? {

@@ -243,6 +243,11 @@ pub fn Plan.screen_of(self, item: Id) -> Size? { @item_screens.get(item) }
 // Returns none unless some item has the group.
 pub fn Plan.screen_of_group(self, group: Id) -> Size? { @group_screens.get(group) }
 
+// Returns none unless the item exists, and is an option of the group at `at`.
+pub fn Plan.screen_of_option(self, at: Size, item: Id) -> Size? {
+  linked_screen(@item_screens, @layout.graph.screens[at].links, item)
+}
+
 pub fn Plan.id_at(self, at: Size) -> Id {
   match @subjects[at] {
     :item(id) | :group(id) => id
@@ -352,7 +357,7 @@ fn Draft.place_group(edit self, source: Catalog, id: Id, group: Group) -> Size f
     taps: links.map(link => @extents[link.to].taps).sorted().last_items(group.min).sum(),
   }
 
-  picks = group.defaults.map(item => @linked_screen(links, item))
+  picks = group.defaults.map(item => linked_screen(@item_screens, links, item))
   prove every i, item in group.defaults { is_true_pick(source, @subjects, group, item, picks[i]) }
   screen = Screen { min: group.min, max: group.max, links }
   proof one_more_screen(source, @subjects, @screens, :group(id), screen)
@@ -363,8 +368,8 @@ fn Draft.place_group(edit self, source: Catalog, id: Id, group: Group) -> Size f
 }
 
 // Returns none unless one of the links leads to the item.
-fn Draft.linked_screen(self, links: [Link], item: Id) -> Size? {
-  at = try @item_screens.get(item)
+fn linked_screen(item_screens: Map<Id, Size>, links: [Link], item: Id) -> Size? {
+  at = try item_screens.get(item)
   if links.any(link => link.to == at) { some(at) } else { none }
 }
 

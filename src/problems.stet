@@ -22,8 +22,15 @@ pub data Unavailable { item: Id, why: Reason, equipment: List<Id>? = none }
 
 pub type Problem = dead_end(GroupProblem) | invalid_default(GroupProblem) | wrong_price(WrongPrice)
 
-// The taps lead to the item that opens the group.
-pub data GroupProblem { message: Text, taps: List<Tap>, group: Id, unavailable: List<Unavailable> }
+// The taps lead to the item that opens the group. `local` is true of defaults that the restaurant
+// set, and is otherwise left out.
+pub data GroupProblem {
+  message: Text,
+  taps: List<Tap>,
+  group: Id,
+  unavailable: List<Unavailable>,
+  local: Bool? = none,
+}
 
 // The taps are a whole order, and the cheapest one. `local` is true if the restaurant set the
 // advertised price, and is otherwise left out.
@@ -125,8 +132,11 @@ fn invalid_default(inspection: Inspection, preset: Preset) -> Problem {
   claim is_real(inspection.plan.catalog.value, inspection.setup, result)
 
   group = inspection.plan.group_at(preset.at)
+  id = inspection.plan.id_at(preset.at)
+  entry = inspection.setup.local.defaults_for(id)
+  defaults = entry?.items else group.defaults
   var unavailable = List<Unavailable>()
-  for position, item in group.defaults {
+  for position, item in defaults {
     if preset.picks[position] is none and inspection.plan.catalog.items.has(item) {
       unavailable.push(Unavailable { item, why: :not_an_option })
     } else if why_not(inspection, item) is some(missing) {
@@ -137,17 +147,13 @@ fn invalid_default(inspection: Inspection, preset: Preset) -> Problem {
   message = if unavailable.first() is some(missing) {
     "{group.name} defaults to {missing.item}, which it doesn't offer."
   } else {
-    count = group.defaults.size.with_noun("default", "defaults")
+    count = defaults.size.with_noun("default", "defaults")
     "{group.name} has {count}, and takes {group.min} to {group.max}."
   }
 
   taps = taps_to(inspection, preset.at)
-  :invalid_default(GroupProblem {
-    message,
-    taps,
-    group: inspection.plan.id_at(preset.at),
-    unavailable,
-  })
+  local = if entry is not none { some(true) } else { none }
+  :invalid_default(GroupProblem { message, taps, group: id, unavailable, local })
 }
 
 fn wrong_price(inspection: Inspection, listing: Listing) -> Problem {

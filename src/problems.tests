@@ -1,4 +1,5 @@
 import ./catalog { Cents, Group, Option }
+import ./local { Local, LocalDefaults }
 import ./model { Kiosk }
 import ./plan { Plan }
 import ./samples { catalog_after }
@@ -68,6 +69,23 @@ test "defaults have to be options, and to fill their group" {
   )
   found = problems_for(["grill", "fryer"], [], [side_with_defaults(defaults, min)])
   expect found is [:invalid_default(problem)] and problem.message == message
+}
+
+test "invalid defaults keep their order, and say if they're the restaurant's own" {
+  own: Id = each("sauce", "side")
+  edits: List<Str> = [
+    `{"op":"put_group","id":"sauce","name":"Sauce","min":0,"max":1,"options":[],"defaults":["x"]}`,
+    `{"op":"put_group","id":"side","name":"Side","min":0,"max":1,"options":[],"defaults":["x"]}`,
+    `{"op":"put_item","id":"meal","name":"Meal","price_cents":700,"groups":["side","sauce"]}`,
+  ]
+  local = Local { defaults: [LocalDefaults { group: own, items: ["y"] }] }
+  found = page_for(Setup { equipment: [], excluded: [], local }, edits, 0, 9)
+  [:invalid_default(side), :invalid_default(sauce)] = found else panic("both groups have one")
+  expect (side.group, sauce.group) == ("side", "sauce")
+  for problem in [side, sauce] {
+    expect problem.local == if problem.group == own { some(true) } else { none }
+    expect problem.unavailable[0].item == if problem.group == own { "y" } else { "x" }
+  }
 }
 
 test "problems of each kind are listed together, a page at a time" {
@@ -149,11 +167,11 @@ fn compare_with_model(plain: Kiosk) -> List<Text> {
     match problem {
       :dead_end(found) => {
         expect_explained(plain, found, plain.catalog.groups[found.group].options.map(it => it.item))
-        named.push("dead_end {found.group}")
+        named.push(model.problem_name("dead_end", found.group, found.local is not none))
       }
       :invalid_default(found) => {
         expect_explained(plain, found, plain.catalog.groups[found.group].defaults)
-        named.push("invalid_default {found.group}")
+        named.push(model.problem_name("invalid_default", found.group, found.local is not none))
       }
       :wrong_price(found) => {
         expect replay(plain, found.taps) == found.cheapest_cents
@@ -183,5 +201,5 @@ test "the model's menus pass, and fail in each way" {
     if kinds.is_empty() { seen.increment("passed") }
   }
 
-  expect seen.size == 5 and seen.all((_, count) => count >= 100)
+  expect seen.size == 6 and seen.all((_, count) => count >= 100)
 }
