@@ -585,6 +585,15 @@ fn take_step(
   reply
 }
 
+// The reply has just these entries' names in the field, which it leaves out if there are none.
+fn expect_names(reply: Reply, field: Str, entries: [Text]) {
+  if entries.is_empty() {
+    expect not reply.body.contains("\"{field}")
+  } else {
+    expect reply.json_at(field) == "[{entries.join(",")}]"
+  }
+}
+
 fn expect_restaurants(client: TestClient, plain: Chain, paths: [Text]) {
   expect client.get("/restaurants").int_at("restaurants.size") == plain.restaurants.size
   for id in restaurant_ids {
@@ -592,8 +601,10 @@ fn expect_restaurants(client: TestClient, plain: Chain, paths: [Text]) {
     if plain.restaurants.get(id) is some(restaurant) and restaurant.batch is some(at) {
       expect "/batches/{served.text_at("batch")}" == paths[at]
       restaurant.kiosk.expect_menu(json.decode_strict<Menu>(served.json_at("menu")))
+      expect_names(client.get("/restaurants/{id}"), "idle", restaurant.kiosk.idle())
     } else {
       expect served.status() == 404
+      expect_names(client.get("/restaurants/{id}"), "idle", [])
     }
   }
 }

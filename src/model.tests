@@ -1,5 +1,6 @@
 // A slow and obvious kiosk, written from the spec's words. It goes by names and tries every order,
 // and shares nothing with the real check but its inputs' and its menu's types.
+import json
 import random
 import ./catalog { Catalog, Cents, Group, Item, Maximum, Minimum, Option }
 import ./changes { Change, NewPrice, Target }
@@ -36,6 +37,39 @@ pub fn Kiosk.new(chain: Catalog, setup: Setup) -> Kiosk {
   }
 
   Kiosk { chain, catalog: own, setup }
+}
+
+// Each entry's name as JSON, and the chain's values that it replaces. An idle one replaces none.
+fn Kiosk.replaced(self) -> List<(Text, List<Text>)> {
+  var found = List<(Text, List<Text>)>()
+  for entry in @setup.local.prices {
+    var values = List<Text>()
+    if @chain.items.get(entry.item) is some(item) and item.price_cents is some(cents) {
+      if entry.price_cents is not none { values.push("{cents}") }
+      if entry.advertised_cents is not none { values.push(json.encode(item.advertised_cents)) }
+    }
+
+    found.push(("\{\"item\":\"{entry.item}\"}", values))
+  }
+
+  for entry in @setup.local.extras {
+    options = @chain.groups.get(entry.group)?.options else []
+    values = options
+      .filter(it => it.item == entry.item and @chain.items.has(it.item))
+      .map(it => "{it.extra_cents}")
+    found.push(("\{\"group\":\"{entry.group}\",\"item\":\"{entry.item}\"}", values))
+  }
+
+  for entry in @setup.local.defaults {
+    groups = @chain.groups.values().filter(it => it.id == entry.group)
+    found.push(("\{\"group\":\"{entry.group}\"}", groups.map(it => "{it.defaults}")))
+  }
+
+  found
+}
+
+pub fn Kiosk.idle(self) -> List<Text> {
+  @replaced().filter(((_, values)) => values.is_empty()).map(((name, _)) => name)
 }
 
 pub fn Kiosk.has(self, id: Id) -> Bool {

@@ -6,6 +6,7 @@ import server/verbs { Verbs }
 import ./access { Manager }
 import ./local { Local }
 import ./names { Id, Name }
+import ./notices { EntryName }
 import ./paging { Wanted }
 import ./problems { Problem }
 import ./setup { Equipment, Exclusions, Setup }
@@ -29,6 +30,7 @@ data RestaurantView is Json {
   excluded: List<Id>,
   local: Local?,
   batch: Text?,
+  idle: List<EntryName>?,
 }
 
 fn view(state: State, id: Str, restaurant: Restaurant) -> RestaurantView {
@@ -40,7 +42,13 @@ fn view(state: State, id: Str, restaurant: Restaurant) -> RestaurantView {
     excluded,
     local: if local.is_empty() { none } else { some(local) },
     batch: state.live.get(id),
+    idle: idle_entries(state, id, local),
   }
+}
+
+fn idle_entries(state: State, id: Str, local: Local) -> List<EntryName>? {
+  shown = try state.shown_catalog(id)
+  notices.unless_empty(notices.idle(local, shown.value))
 }
 
 data RestaurantList is Json { restaurants: List<RestaurantView>, next: Text? }

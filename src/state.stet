@@ -226,6 +226,11 @@ pub fn State.open_catalog(self, id: Str) -> Frozen<Catalog> {
   @catalog_of(id)
 }
 
+// Returns none if the restaurant has no menu yet.
+pub fn State.shown_catalog(self, restaurant: Str) -> Frozen<Catalog>? {
+  @catalog_of(try @live.get(restaurant))
+}
+
 fn State.catalog_of(self, batch: Str) -> Frozen<Catalog> {
   @catalogs.get(batch) else lost_catalog()
 }

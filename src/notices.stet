@@ -1,0 +1,44 @@
+// The entries that a restaurant needs to be told about, though they don't hold it back.
+import json { Json }
+import ./catalog { Catalog, Cents, Item }
+import ./local { Local, LocalDefaults, LocalExtra, LocalPrice }
+import ./names { Id }
+
+// A price is named by its item, defaults by their group, and an extra by both.
+pub data EntryName is Json { group: Id? = none, item: Id? = none }
+
+// The entries that have nothing to replace in this catalog.
+pub fn idle(local: Local, source: Catalog) -> List<EntryName> {
+  names_of(
+    local.prices.filter(entry => listed_item(source, entry) is none),
+    local.extras.filter(entry => chain_extra(source, entry) is none),
+    local.defaults.filter(entry => not source.groups.has(entry.group)),
+  )
+}
+
+fn listed_item(source: Catalog, entry: LocalPrice) -> read Item? {
+  item = try source.items.get(entry.item)
+  if item.price_cents is none { return none }
+  item
+}
+
+fn chain_extra(source: Catalog, entry: LocalExtra) -> Cents? {
+  if not source.items.has(entry.item) { return none }
+  group = try source.groups.get(entry.group)
+  group.options.first_where(option => option.item == entry.item)?.extra_cents
+}
+
+fn names_of(
+  prices: [LocalPrice],
+  extras: [LocalExtra],
+  defaults: [LocalDefaults],
+) -> List<EntryName> {
+  prices.map(entry => EntryName { item: entry.item })
+    + extras.map(entry => EntryName { group: entry.group, item: entry.item })
+    + defaults.map(entry => EntryName { group: entry.group })
+}
+
+// A reply leaves out an empty list.
+pub fn unless_empty(take entries: List<EntryName>) -> List<EntryName>? {
+  if entries.is_empty() { none } else { some(entries) }
+}
