@@ -164,6 +164,12 @@ fn Chain.has_old_menu(self) -> Bool {
   @restaurants.any((_, it) => it.batch is some(at) and @batches[at].status == "superseded")
 }
 
+fn Chain.has_masked_entry(self) -> Bool {
+  newest = @batches.last() else return false
+  newest.status == "draft"
+    and @restaurants.any((_, it) => not it.kiosk.masked(newest.catalog).is_empty())
+}
+
 test "drawn histories have each kind of answer, and leave restaurants on old menus" {
   var seen = Map<Text, Int>()
   for seed in 0..100 {
@@ -174,8 +180,9 @@ test "drawn histories have each kind of answer, and leave restaurants on old men
       if answer.counts.any(((_, count)) => count > 0) { seen.increment("held") }
       if not answer.unknown_equipment.is_empty() { seen.increment("unknown_equipment") }
       if not answer.counts.is_empty() and chain.has_old_menu() { seen.increment("behind") }
+      if chain.has_masked_entry() { seen.increment("masked") }
     }
   }
 
-  expect seen.size == 8 and seen.all((_, count) => count >= 20)
+  expect seen.size == 9 and seen.all((_, count) => count >= 20)
 }

@@ -9,6 +9,7 @@ import ./catalog { Cents, Group, Item, Requirements }
 import ./chain { Action, Answer, Chain, restaurant_ids }
 import ./changes { Change, Target }
 import ./menu { Menu }
+import ./model { Kiosk }
 import ./names { Id }
 import ./samples { opening_changes }
 import ./setup { Setup }
@@ -633,6 +634,16 @@ fn expect_batch(client: TestClient, plain: Chain, at: Size, path: Str) {
     expect report.text_at("restaurants.{row}.restaurant") == id
     expect report.int_at("restaurants.{row}.problem_count") == count
     expect report.json_at("restaurants.{row}.passes") == "{count == 0}"
+
+    kiosk = plain.restaurants[id].kiosk
+    (idle, masked) = (Kiosk(batch.catalog, kiosk.setup).idle(), kiosk.masked(batch.catalog))
+    own_report = client.get("{path}/report/{id}?skip={row}")
+    counts = json.parse(report.json_at("restaurants.{row}"))
+    for (field, entries) in [("idle", idle), ("masked", masked)] {
+      expect_names(own_report, field, entries)
+      expect counts.at("{field}_count").opt_int()
+        == if entries.is_empty() { none } else { some(entries.size) }
+    }
   }
 }
 
@@ -651,6 +662,8 @@ test "the server agrees with a plain chain, through any history" (seed: u64) wit
       expect_restaurants(owner, plain, paths)
       if step % 20 == 0 {
         for at, path in paths { expect_batch(owner, plain, at, path) }
+      } else if paths.last() is some(newest) {
+        expect_batch(owner, plain, paths.size - 1, newest)
       }
     }
   })

@@ -72,6 +72,15 @@ pub fn Kiosk.idle(self) -> List<Text> {
   @replaced().filter(((_, values)) => values.is_empty()).map(((name, _)) => name)
 }
 
+pub fn Kiosk.masked(self, next: Catalog) -> List<Text> {
+  later = Map.of_pairs(Kiosk(next, @setup).replaced())
+  @replaced()
+    .filter(
+      ((name, now)) => not now.is_empty() and not later[name].is_empty() and now != later[name]
+    )
+    .map(((name, _)) => name)
+}
+
 pub fn Kiosk.has(self, id: Id) -> Bool {
   @catalog.items.get(id) is some(item)
     and not @setup.excluded.has(id)

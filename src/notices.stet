@@ -16,6 +16,34 @@ pub fn idle(local: Local, source: Catalog) -> List<EntryName> {
   )
 }
 
+// The entries that hide a change between the catalog that a restaurant shows and the next.
+pub fn masked(local: Local, shown: Catalog, next: Catalog) -> List<EntryName> {
+  names_of(
+    local.prices.filter(entry => masks_price(entry, shown, next)),
+    local.extras.filter(entry => masks_extra(entry, shown, next)),
+    local.defaults.filter(entry => masks_defaults(entry, shown, next)),
+  )
+}
+
+fn masks_price(entry: LocalPrice, shown: Catalog, next: Catalog) -> Bool {
+  before = listed_item(shown, entry) else return false
+  after = listed_item(next, entry) else return false
+  (entry.price_cents is not none and before.price_cents != after.price_cents)
+    or (entry.advertised_cents is not none and before.advertised_cents != after.advertised_cents)
+}
+
+fn masks_extra(entry: LocalExtra, shown: Catalog, next: Catalog) -> Bool {
+  before = chain_extra(shown, entry) else return false
+  after = chain_extra(next, entry) else return false
+  before != after
+}
+
+fn masks_defaults(entry: LocalDefaults, shown: Catalog, next: Catalog) -> Bool {
+  before = shown.groups.get(entry.group) else return false
+  after = next.groups.get(entry.group) else return false
+  before.defaults != after.defaults
+}
+
 fn listed_item(source: Catalog, entry: LocalPrice) -> read Item? {
   item = try source.items.get(entry.item)
   if item.price_cents is none { return none }

@@ -7,10 +7,11 @@ import server/slots
 import server/verbs { Verbs }
 import ./menu
 import ./names { Id }
+import ./notices { EntryName }
 import ./paging { Wanted }
 import ./plan { Plan }
 import ./problems { Problem }
-import ./state { database, Restaurant }
+import ./state { database, Restaurant, State }
 
 pub fn add_routes(edit router: http.Router<Text>) {
   router.read("GET /batches/:id/report", show_all)
@@ -20,14 +21,37 @@ pub fn add_routes(edit router: http.Router<Text>) {
 const problems_in_a_list = 5
 const problems_on_a_page = 100
 
-// `problems` is part of the `problem_count` that there are.
-data Report is Json { restaurant: Text, passes: Bool, problem_count: Int, problems: List<Problem> }
+// `problems` is part of the `problem_count` that there are. A row of the list counts the idle and
+// masked entries, and one restaurant's report names them.
+data Report is Json {
+  restaurant: Text,
+  passes: Bool,
+  problem_count: Int,
+  problems: List<Problem>,
+  idle: List<EntryName>? = none,
+  masked: List<EntryName>? = none,
+  idle_count: Int? = none,
+  masked_count: Int? = none,
+}
 
 fn report(plan: Plan, id: Str, restaurant: Restaurant, skip: Size, limit: Size) -> Report {
   inspection = menu.inspect(plan, restaurant.setup.value)
   problem_count = inspection.found.count()
   listed = problems.list(inspection, skip, limit)
   Report { restaurant: id, passes: problem_count == 0, problem_count, problems: listed }
+}
+
+// Returns the idle entries and the masked ones. Each list is none if it would be empty.
+fn notices_for(
+  state: State,
+  plan: Plan,
+  id: Str,
+  restaurant: Restaurant,
+) -> (List<EntryName>?, List<EntryName>?) {
+  local = restaurant.setup.local
+  idle = notices.unless_empty(notices.idle(local, plan.catalog.value))
+  shown = state.shown_catalog(id) else return (idle, none)
+  (idle, notices.unless_empty(notices.masked(local, shown.value, plan.catalog.value)))
 }
 
 data Reports is Json { restaurants: List<Report>, next: Text? }
@@ -47,7 +71,9 @@ fn read_page(request: Request, id: Str, wanted: Wanted) -> Reports {
   database.read(request, state => {
     plan = Plan.of_saved(state.open_catalog(id))
     page = state.restaurants.all().page(wanted.from, wanted.limit, (key, restaurant) => {
-      report(plan, key, restaurant, 0, problems_in_a_list)
+      (idle, masked) = notices_for(state, plan, key, restaurant)
+      row = report(plan, key, restaurant, 0, problems_in_a_list)
+      Report { ..row, idle_count: idle?.size, masked_count: masked?.size }
     })
 
     Reports { restaurants: page.items, next: page.next }
@@ -66,6 +92,7 @@ fn show_one(
   database.read(request, state => {
     found = error.found(state.restaurants.get(restaurant))
     plan = Plan.of_saved(state.open_catalog(id))
-    report(plan, restaurant, found, offset.skip, problems_on_a_page)
+    (idle, masked) = notices_for(state, plan, restaurant, found)
+    Report { ..report(plan, restaurant, found, offset.skip, problems_on_a_page), idle, masked }
   })
 }
