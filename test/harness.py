@@ -63,7 +63,7 @@ def call(method, path, body=None, status=200, token=None):
     if (took := time.monotonic() - began) > 0.05:
         print(f"{took:6.2f} s  {method} {path}, {len(sent or '')} bytes in, {len(reply)} out")
     assert response.status == status, (method, path, response.status, reply[:300])
-    return json.loads(reply)
+    return None if status == 204 else json.loads(reply)
 
 
 def log_in_as_owner():
