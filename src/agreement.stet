@@ -1,41 +1,58 @@
 // Lemmas which carry what the check proves of numbered screens over to the names in kiosk.stet.
 import ./catalog { Catalog }
-import ./findings { Listing }
+import ./findings { Layout, Listing }
 import ./kiosk { Subject }
+import ./local { Local }
 import ./names { Id }
 import ./orders { Order }
 import ./plan { Plan }
 import ./reach { Arrival }
 import ./setup { Setup }
 
-proof fn same_orders(plan: Plan, setup: Setup, offered: [Bool], at: Int, order: Order) {
-  require plan.is_offer(setup, offered), 0 <= at < plan.subjects.size
+// `layout` and `offered` are the plan's, for a restaurant with this setup.
+spec fn is_resolved(plan: Plan, setup: Setup, layout: Layout, offered: [Bool]) -> Bool {
+  plan.is_layout(setup.local, layout) and plan.is_offer(setup, offered)
+}
+
+proof fn same_orders(
+  plan: Plan,
+  setup: Setup,
+  layout: Layout,
+  offered: [Bool],
+  at: Int,
+  order: Order,
+) {
+  require is_resolved(plan, setup, layout, offered), 0 <= at < plan.subjects.size
   decreases at
-  claim orders.is_complete(plan.layout.graph, offered, at, order)
+  claim orders.is_complete(layout.graph, offered, at, order)
     == kiosk.is_complete(plan.catalog.value, setup, plan.subjects[at], order)
 
-  links = plan.layout.graph.screens[at].links
+  links = layout.graph.screens[at].links
   prove every i in 0..min(links.size, order.picks.size) {
     if order.picks[i] is some(inner) {
-      orders.is_complete(plan.layout.graph, offered, links[i].to, inner.value)
+      orders.is_complete(layout.graph, offered, links[i].to, inner.value)
         == kiosk.is_complete(plan.catalog.value, setup, plan.subjects[links[i].to], inner.value)
     }
   } by {
-    if order.picks[i] is some(inner) { same_orders(plan, setup, offered, links[i].to, inner.value) }
+    if order.picks[i] is some(inner) {
+      same_orders(plan, setup, layout, offered, links[i].to, inner.value)
+    }
   }
 }
 
-proof fn same_cost(plan: Plan, at: Int, order: Order, count: Int) {
-  require 0 <= at < plan.subjects.size, 0 <= count <= order.picks.size
+proof fn same_cost(plan: Plan, local: Local, layout: Layout, at: Int, order: Order, count: Int) {
+  require plan.is_layout(local, layout),
+    0 <= at < plan.subjects.size,
+    0 <= count <= order.picks.size
   decreases (at, count)
-  claim orders.cost_up_to(plan.layout.graph, at, order, count)
-    == kiosk.extras_up_to(plan.catalog.value, plan.subjects[at], order, count)
+  claim orders.cost_up_to(layout.graph, at, order, count)
+    == kiosk.extras_up_to(plan.catalog.value, local, plan.subjects[at], order, count)
 
   if count > 0 {
-    same_cost(plan, at, order, count - 1)
-    if plan.layout.graph.screens[at].links.get(count - 1) is some(link)
+    same_cost(plan, local, layout, at, order, count - 1)
+    if layout.graph.screens[at].links.get(count - 1) is some(link)
         and order.picks[count - 1] is some(inner) {
-      same_cost(plan, link.to, inner.value, inner.picks.size)
+      same_cost(plan, local, layout, link.to, inner.value, inner.picks.size)
     }
   }
 }
@@ -43,51 +60,59 @@ proof fn same_cost(plan: Plan, at: Int, order: Order, count: Int) {
 pub proof fn same_start(
   plan: Plan,
   setup: Setup,
+  layout: Layout,
   offered: [Bool],
   listing: Listing,
   id: Id,
   cents: Int,
 ) {
-  require plan.is_offer(setup, offered), plan.layout.listings.has(listing)
+  require is_resolved(plan, setup, layout, offered), layout.listings.has(listing)
   require plan.subjects.get(listing.at) == Subject.item(id)
-  claim findings.starts_at(plan.layout.graph, offered, listing, cents)
+  claim findings.starts_at(layout.graph, offered, listing, cents)
     == kiosk.starts_at(plan.catalog.value, setup, id, cents)
 
   prove every order: Order {
-    orders.is_complete(plan.layout.graph, offered, listing.at, order)
+    orders.is_complete(layout.graph, offered, listing.at, order)
         == kiosk.is_complete(plan.catalog.value, setup, :item(id), order)
-      and orders.cost(plan.layout.graph, listing.at, order)
-        == kiosk.extras(plan.catalog.value, :item(id), order)
+      and orders.cost(layout.graph, listing.at, order)
+        == kiosk.extras(plan.catalog.value, setup.local, :item(id), order)
   } by {
-    same_orders(plan, setup, offered, listing.at, order)
-    same_cost(plan, listing.at, order, order.picks.size)
+    same_orders(plan, setup, layout, offered, listing.at, order)
+    same_cost(plan, setup.local, layout, listing.at, order, order.picks.size)
   }
 }
 
-pub proof fn same_finish(plan: Plan, setup: Setup, offered: [Bool]) {
-  require plan.is_offer(setup, offered)
+pub proof fn same_finish(plan: Plan, setup: Setup, layout: Layout, offered: [Bool]) {
+  require is_resolved(plan, setup, layout, offered)
   claim every at, subject in plan.subjects {
-    (any order: Order { orders.is_complete(plan.layout.graph, offered, at, order) })
+    (any order: Order { orders.is_complete(layout.graph, offered, at, order) })
       == kiosk.can_finish(plan.catalog.value, setup, subject)
   }
 
   prove every at in 0..plan.subjects.size {
     every order: Order {
-      orders.is_complete(plan.layout.graph, offered, at, order)
+      orders.is_complete(layout.graph, offered, at, order)
         == kiosk.is_complete(plan.catalog.value, setup, plan.subjects[at], order)
     }
   } by {
-    same_orders(plan, setup, offered, at, order)
+    same_orders(plan, setup, layout, offered, at, order)
   }
 }
 
-pub proof fn same_defaults(plan: Plan, setup: Setup, offered: [Bool]) {
-  require plan.is_offer(setup, offered)
-  claim every preset in plan.layout.presets {
+pub proof fn same_defaults(plan: Plan, setup: Setup, layout: Layout, offered: [Bool]) {
+  require is_resolved(plan, setup, layout, offered)
+  claim every preset in layout.presets {
     plan.subjects.get(preset.at) is some(:group(id))
       and plan.catalog.groups.get(id) is some(group)
-      and findings.fills_its_group(plan.layout.graph, offered, preset)
-        == kiosk.has_valid_defaults(plan.catalog.value, setup, group)
+      and findings.fills_its_group(layout.graph, offered, preset)
+        == kiosk.has_valid_defaults(plan.catalog.value, setup, id, group)
+  }
+
+  claim every at, subject in plan.subjects {
+    if subject is :group(id) and plan.catalog.groups.get(id) is some(group) {
+      kiosk.has_valid_defaults(plan.catalog.value, setup, id, group)
+        or any preset in layout.presets { preset.at == at }
+    }
   }
 }
 
@@ -96,8 +121,14 @@ pub spec fn is_reached(subjects: [Subject], arrivals: [Arrival?], subject: Subje
 }
 
 // The check looks at just what a customer can reach.
-pub proof fn same_reach(plan: Plan, setup: Setup, offered: [Bool], arrivals: [Arrival?]) {
-  require plan.is_offer(setup, offered), findings.is_explored(plan.layout.value, offered, arrivals)
+pub proof fn same_reach(
+  plan: Plan,
+  setup: Setup,
+  layout: Layout,
+  offered: [Bool],
+  arrivals: [Arrival?],
+) {
+  require is_resolved(plan, setup, layout, offered), findings.is_explored(layout, offered, arrivals)
   claim every subject: Subject {
     is_reached(plan.subjects, arrivals, subject)
       == kiosk.can_reach(plan.catalog.value, setup, subject)
@@ -108,7 +139,7 @@ pub proof fn same_reach(plan: Plan, setup: Setup, offered: [Bool], arrivals: [Ar
       kiosk.can_reach(plan.catalog.value, setup, plan.subjects[at])
     }
   } by {
-    way_can_be_tapped(plan, setup, offered, arrivals, at)
+    way_can_be_tapped(plan, setup, layout, offered, arrivals, at)
   }
 
   prove every path: List<Subject> {
@@ -116,7 +147,7 @@ pub proof fn same_reach(plan: Plan, setup: Setup, offered: [Bool], arrivals: [Ar
       is_reached(plan.subjects, arrivals, path[path.size - 1])
     }
   } by {
-    tap_is_reached(plan, setup, offered, arrivals, path, path.size - 1)
+    tap_is_reached(plan, setup, layout, offered, arrivals, path, path.size - 1)
   }
 }
 
@@ -138,12 +169,18 @@ pub spec fn has_onward_taps(source: Catalog, setup: Setup) -> Bool {
     }
 }
 
-pub proof fn reach_goes_on(plan: Plan, setup: Setup, offered: [Bool], arrivals: [Arrival?]) {
-  require plan.is_offer(setup, offered), findings.is_explored(plan.layout.value, offered, arrivals)
+pub proof fn reach_goes_on(
+  plan: Plan,
+  setup: Setup,
+  layout: Layout,
+  offered: [Bool],
+  arrivals: [Arrival?],
+) {
+  require is_resolved(plan, setup, layout, offered), findings.is_explored(layout, offered, arrivals)
   claim has_onward_taps(plan.catalog.value, setup)
 
   spec source = plan.catalog.value
-  same_reach(plan, setup, offered, arrivals)
+  same_reach(plan, setup, layout, offered, arrivals)
   prove every subject: Subject {
     if kiosk.is_on_front_page(source, subject) and kiosk.has(source, setup, subject) {
       is_reached(plan.subjects, arrivals, subject)
@@ -178,11 +215,12 @@ spec fn way_to(subjects: [Subject], arrivals: [Arrival?], at: Int) -> [Subject] 
 proof fn way_can_be_tapped(
   plan: Plan,
   setup: Setup,
+  layout: Layout,
   offered: [Bool],
   arrivals: [Arrival?],
   at: Int,
 ) {
-  require plan.is_offer(setup, offered), findings.is_explored(plan.layout.value, offered, arrivals)
+  require is_resolved(plan, setup, layout, offered), findings.is_explored(layout, offered, arrivals)
   require arrivals.get(at) is some(some(_))
   decreases arrivals.size - at
 
@@ -192,7 +230,7 @@ proof fn way_can_be_tapped(
     and way.size <= arrivals.size - at
 
   if arrivals[at]?.via is some(from) {
-    way_can_be_tapped(plan, setup, offered, arrivals, from)
+    way_can_be_tapped(plan, setup, layout, offered, arrivals, from)
     prove kiosk.leads_to(plan.catalog.value, plan.subjects[from], plan.subjects[at])
   }
 }
@@ -200,35 +238,36 @@ proof fn way_can_be_tapped(
 proof fn tap_is_reached(
   plan: Plan,
   setup: Setup,
+  layout: Layout,
   offered: [Bool],
   arrivals: [Arrival?],
   path: [Subject],
   step: Int,
 ) {
-  require plan.is_offer(setup, offered), findings.is_explored(plan.layout.value, offered, arrivals)
+  require is_resolved(plan, setup, layout, offered), findings.is_explored(layout, offered, arrivals)
   require kiosk.can_tap(plan.catalog.value, setup, path), 0 <= step < path.size
   claim is_reached(plan.subjects, arrivals, path[step])
 
   if step > 0 {
-    tap_is_reached(plan, setup, offered, arrivals, path, step - 1)
+    tap_is_reached(plan, setup, layout, offered, arrivals, path, step - 1)
   }
 }
 
-pub proof fn same_advertising(plan: Plan, setup: Setup, offered: [Bool]) {
-  require plan.is_offer(setup, offered)
-  claim findings.advertises_truly(plan.layout.value, offered)
+pub proof fn same_advertising(plan: Plan, setup: Setup, layout: Layout, offered: [Bool]) {
+  require is_resolved(plan, setup, layout, offered)
+  claim findings.advertises_truly(layout, offered)
     == kiosk.advertises_truly(plan.catalog.value, setup)
 
-  prove every listing in plan.layout.listings {
+  prove every listing in layout.listings {
     if plan.subjects.get(listing.at) is some(:item(id))
         and listing.advertised_cents is some(cents) {
-      findings.starts_at(plan.layout.graph, offered, listing, cents)
+      findings.starts_at(layout.graph, offered, listing, cents)
         == kiosk.starts_at(plan.catalog.value, setup, id, cents)
     }
   } by {
     if plan.subjects.get(listing.at) is some(:item(id))
         and listing.advertised_cents is some(cents) {
-      same_start(plan, setup, offered, listing, id, cents)
+      same_start(plan, setup, layout, offered, listing, id, cents)
     }
   }
 }

@@ -2,6 +2,7 @@
 // where they pass.
 import ./catalog { Catalog, Option }
 import ./kiosk { Subject, can_reach, can_tap, extras, extras_up_to, is_complete, page_of, passes }
+import ./local { Local }
 import ./names { Id }
 import ./orders { Order }
 import ./setup { Setup }
@@ -20,11 +21,11 @@ proof fn pass_alike_at(a: Catalog, b: Catalog, setup: Setup) {
   prove every subject: Subject {
     every order: Order {
       is_complete(a, setup, subject, order) == is_complete(b, setup, subject, order)
-        and extras(a, subject, order) == extras(b, subject, order)
+        and extras(a, setup.local, subject, order) == extras(b, setup.local, subject, order)
     }
   } by {
     complete_alike(a, b, setup, subject, order)
-    cost_alike(a, b, subject, order, order.picks.size)
+    cost_alike(a, b, setup.local, subject, order, order.picks.size)
   }
 
   prove every path: List<Subject> { can_tap(a, setup, path) == can_tap(b, setup, path) } by {
@@ -83,17 +84,25 @@ proof fn complete_alike(a: Catalog, b: Catalog, setup: Setup, subject: Subject, 
   }
 }
 
-proof fn cost_alike(a: Catalog, b: Catalog, subject: Subject, order: Order, count: Int) {
+proof fn cost_alike(
+  a: Catalog,
+  b: Catalog,
+  local: Local,
+  subject: Subject,
+  order: Order,
+  count: Int,
+) {
   require a == b
-  claim extras_up_to(a, subject, order, count) == extras_up_to(b, subject, order, count)
+  claim extras_up_to(a, local, subject, order, count)
+    == extras_up_to(b, local, subject, order, count)
 
   same_page(a, b, subject)
   if 0 < count <= order.picks.size {
-    cost_alike(a, b, subject, order, count - 1)
+    cost_alike(a, b, local, subject, order, count - 1)
     if page_of(a, subject) is some(page)
         and page.choices.get(count - 1) is some(choice)
         and order.picks[count - 1] is some(inner) {
-      cost_alike(a, b, choice.to, inner.value, inner.picks.size)
+      cost_alike(a, b, local, choice.to, inner.value, inner.picks.size)
     }
   }
 }

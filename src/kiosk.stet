@@ -1,6 +1,7 @@
 // What a restaurant's kiosks should do, in the catalog's own names. Nothing here runs. The claims
 // elsewhere use these words, so this is the file to read to judge whether they say enough.
-import ./catalog { Catalog, Group, Option }
+import ./catalog { Catalog, Cents, Group, Option }
+import ./local { Local, LocalDefaults, LocalExtra, LocalPrice }
 import ./names { Id }
 import ./orders { Order }
 import ./setup { Setup }
@@ -31,6 +32,53 @@ pub spec fn options_left(source: Catalog, group: Group) -> [Option] {
   group.options.filter(option => source.items.has(option.item))
 }
 
+pub spec fn price_entry(entries: [LocalPrice], item: Id) -> LocalPrice? {
+  opaque
+
+  claim if entries.is_empty() { result is none }
+
+  entries.last_where(entry => entry.item == item)
+}
+
+pub spec fn extra_entry(entries: [LocalExtra], group: Id, item: Id) -> LocalExtra? {
+  opaque
+
+  claim if entries.is_empty() { result is none }
+
+  entries.last_where(entry => entry.group == group and entry.item == item)
+}
+
+pub spec fn defaults_entry(entries: [LocalDefaults], group: Id) -> LocalDefaults? {
+  opaque
+
+  claim if entries.is_empty() { result is none }
+
+  entries.last_where(entry => entry.group == group)
+}
+
+// Each of these is the restaurant's own value, or else the chain's. An item that has no chain price
+// has no price anywhere, and isn't advertised.
+pub spec fn price_of(source: Catalog, entries: [LocalPrice], id: Id) -> Cents? {
+  chain_cents = try source.items.get(id)?.price_cents
+  price_entry(entries, id)?.price_cents else chain_cents
+}
+
+pub spec fn advertised_of(source: Catalog, entries: [LocalPrice], id: Id) -> Cents? {
+  item = try source.items.get(id)
+  if item.price_cents is none { return none }
+  entry = price_entry(entries, id) else return item.advertised_cents
+  if entry.advertised_cents is some(own) { own } else { item.advertised_cents }
+}
+
+pub spec fn extra_of(entries: [LocalExtra], group: Id, option: Option) -> Cents {
+  extra_entry(entries, group, option.item)?.extra_cents else option.extra_cents
+}
+
+pub spec fn defaults_of(entries: [LocalDefaults], id: Id, group: Group) -> [Id] {
+  defaults_entry(entries, id)?.items else group.defaults
+}
+
+// `cents` is what the chain charges for it.
 pub spec data Choice { to: Subject, cents: Int }
 pub spec data Page { min: Int, max: Int, choices: List<Choice> }
 
@@ -68,31 +116,50 @@ pub spec fn can_finish(source: Catalog, setup: Setup, subject: Subject) -> Bool 
   any order: Order { is_complete(source, setup, subject, order) }
 }
 
+// What a restaurant with these entries charges for a choice on the page of `from`.
+pub spec fn cents_of(entries: [LocalExtra], from: Subject, choice: Choice) -> Int {
+  if from is :group(group)
+      and choice.to is :item(item)
+      and extra_entry(entries, group, item) is some(own) {
+    own.extra_cents
+  } else {
+    choice.cents
+  }
+}
+
 // The extras of the options that the order takes, at every level.
-pub spec fn extras(source: Catalog, subject: Subject, order: Order) -> Int {
-  extras_up_to(source, subject, order, order.picks.size)
+pub spec fn extras(source: Catalog, local: Local, subject: Subject, order: Order) -> Int {
+  extras_up_to(source, local, subject, order, order.picks.size)
 }
 
 // The same, for just the page's first `count` choices.
-pub spec fn extras_up_to(source: Catalog, subject: Subject, order: Order, count: Int) -> Int {
+pub spec fn extras_up_to(
+  source: Catalog,
+  local: Local,
+  subject: Subject,
+  order: Order,
+  count: Int,
+) -> Int {
   if not 0 < count <= order.picks.size { return 0 }
-  earlier = extras_up_to(source, subject, order, count - 1)
+  earlier = extras_up_to(source, local, subject, order, count - 1)
   page = page_of(source, subject) else return earlier
   choice = page.choices.get(count - 1) else return earlier
   inner = order.picks[count - 1] else return earlier
-  earlier + choice.cents + extras_up_to(source, choice.to, inner.value, inner.picks.size)
+  earlier
+    + cents_of(local.extras, subject, choice)
+    + extras_up_to(source, local, choice.to, inner.value, inner.picks.size)
 }
 
 // Some complete order of the item costs exactly `cents`, and none costs less.
 pub spec fn starts_at(source: Catalog, setup: Setup, id: Id, cents: Int) -> Bool {
-  price_cents = source.items.get(id)?.price_cents else return false
+  price_cents = price_of(source, setup.local.prices, id) else return false
   (any order: Order {
     is_complete(source, setup, :item(id), order)
-      and price_cents + extras(source, :item(id), order) == cents
+      and price_cents + extras(source, setup.local, :item(id), order) == cents
   })
     and every order: Order {
       if is_complete(source, setup, :item(id), order) {
-        cents <= price_cents + extras(source, :item(id), order)
+        cents <= price_cents + extras(source, setup.local, :item(id), order)
       }
     }
 }
@@ -120,10 +187,11 @@ pub spec fn can_reach(source: Catalog, setup: Setup, subject: Subject) -> Bool {
 }
 
 // A group may have no defaults. Otherwise they're options that are offered, and they fill it.
-pub spec fn has_valid_defaults(source: Catalog, setup: Setup, group: Group) -> Bool {
-  group.defaults.is_empty()
-    or (group.min <= group.defaults.size <= group.max
-      and every item in group.defaults { is_option(group, item) and offers(source, setup, item) })
+pub spec fn has_valid_defaults(source: Catalog, setup: Setup, id: Id, group: Group) -> Bool {
+  defaults = defaults_of(setup.local.defaults, id, group)
+  defaults.is_empty()
+    or (group.min <= defaults.size <= group.max
+      and every item in defaults { is_option(group, item) and offers(source, setup, item) })
 }
 
 // Whatever a customer taps, they can finish their order.
@@ -135,13 +203,13 @@ pub spec fn has_no_dead_end(source: Catalog, setup: Setup) -> Bool {
 
 pub spec fn shows_valid_defaults(source: Catalog, setup: Setup) -> Bool {
   every id, group in source.groups {
-    if can_reach(source, setup, :group(id)) { has_valid_defaults(source, setup, group) }
+    if can_reach(source, setup, :group(id)) { has_valid_defaults(source, setup, id, group) }
   }
 }
 
 pub spec fn advertises_truly(source: Catalog, setup: Setup) -> Bool {
-  every id, item in source.items {
-    if offers(source, setup, id) and item.advertised_cents is some(cents) {
+  every id, _ in source.items {
+    if offers(source, setup, id) and advertised_of(source, setup.local.prices, id) is some(cents) {
       starts_at(source, setup, id, cents)
     }
   }

@@ -1,11 +1,17 @@
 // Writes one restaurant's entries into a copy of a plan's layout. That's much quicker than laying
 // out a catalog of its own, which a commit would have to do for every restaurant.
 import ./findings { Layout, Listing, Preset }
+import ./kiosk
 import ./local { Local, LocalDefaults, LocalExtra, LocalPrice }
-import ./orders { Graph, Screen }
-import ./plan { Plan }
+import ./orders { Graph, Link, Screen }
+import ./plan {
+  Plan, has_true_listings, has_true_presets, has_true_screens, is_true_listing, is_true_preset,
+}
+import ./names
 
 pub fn of(plan: Plan, local: Local) -> Frozen<Layout> {
+  claim plan.is_layout(local, result.value)
+
   if local.is_empty() { return plan.layout }
   Frozen.of(Layout {
     graph: Graph { screens: screens_with(plan, local.extras) },
@@ -15,51 +21,133 @@ pub fn of(plan: Plan, local: Local) -> Frozen<Layout> {
 }
 
 fn screens_with(plan: Plan, extras: [LocalExtra]) -> List<Screen> {
+  claim has_true_screens(plan.catalog.value, extras, plan.subjects, result)
+
   var screens = plan.layout.graph.screens
-  for entry in extras {
+  for done, entry in extras {
+    invariant has_true_screens(plan.catalog.value, extras[..done], plan.subjects, screens)
+
+    proof one_more_extra(extras, done)
     at = plan.screen_of_group(entry.group) else continue
     to = plan.screen_of(entry.item) else continue
-    for edit link in screens[at].links {
-      if link.to == to { link.cents = entry.extra_cents }
-    }
+    screens[at] = with_link(screens[at], Link { to, cents: entry.extra_cents })
   }
 
   screens
 }
 
+fn with_link(screen: Screen, new: Link) -> Screen {
+  Screen { ..screen, links: screen.links.map(link => if link.to == new.to { new } else { link }) }
+}
+
 fn listings_with(plan: Plan, prices: [LocalPrice]) -> List<Listing> {
+  claim has_true_listings(plan.catalog.value, prices, plan.subjects, result)
+
+  by_screen = prices_by_screen(plan, prices)
+  listings = plan.layout.listings.map(listing => with_price(listing, by_screen.get(listing.at)))
+  prove every i, listing in plan.layout.listings {
+    listings[i].at == listing.at
+      and is_true_listing(plan.catalog.value, prices, plan.subjects, listings[i])
+  }
+
+  listings
+}
+
+fn prices_by_screen(plan: Plan, prices: [LocalPrice]) -> Map<Size, LocalPrice> {
+  claim every at, subject in plan.subjects {
+    if subject is :item(id) { result.get(at) == kiosk.price_entry(prices, id) }
+  }
+
   var by_screen = Map<Size, LocalPrice>()
-  for entry in prices {
+  for done, entry in prices {
+    invariant every at, subject in plan.subjects {
+      if subject is :item(id) { by_screen.get(at) == kiosk.price_entry(prices[..done], id) }
+    }
+
     if plan.screen_of(entry.item) is some(at) { by_screen[at] = entry }
   }
 
-  plan.layout.listings.map(listing => {
-    entry = by_screen.get(listing.at) else return listing
-    Listing {
-      at: listing.at,
-      price_cents: entry.price_cents else listing.price_cents,
-      advertised_cents: if entry.advertised_cents is some(own) {
-        own
-      } else {
-        listing.advertised_cents
-      },
-    }
-  })
+  by_screen
+}
+
+fn with_price(listing: Listing, entry: read LocalPrice?) -> Listing {
+  own = entry else return listing
+  Listing {
+    at: listing.at,
+    price_cents: own.price_cents else listing.price_cents,
+    advertised_cents: if own.advertised_cents is some(sent) {
+      sent
+    } else {
+      listing.advertised_cents
+    },
+  }
 }
 
 fn presets_with(plan: Plan, defaults: [LocalDefaults]) -> List<Preset> {
-  var by_screen = Map<Size, Preset>()
-  for entry in defaults {
-    at = plan.screen_of_group(entry.group) else continue
-    by_screen[at] = Preset { at, picks: entry.items.map(item => plan.screen_of_option(at, item)) }
+  claim has_true_presets(plan.catalog.value, defaults, plan.subjects, result)
+
+  by_screen = defaults_by_screen(plan, defaults)
+  prove every preset in plan.layout.presets {
+    by_screen.has(preset.at) or is_true_preset(plan.catalog.value, defaults, plan.subjects, preset)
   }
 
   var presets = plan.layout.presets.filter(preset => not by_screen.has(preset.at))
-  for _, preset in by_screen {
-    if not preset.picks.is_empty() { presets.push(preset) }
+  for at, entry in by_screen {
+    invariant every preset in presets {
+      is_true_preset(plan.catalog.value, defaults, plan.subjects, preset)
+    }
+
+    invariant every other, subject in plan.subjects {
+      if subject is :group(id) and plan.catalog.groups.get(id) is some(group) {
+        _rest.has(other)
+          or kiosk.defaults_of(defaults, id, group).is_empty()
+          or any preset in presets { preset.at == other }
+      }
+    }
+
+    if entry.items.is_empty() { continue }
+    presets.push(plan.preset_of(at, entry.items))
   }
 
   // Problems are listed in this order, whoever set the defaults.
+  prove has_true_presets(plan.catalog.value, defaults, plan.subjects, presets)
   presets.sort_by(preset => preset.at)
   presets
+}
+
+fn defaults_by_screen(plan: Plan, defaults: [LocalDefaults]) -> Map<Size, LocalDefaults> {
+  claim every at, _ in result { plan.subjects.get(at) is some(:group(_)) }
+  claim every at, subject in plan.subjects {
+    if subject is :group(id) { result.get(at) == kiosk.defaults_entry(defaults, id) }
+  }
+
+  var by_screen = Map<Size, LocalDefaults>()
+  for done, entry in defaults {
+    invariant every at, _ in by_screen { plan.subjects.get(at) is some(:group(_)) }
+    invariant every at, subject in plan.subjects {
+      if subject is :group(id) {
+        by_screen.get(at) == kiosk.defaults_entry(defaults[..done], id)
+      }
+    }
+
+    if plan.screen_of_group(entry.group) is some(at) { by_screen[at] = entry }
+  }
+
+  by_screen
+}
+
+pub proof fn one_more_extra(extras: [LocalExtra], done: Int) {
+  require 0 <= done < extras.size
+
+  spec entry = extras[done]
+  claim every group: names.Id {
+    every item: names.Id {
+      kiosk.extra_entry(extras[..done + 1], group, item)
+        == if entry.group == group and entry.item == item {
+          some(entry)
+        } else {
+          kiosk.extra_entry(extras[..done], group, item)
+        }
+    }
+  }
 }

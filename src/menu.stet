@@ -4,10 +4,11 @@ import ./agreement
 import ./catalog { Catalog, Group, Option }
 import ./findings { Findings, Layout, Listing }
 import ./kiosk { Subject }
+import ./local { Local }
 import ./local_layout
 import ./names { Id }
 import ./orders { Order }
-import ./plan { Plan }
+import ./plan { Plan, leads_to_option }
 import ./setup { Setup }
 
 // A catalog that has been checked for one restaurant.
@@ -18,6 +19,7 @@ pub type Inspection {
   pub readonly offered: List<Bool>,
   pub readonly found: Findings,
 }
+  claim @plan.is_layout(@setup.local, @layout.value)
   claim @plan.is_offer(@setup, @offered)
   claim findings.is_explored(@layout.value, @offered, @found.arrivals)
   claim (@found.count() == 0) == kiosk.passes(@plan.catalog.value, @setup)
@@ -28,7 +30,7 @@ pub type Inspection {
   claim every preset in @found.invalid_defaults {
     @plan.subjects.get(preset.at) is some(:group(id))
       and @plan.catalog.groups.get(id) is some(group)
-      and not kiosk.has_valid_defaults(@plan.catalog.value, @setup, group)
+      and not kiosk.has_valid_defaults(@plan.catalog.value, @setup, id, group)
   }
   claim every listing in @found.wrong_prices {
     @layout.listings.has(listing)
@@ -36,13 +38,13 @@ pub type Inspection {
       and listing.advertised_cents is some(cents)
       and not findings.starts_at(@layout.graph, @offered, listing, cents)
   }
-  claim @found.count() > 0 or is_sound(@plan, @offered)
+  claim @found.count() > 0 or is_sound(@layout.value, @offered)
   claim every at, best in @found.cheapest { orders.is_cheapest(@layout.graph, @offered, at, best) }
 
-pub spec fn is_sound(plan: Plan, offered: [Bool]) -> Bool {
-  findings.can_always_finish(plan.layout.value, offered)
-    and findings.advertises_truly(plan.layout.value, offered)
-    and findings.shows_valid_defaults(plan.layout.value, offered)
+pub spec fn is_sound(layout: Layout, offered: [Bool]) -> Bool {
+  findings.can_always_finish(layout, offered)
+    and findings.advertises_truly(layout, offered)
+    and findings.shows_valid_defaults(layout, offered)
 }
 
 pub fn inspect(plan: Plan, setup: Setup) -> Inspection {
@@ -52,12 +54,41 @@ pub fn inspect(plan: Plan, setup: Setup) -> Inspection {
   spec source = plan.catalog.value
 
   // Each kind of problem is found on the screens just when the catalog has it.
-  proof agreement.same_reach(plan, setup, offered, found.arrivals)
-  proof agreement.same_finish(plan, setup, offered)
+  proof agreement.same_reach(plan, setup, layout.value, offered, found.arrivals)
+  proof agreement.same_finish(plan, setup, layout.value, offered)
+  prove every at in found.dead_ends {
+    plan.subjects.get(at) is some(subject)
+      and kiosk.can_reach(source, setup, subject)
+      and not kiosk.can_finish(source, setup, subject)
+  }
+
+  prove if found.dead_ends.is_empty() {
+    every at, subject in plan.subjects {
+      found.arrivals[at] is none or kiosk.can_finish(source, setup, subject)
+    }
+  }
+
   prove found.dead_ends.is_empty() == kiosk.has_no_dead_end(source, setup)
-  proof agreement.same_defaults(plan, setup, offered)
+  proof agreement.same_defaults(plan, setup, layout.value, offered)
+  prove every preset in found.invalid_defaults {
+    plan.subjects.get(preset.at) is some(:group(id))
+      and source.groups.get(id) is some(group)
+      and kiosk.can_reach(source, setup, :group(id))
+      and not kiosk.has_valid_defaults(source, setup, id, group)
+  }
+
+  prove if found.invalid_defaults.is_empty() {
+    every at, subject in plan.subjects {
+      if found.arrivals[at] is not none
+          and subject is :group(id)
+          and source.groups.get(id) is some(group) {
+        kiosk.has_valid_defaults(source, setup, id, group)
+      }
+    }
+  }
+
   prove found.invalid_defaults.is_empty() == kiosk.shows_valid_defaults(source, setup)
-  proof agreement.same_advertising(plan, setup, offered)
+  proof agreement.same_advertising(plan, setup, layout.value, offered)
   Inspection { plan, setup, layout, offered, found }
 }
 
@@ -79,7 +110,8 @@ spec fn is_true_entry(inspection: Inspection, entry: Listed) -> Bool {
   }
 }
 
-// The menu has all that a customer can reach, as the catalog has it, and nothing else.
+// The menu has all that a customer can reach, as the catalog and the restaurant's entries have it,
+// and nothing else.
 pub spec fn Menu.is_of(self, source: Catalog, setup: Setup) -> Bool {
   @has_front_page_of(source, setup)
     and (every shown in @items { is_true_item(source, shown) })
@@ -98,7 +130,7 @@ spec fn Menu.has_front_page_of(self, source: Catalog, setup: Setup) -> Bool {
 
 spec fn is_priced_truly(source: Catalog, setup: Setup, entry: Listed) -> Bool {
   kiosk.offers(source, setup, entry.item)
-    and source.items.get(entry.item)?.price_cents == entry.price_cents
+    and kiosk.price_of(source, setup.local.prices, entry.item) == entry.price_cents
     and kiosk.starts_at(source, setup, entry.item, entry.starting_cents)
 }
 
@@ -111,8 +143,19 @@ spec fn is_true_item(source: Catalog, shown: ShownItem) -> Bool {
 spec fn is_true_group(source: Catalog, setup: Setup, shown: Group) -> Bool {
   source.groups.get(shown.id) is some(group)
     and (shown.name, shown.min, shown.max) == (group.name, group.min, group.max)
-    and shown.defaults == group.defaults
-    and shown.options == group.options.filter(option => kiosk.offers(source, setup, option.item))
+    and shown.defaults == kiosk.defaults_of(setup.local.defaults, shown.id, group)
+    and are_own_options(setup.local, shown.id, offered_options(source, setup, group), shown.options)
+}
+
+spec fn offered_options(source: Catalog, setup: Setup, group: Group) -> [Option] {
+  group.options.filter(option => kiosk.offers(source, setup, option.item))
+}
+
+spec fn are_own_options(local: Local, group: Id, options: [Option], shown: [Option]) -> Bool {
+  shown.size == options.size and every i, option in options {
+    shown[i].item == option.item
+      and shown[i].extra_cents == kiosk.extra_of(local.extras, group, option)
+  }
 }
 
 spec fn Menu.has(self, subject: Subject) -> Bool {
@@ -143,7 +186,7 @@ spec fn can_be_filled(group: Group) -> Bool {
 // Returns none if the restaurant has a problem.
 pub fn Inspection.menu(self) -> Menu? {
   claim (result is none) == (@found.count() > 0)
-  claim result is none or is_sound(@plan, @offered)
+  claim result is none or is_sound(@layout.value, @offered)
   claim if result is some(shown) { shown.is_whole() }
   claim if result is some(shown) {
     shown.is_of(@plan.catalog.value, @setup)
@@ -173,8 +216,8 @@ pub fn Inspection.menu(self) -> Menu? {
     }
   }
 
-  proof agreement.same_reach(@plan, @setup, @offered, @found.arrivals)
-  proof agreement.reach_goes_on(@plan, @setup, @offered, @found.arrivals)
+  proof agreement.same_reach(@plan, @setup, @layout.value, @offered, @found.arrivals)
+  proof agreement.reach_goes_on(@plan, @setup, @layout.value, @offered, @found.arrivals)
   proof true_menu_is_whole(menu, @plan.catalog.value, @setup)
   menu
 }
@@ -183,14 +226,43 @@ fn Inspection.shown_group(self, id: Id) -> Group {
   claim result.id == id and is_true_group(@plan.catalog.value, @setup, result)
 
   group = @plan.catalog.groups[id]
-  extras = @setup.local.extras.filter(entry => entry.group == id)
-  options = group.options.filter(option => @offers(option.item)).map(option => {
-    own = extras.last_where(entry => entry.item == option.item)
-    Option { ..option, extra_cents: own?.extra_cents else option.extra_cents }
-  })
-
+  options = with_own_extras(@setup.local, id, group.options.filter(option => @offers(option.item)))
   defaults = @setup.local.defaults_for(id)?.items else group.defaults
   Group { ..group, id, options, defaults }
+}
+
+fn with_own_extras(local: Local, group: Id, take options: List<Option>) -> List<Option> {
+  claim are_own_options(local, group, old options, result)
+
+  for done, entry in local.extras {
+    invariant options.size == (old options).size
+    invariant every i, option in old options {
+      options[i].item == option.item
+        and options[i].extra_cents
+          == (kiosk.extra_entry(local.extras[..done], group, option.item)?.extra_cents
+            else option.extra_cents)
+    }
+
+    proof local_layout.one_more_extra(local.extras, done)
+    if entry.group != group { continue }
+    spec before = options
+    for at in 0..options.size {
+      invariant options.size == before.size
+      invariant every i, option in before {
+        options[i].item == option.item
+          and options[i].extra_cents
+            == if i < at and option.item == entry.item {
+              entry.extra_cents
+            } else {
+              option.extra_cents
+            }
+      }
+
+      if options[at].item == entry.item { options[at].extra_cents = entry.extra_cents }
+    }
+  }
+
+  options
 }
 
 fn Inspection.front_page(self) -> List<Listed> {
@@ -229,6 +301,7 @@ fn Inspection.listed(self, listing: Listing) -> Listed {
   proof agreement.same_start(
     @plan,
     @setup,
+    @layout.value,
     @offered,
     listing,
     item,
@@ -265,7 +338,8 @@ proof fn true_menu_is_whole(menu: Menu, source: Catalog, setup: Setup) {
   prove every group in menu.groups {
     every option in group.options { menu.has(:item(option.item)) }
   } by {
-    leads_to_option(source, group.id, option)
+    shows_offered_options(source, setup, group)
+    leads_to_option(source, group.id, option.item)
   }
 
   prove every group in menu.groups { can_be_filled(group) } by {
@@ -278,7 +352,8 @@ proof fn true_menu_is_whole(menu: Menu, source: Catalog, setup: Setup) {
       needs_its_minimum(source, setup, group, order)
     }
 
-    prove kiosk.has_valid_defaults(source, setup, source.groups[group.id])
+    shows_offered_options(source, setup, group)
+    prove kiosk.has_valid_defaults(source, setup, group.id, source.groups[group.id])
   }
 }
 
@@ -296,8 +371,10 @@ proof fn needs_its_minimum(source: Catalog, setup: Setup, shown: Group, order: O
     <= left.count(option => kiosk.offers(source, setup, option.item))
 }
 
-proof fn leads_to_option(source: Catalog, id: Id, option: Option) {
-  require source.groups.get(id) is some(group) and group.options.has(option),
-    source.items.has(option.item)
-  claim kiosk.leads_to(source, :group(id), :item(option.item))
+proof fn shows_offered_options(source: Catalog, setup: Setup, shown: Group) {
+  require is_true_group(source, setup, shown)
+  claim every item: Id {
+    kiosk.is_option(shown, item)
+      == (kiosk.is_option(source.groups[shown.id], item) and kiosk.offers(source, setup, item))
+  }
 }

@@ -2,6 +2,7 @@
 import ./catalog { Catalog, Group, Item, Rejection, max_levels, max_taps }
 import ./findings { Layout, Listing, Preset }
 import ./kiosk { Subject }
+import ./local { Local, LocalDefaults, LocalExtra, LocalPrice }
 import ./names { Id }
 import ./orders { Graph, Link, Screen }
 import ./setup { Setup }
@@ -14,21 +15,38 @@ pub type Plan {
   group_screens: Map<Id, Size>,
   screens_needing: Map<Id, List<Size>>,  // by equipment
 }
-  claim has_true_screens(@catalog.value, @subjects, @layout.graph.screens)
+  claim has_true_screens(@catalog.value, [], @subjects, @layout.graph.screens)
   claim finds_items(@subjects, @item_screens)
+  claim finds_groups(@subjects, @group_screens)
   claim every id, _ in @catalog.items { @item_screens.has(id) }
-  claim has_true_listings(@catalog.value, @subjects, @layout.listings)
-  claim has_true_presets(@catalog.value, @subjects, @layout.presets)
+  claim has_true_listings(@catalog.value, [], @subjects, @layout.listings)
+  claim has_true_presets(@catalog.value, [], @subjects, @layout.presets)
   claim finds_needs(@catalog.value, @subjects, @screens_needing, @subjects.size)
 
+// `layout` is this plan's catalog, as a restaurant with these entries has it.
+pub spec fn Plan.is_layout(self, local: Local, layout: Layout) -> Bool {
+  opaque
+
+  has_true_screens(@catalog.value, local.extras, @subjects, layout.graph.screens)
+    and has_true_listings(@catalog.value, local.prices, @subjects, layout.listings)
+    and has_true_presets(@catalog.value, local.defaults, @subjects, layout.presets)
+}
+
 // Each screen has its subject's own minimum, maximum, choices and prices.
-pub spec fn has_true_screens(source: Catalog, subjects: [Subject], screens: [Screen]) -> Bool {
-  subjects.size == screens.size
-    and every at in 0..screens.size { is_true_screen(source, subjects, subjects[at], screens[at]) }
+pub spec fn has_true_screens(
+  source: Catalog,
+  extras: [LocalExtra],
+  subjects: [Subject],
+  screens: [Screen],
+) -> Bool {
+  subjects.size == screens.size and every at in 0..screens.size {
+    is_true_screen(source, extras, subjects, subjects[at], screens[at])
+  }
 }
 
 pub spec fn is_true_screen(
   source: Catalog,
+  extras: [LocalExtra],
   subjects: [Subject],
   subject: Subject,
   screen: Screen,
@@ -38,23 +56,33 @@ pub spec fn is_true_screen(
     and screen.max == page.max
     and screen.links.size == page.choices.size
     and every i, link in screen.links {
-      subjects.get(link.to) == page.choices[i].to and link.cents == page.choices[i].cents
+      subjects.get(link.to) == page.choices[i].to
+        and link.cents == kiosk.cents_of(extras, subject, page.choices[i])
     }
 }
 
 // The front page has each item that has a price, and no other.
-pub spec fn has_true_listings(source: Catalog, subjects: [Subject], listings: [Listing]) -> Bool {
-  (every listing in listings { is_true_listing(source, subjects, listing) })
+pub spec fn has_true_listings(
+  source: Catalog,
+  prices: [LocalPrice],
+  subjects: [Subject],
+  listings: [Listing],
+) -> Bool {
+  (every listing in listings { is_true_listing(source, prices, subjects, listing) })
     and every id, item in source.items {
       item.price_cents is none or is_listed(subjects, listings, id)
     }
 }
 
-pub spec fn is_true_listing(source: Catalog, subjects: [Subject], listing: Listing) -> Bool {
+pub spec fn is_true_listing(
+  source: Catalog,
+  prices: [LocalPrice],
+  subjects: [Subject],
+  listing: Listing,
+) -> Bool {
   subjects.get(listing.at) is some(:item(id))
-    and source.items.get(id) is some(item)
-    and item.price_cents == listing.price_cents
-    and item.advertised_cents == listing.advertised_cents
+    and kiosk.price_of(source, prices, id) == listing.price_cents
+    and kiosk.advertised_of(source, prices, id) == listing.advertised_cents
 }
 
 pub spec fn is_listed(subjects: [Subject], listings: [Listing], id: Id) -> Bool {
@@ -62,20 +90,31 @@ pub spec fn is_listed(subjects: [Subject], listings: [Listing], id: Id) -> Bool 
 }
 
 // There's a preset for each group that has defaults, and for no other.
-pub spec fn has_true_presets(source: Catalog, subjects: [Subject], presets: [Preset]) -> Bool {
-  (every preset in presets { is_true_preset(source, subjects, preset) })
+pub spec fn has_true_presets(
+  source: Catalog,
+  defaults: [LocalDefaults],
+  subjects: [Subject],
+  presets: [Preset],
+) -> Bool {
+  (every preset in presets { is_true_preset(source, defaults, subjects, preset) })
     and every at, subject in subjects {
       if subject is :group(id) and source.groups.get(id) is some(group) {
-        group.defaults.is_empty() or any preset in presets { preset.at == at }
+        kiosk.defaults_of(defaults, id, group).is_empty()
+          or any preset in presets { preset.at == at }
       }
     }
 }
 
-pub spec fn is_true_preset(source: Catalog, subjects: [Subject], preset: Preset) -> Bool {
+pub spec fn is_true_preset(
+  source: Catalog,
+  defaults: [LocalDefaults],
+  subjects: [Subject],
+  preset: Preset,
+) -> Bool {
   subjects.get(preset.at) is some(:group(id))
     and source.groups.get(id) is some(group)
-    and preset.picks.size == group.defaults.size > 0
-    and every i, item in group.defaults {
+    and preset.picks.size == kiosk.defaults_of(defaults, id, group).size > 0
+    and every i, item in kiosk.defaults_of(defaults, id, group) {
       is_true_pick(source, subjects, group, item, preset.picks[i])
     }
 }
@@ -96,6 +135,13 @@ spec fn finds_items(subjects: [Subject], item_screens: Map<Id, Size>) -> Bool {
   (every id, at in item_screens { subjects.get(at) == Subject.item(id) })
     and every at, subject in subjects {
       if subject is :item(id) { item_screens.get(id) == at }
+    }
+}
+
+spec fn finds_groups(subjects: [Subject], group_screens: Map<Id, Size>) -> Bool {
+  (every id, at in group_screens { subjects.get(at) == Subject.group(id) })
+    and every at, subject in subjects {
+      if subject is :group(id) { group_screens.get(id) == at }
     }
 }
 
@@ -138,6 +184,10 @@ pub fn Plan.of(source: Frozen<Catalog>) -> Plan {
     invariant every i in 0..done { draft.item_screens.has(ids[i]) }
     invariant every i in 0..done {
       source.items.get(ids[i])?.price_cents is none or is_listed(draft.subjects, listings, ids[i])
+    }
+
+    invariant every listing in listings {
+      is_true_listing(source.value, [], draft.subjects, listing)
     }
 
     item = source.items[id]
@@ -243,9 +293,18 @@ pub fn Plan.screen_of(self, item: Id) -> Size? { @item_screens.get(item) }
 // Returns none unless some item has the group.
 pub fn Plan.screen_of_group(self, group: Id) -> Size? { @group_screens.get(group) }
 
-// Returns none unless the item exists, and is an option of the group at `at`.
-pub fn Plan.screen_of_option(self, at: Size, item: Id) -> Size? {
-  linked_screen(@item_screens, @layout.graph.screens[at].links, item)
+// Lays out other defaults for the group at `at`.
+pub fn Plan.preset_of(self, at: Size, defaults: [Id]) -> Preset {
+  claim result.at == at and result.picks.size == defaults.size
+  claim if @subjects.get(at) is some(:group(id)) and @catalog.groups.get(id) is some(group) {
+    every i, item in defaults {
+      is_true_pick(@catalog.value, @subjects, group, item, result.picks[i])
+    }
+  }
+
+  links = @layout.graph.screens[at].links
+  proof links_are_options(@catalog.value, @subjects, @subjects[at], @layout.graph.screens[at])
+  Preset { at, picks: defaults.map(item => linked_screen(@item_screens, links, item)) }
 }
 
 pub fn Plan.id_at(self, at: Size) -> Id {
@@ -278,10 +337,10 @@ type Draft {
 }
 
 spec fn Draft.is_true(self, source: Catalog) -> Bool {
-  has_true_screens(source, @subjects, @screens)
-    and has_true_presets(source, @subjects, @presets)
+  has_true_screens(source, [], @subjects, @screens)
+    and has_true_presets(source, [], @subjects, @presets)
     and finds_items(@subjects, @item_screens)
-    and (every id, at in @group_screens { @subjects.get(at) == Subject.group(id) })
+    and finds_groups(@subjects, @group_screens)
     and every id in @open_items { not @item_screens.has(id) }
 }
 
@@ -296,6 +355,13 @@ fn Draft.place_item(edit self, source: Catalog, id: Id, item: Item) -> Size fail
   proved require @is_true(source) and source.items.get(id) == item
   claim if succeeds {
     @is_true(source) and @extends(old self) and @subjects.get(result) == Subject.item(id)
+  }
+
+  // It places no group that offers the item, so no group is placed twice.
+  claim if succeeds {
+    every other, _ in @group_screens {
+      (old @group_screens).has(other) or not kiosk.leads_to(source, :group(other), :item(id))
+    }
   }
 
   if @item_screens.get(id) is some(at) { return at }
@@ -320,6 +386,7 @@ fn Draft.place_item(edit self, source: Catalog, id: Id, item: Item) -> Size fail
     extent.taps += @extents[to].taps
   }
 
+  prove every other, _ in @group_screens { not kiosk.leads_to(source, :group(other), :item(id)) }
   _ = @open_items.pop()
   if extent.levels > max_levels { fail Rejection.too_deep(id) }
   if extent.taps > max_taps { fail Rejection.too_many_taps(id) }
@@ -344,11 +411,13 @@ fn Draft.place_group(edit self, source: Catalog, id: Id, group: Group) -> Size f
     spec placed = group.options[..done].filter(it => source.items.has(it.item))
 
     invariant @is_true(source) and @extends(old self) and links.size == placed.size
+    invariant not @group_screens.has(id)
     invariant every i, link in links {
       @subjects.get(link.to) == Subject.item(placed[i].item) and link.cents == placed[i].extra_cents
     }
 
     item = source.items.get(option.item) else continue  // It has been removed.
+    proof leads_to_option(source, id, option.item)
     links.push(Link { to: @place_item(source, option.item, item), cents: option.extra_cents })
   }
 
@@ -363,7 +432,11 @@ fn Draft.place_group(edit self, source: Catalog, id: Id, group: Group) -> Size f
   proof one_more_screen(source, @subjects, @screens, :group(id), screen)
   at = @add(:group(id), screen, extent)
   @group_screens[id] = at
+  prove finds_groups(@subjects, @group_screens)
   if not picks.is_empty() { @presets.push(Preset { at, picks }) }
+  prove kiosk.defaults_of([], id, group) == group.defaults
+  prove every preset in @presets { is_true_preset(source, [], @subjects, preset) }
+  prove has_true_presets(source, [], @subjects, @presets)
   at
 }
 
@@ -388,7 +461,29 @@ proof fn one_more_screen(
   subject: Subject,
   screen: Screen,
 ) {
-  require has_true_screens(source, subjects, screens),
-    is_true_screen(source, subjects, subject, screen)
-  claim has_true_screens(source, subjects + [subject], screens + [screen])
+  require has_true_screens(source, [], subjects, screens),
+    is_true_screen(source, [], subjects, subject, screen)
+  claim has_true_screens(source, [], subjects + [subject], screens + [screen])
+}
+
+pub proof fn leads_to_option(source: Catalog, id: Id, item: Id) {
+  require source.groups.get(id) is some(group) and kiosk.is_option(group, item),
+    source.items.has(item)
+  claim kiosk.leads_to(source, :group(id), :item(item))
+}
+
+proof fn links_are_options(source: Catalog, subjects: [Subject], subject: Subject, screen: Screen) {
+  require is_true_screen(source, [], subjects, subject, screen)
+  claim if subject is :group(id) and source.groups.get(id) is some(group) {
+    every item: Id {
+      (any link in screen.links { subjects.get(link.to) == Subject.item(item) })
+        == (source.items.has(item) and kiosk.is_option(group, item))
+    }
+  }
+
+  if subject is :group(id) and source.groups.get(id) is some(group) {
+    prove every i, option in kiosk.options_left(source, group) {
+      subjects.get(screen.links[i].to) == Subject.item(option.item)
+    }
+  }
 }

@@ -2,8 +2,9 @@
 import json { Json }
 import ./agreement
 import ./catalog { Catalog }
-import ./findings { Listing, Preset }
+import ./findings { Layout, Listing, Preset }
 import ./kiosk { Subject }
+import ./local { Local }
 import ./menu { Inspection }
 import ./names { Id }
 import ./orders { Link, Order }
@@ -44,20 +45,30 @@ pub data WrongPrice {
 
 pub Problem is Json { tag = :member("kind") }
 
-// The problem is a real one. If it's with a group, a customer who makes its taps is shown that.
+// The problem is a real one. If it's with a group, a customer who makes its taps is shown that. It
+// has `local` just if it's about the restaurant's own defaults or advertised price.
 spec fn is_real(source: Catalog, setup: Setup, problem: Problem) -> Bool {
   match problem {
     :dead_end(found) => open_group(source, setup, found.taps, found.group)
       and not kiosk.can_finish(source, setup, :group(found.group))
+      and found.local is none
     :invalid_default(found) => open_group(source, setup, found.taps, found.group)
       and source.groups.get(found.group) is some(group)
-      and not kiosk.has_valid_defaults(source, setup, group)
+      and not kiosk.has_valid_defaults(source, setup, found.group, group)
+      and is_flag_for(found.local, any entry in setup.local.defaults { entry.group == found.group })
     :wrong_price(found) => found.taps.first() is some(first)
       and is_first_tap(source, setup, first)
-      and source.items.get(first.item)?.advertised_cents == found.advertised_cents
+      and kiosk.advertised_of(source, setup.local.prices, first.item) == found.advertised_cents
       and kiosk.starts_at(source, setup, first.item, found.cheapest_cents)
       and found.advertised_cents != found.cheapest_cents
+      and is_flag_for(found.local, any entry in setup.local.prices {
+        entry.item == first.item and entry.advertised_cents is not none
+      })
   }
+}
+
+spec fn is_flag_for(flag: Bool?, fact: Bool) -> Bool {
+  if fact { flag == true } else { flag is none }
 }
 
 spec fn open_group(source: Catalog, setup: Setup, taps: [Tap], group: Id) -> Bool {
@@ -71,7 +82,7 @@ spec fn is_first_tap(source: Catalog, setup: Setup, tap: Tap) -> Bool {
   tap.level == 0
     and tap.group is none
     and kiosk.offers(source, setup, tap.item)
-    and source.items.get(tap.item)?.price_cents == tap.cents
+    and kiosk.price_of(source, setup.local.prices, tap.item) == tap.cents
 }
 
 spec fn is_next_tap(source: Catalog, setup: Setup, previous: Tap, tap: Tap) -> Bool {
@@ -80,7 +91,9 @@ spec fn is_next_tap(source: Catalog, setup: Setup, previous: Tap, tap: Tap) -> B
     and tap.group is some(id)
     and opens(source, previous.item, id)
     and source.groups.get(id) is some(group)
-    and any option in group.options { option.item == tap.item and option.extra_cents == tap.cents }
+    and any option in group.options {
+      option.item == tap.item and kiosk.extra_of(setup.local.extras, id, option) == tap.cents
+    }
 }
 
 spec fn opens(source: Catalog, id: Id, group: Id) -> Bool {
@@ -168,6 +181,7 @@ fn wrong_price(inspection: Inspection, listing: Listing) -> Problem {
   proof agreement.same_start(
     inspection.plan,
     inspection.setup,
+    inspection.layout.value,
     inspection.offered,
     listing,
     taps[0].item,
@@ -198,6 +212,8 @@ fn why_not(inspection: Inspection, item: Id) -> Unavailable? {
 fn taps_to(inspection: Inspection, group_at: Size) -> List<Tap> {
   spec source = inspection.plan.catalog.value
   spec subjects = inspection.plan.subjects
+  spec local = inspection.setup.local
+  spec layout = inspection.layout.value
   claim if subjects.get(group_at) is some(:group(id)) {
     open_group(source, inspection.setup, result, id)
   }
@@ -219,17 +235,31 @@ fn taps_to(inspection: Inspection, group_at: Size) -> List<Tap> {
       and subjects.get(path[2 * depth - 2]) == Subject.item(taps[depth - 1].item)
 
     step = 2 * depth
-    proof item_links_to_group(inspection.plan, taps[depth - 1].item, path[step - 2], path[step - 1])
+    proof item_links_to_group(
+      inspection.plan,
+      local,
+      layout,
+      taps[depth - 1].item,
+      path[step - 2],
+      path[step - 1],
+    )
     links = inspection.layout.graph.screens[path[step - 1]].links
     link = links.first_where(it => it.to == path[step]) else panic("a path follows links")
-    proof group_links_to_option(inspection.plan, path[step - 1], link)
+    proof group_links_to_option(inspection.plan, local, layout, path[step - 1], link)
     taps.push(option_tap(inspection, path[step - 1], link, depth))
   }
 
   prove if path.size % 2 == 0 {
     subjects.get(group_at) is some(:group(id)) and opens(source, taps[taps.size - 1].item, id)
   } by {
-    item_links_to_group(inspection.plan, taps[taps.size - 1].item, path[path.size - 2], group_at)
+    item_links_to_group(
+      inspection.plan,
+      local,
+      layout,
+      taps[taps.size - 1].item,
+      path[path.size - 2],
+      group_at,
+    )
   }
 
   taps
@@ -264,16 +294,35 @@ fn option_tap(inspection: Inspection, group_at: Size, link: Link, level: Int) ->
   Tap { level, group: plan.id_at(group_at), item: plan.id_at(link.to), name, cents: link.cents }
 }
 
-proof fn item_links_to_group(plan: Plan, item: Id, from: Int, to: Int) {
-  require plan.subjects.get(from) == Subject.item(item), reach.links_to(plan.layout.graph, from, to)
+proof fn item_links_to_group(
+  plan: Plan,
+  local: Local,
+  layout: Layout,
+  item: Id,
+  from: Int,
+  to: Int,
+) {
+  require plan.is_layout(local, layout)
+  require plan.subjects.get(from) == Subject.item(item), reach.links_to(layout.graph, from, to)
   claim plan.subjects.get(to) is some(:group(id)) and opens(plan.catalog.value, item, id)
 }
 
-proof fn group_links_to_option(plan: Plan, from: Int, link: Link) {
-  require plan.subjects.get(from) is some(:group(_)),
-    plan.layout.graph.screens[from].links.has(link)
+proof fn group_links_to_option(plan: Plan, local: Local, layout: Layout, from: Int, link: Link) {
+  require plan.is_layout(local, layout)
+  require plan.subjects.get(from) is some(:group(_)), layout.graph.screens[from].links.has(link)
   claim plan.subjects.get(from) is some(:group(id))
     and plan.subjects.get(link.to) is some(:item(item))
     and plan.catalog.groups.get(id) is some(group)
-    and any option in group.options { option.item == item and option.extra_cents == link.cents }
+    and any option in group.options {
+      option.item == item and kiosk.extra_of(local.extras, id, option) == link.cents
+    }
+
+  if plan.subjects[from] is :group(id) and plan.catalog.groups.get(id) is some(group) {
+    spec links = layout.graph.screens[from].links
+    prove every i, option in kiosk.options_left(plan.catalog.value, group) {
+      group.options.has(option)
+        and plan.subjects.get(links[i].to) == Subject.item(option.item)
+        and kiosk.extra_of(local.extras, id, option) == links[i].cents
+    }
+  }
 }

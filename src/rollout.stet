@@ -1,12 +1,13 @@
 // Checking thousands of restaurants takes too long to hold up other writers. So a commit checks
 // them first, and its change only checks again the few whose setups have changed since.
 import ./kiosk
+import ./local_layout
 import ./menu
 import ./plan { Plan }
 import ./setup { Setup }
 
 pub fn count_problems(plan: Plan, setup: Setup) -> Size {
-  claim result > 0 or menu.is_sound(plan, plan.offered(setup))
+  claim result > 0 or menu.is_sound(local_layout.of(plan, setup.local).value, plan.offered(setup))
   claim (result == 0) == kiosk.passes(plan.catalog.value, setup)
 
   menu.inspect(plan, setup).found.count()
