@@ -140,7 +140,7 @@ spec fn is_true_item(source: Catalog, shown: ShownItem) -> Bool {
     and shown.groups == item.groups
 }
 
-spec fn is_true_group(source: Catalog, setup: Setup, shown: Group) -> Bool {
+pub spec fn is_true_group(source: Catalog, setup: Setup, shown: Group) -> Bool {
   source.groups.get(shown.id) is some(group)
     and (shown.name, shown.min, shown.max) == (group.name, group.min, group.max)
     and shown.defaults == kiosk.defaults_of(setup.local.defaults, shown.id, group)
@@ -158,7 +158,7 @@ spec fn are_own_options(local: Local, group: Id, options: [Option], shown: [Opti
   }
 }
 
-spec fn Menu.has(self, subject: Subject) -> Bool {
+pub spec fn Menu.has(self, subject: Subject) -> Bool {
   match subject {
     :item(id) => any shown in @items { shown.id == id }
     :group(id) => any shown in @groups { shown.id == id }
