@@ -195,6 +195,8 @@ pub proof fn reach_goes_on(
         is_reached(plan.subjects, arrivals, to)
       }
     }
+  } by {
+    choice_is_reached(plan, setup, layout, offered, arrivals, from, to)
   }
 }
 
@@ -250,6 +252,29 @@ proof fn tap_is_reached(
 
   if step > 0 {
     tap_is_reached(plan, setup, layout, offered, arrivals, path, step - 1)
+    choice_is_reached(plan, setup, layout, offered, arrivals, path[step - 1], path[step])
+  }
+}
+
+proof fn choice_is_reached(
+  plan: Plan,
+  setup: Setup,
+  layout: Layout,
+  offered: [Bool],
+  arrivals: [Arrival?],
+  from: Subject,
+  to: Subject,
+) {
+  require is_resolved(plan, setup, layout, offered), findings.is_explored(layout, offered, arrivals)
+  require is_reached(plan.subjects, arrivals, from),
+    kiosk.leads_to(plan.catalog.value, from, to),
+    kiosk.has(plan.catalog.value, setup, to)
+  claim is_reached(plan.subjects, arrivals, to)
+
+  prove every at, subject in plan.subjects {
+    if subject == from {
+      any link in layout.graph.screens[at].links { plan.subjects.get(link.to) == to }
+    }
   }
 }
 
