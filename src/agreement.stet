@@ -181,11 +181,6 @@ pub proof fn reach_goes_on(
 
   spec source = plan.catalog.value
   same_reach(plan, setup, layout, offered, arrivals)
-  prove every subject: Subject {
-    if kiosk.is_on_front_page(source, subject) and kiosk.has(source, setup, subject) {
-      is_reached(plan.subjects, arrivals, subject)
-    }
-  }
 
   prove every from: Subject {
     every to: Subject {

@@ -44,13 +44,7 @@ fn listings_with(plan: Plan, prices: [LocalPrice]) -> List<Listing> {
   claim has_true_listings(plan.catalog.value, prices, plan.subjects, result)
 
   by_screen = prices_by_screen(plan, prices)
-  listings = plan.layout.listings.map(listing => with_price(listing, by_screen.get(listing.at)))
-  prove every i, listing in plan.layout.listings {
-    listings[i].at == listing.at
-      and is_true_listing(plan.catalog.value, prices, plan.subjects, listings[i])
-  }
-
-  listings
+  plan.layout.listings.map(listing => with_price(listing, by_screen.get(listing.at)))
 }
 
 fn prices_by_screen(plan: Plan, prices: [LocalPrice]) -> Map<Size, LocalPrice> {
@@ -109,8 +103,9 @@ fn presets_with(plan: Plan, defaults: [LocalDefaults]) -> List<Preset> {
     presets.push(plan.preset_of(at, entry.items))
   }
 
-  // Problems are listed in this order, whoever set the defaults.
   prove has_true_presets(plan.catalog.value, defaults, plan.subjects, presets)
+
+  // Problems are listed in this order, whoever set the defaults.
   presets.sort_by(preset => preset.at)
   presets
 }

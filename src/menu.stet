@@ -235,29 +235,9 @@ fn with_own_extras(local: Local, group: Id, take options: List<Option>) -> List<
   claim are_own_options(local, group, old options, result)
 
   for done, entry in local.extras {
-    invariant options.size == (old options).size
-    invariant every i, option in old options {
-      options[i].item == option.item
-        and options[i].extra_cents
-          == (kiosk.extra_entry(local.extras[..done], group, option.item)?.extra_cents
-            else option.extra_cents)
-    }
-
     proof local_layout.one_more_extra(local.extras, done)
     if entry.group != group { continue }
-    spec before = options
     for at in 0..options.size {
-      invariant options.size == before.size
-      invariant every i, option in before {
-        options[i].item == option.item
-          and options[i].extra_cents
-            == if i < at and option.item == entry.item {
-              entry.extra_cents
-            } else {
-              option.extra_cents
-            }
-      }
-
       if options[at].item == entry.item { options[at].extra_cents = entry.extra_cents }
     }
   }
@@ -326,12 +306,9 @@ proof fn true_menu_is_whole(menu: Menu, source: Catalog, setup: Setup) {
     agreement.has_onward_taps(source, setup)
   claim menu.is_whole()
 
-  prove every entry in menu.listed { menu.has(:item(entry.item)) }
-
   prove every item in menu.items {
     every id in item.groups { menu.has(:group(id)) }
   } by {
-    prove menu.has(:item(item.id))
     prove kiosk.can_finish(source, setup, :item(item.id))
   }
 

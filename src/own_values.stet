@@ -89,10 +89,6 @@ pub proof fn change_no_offer(
   prove every path: List<Subject> {
     kiosk.can_tap(source, mine, path) == kiosk.can_tap(source, other, path)
   }
-
-  prove every subject: Subject {
-    kiosk.can_reach(source, mine, subject) == kiosk.can_reach(source, other, subject)
-  }
 }
 
 proof fn finds_the_extra(local: Local, group: Id, item: Id) {

@@ -180,7 +180,6 @@ pub fn Plan.of(source: Frozen<Catalog>) -> Plan {
   var draft = Draft {}, listings = List<Listing>()
   ids = source.items.keys().sorted()
   for done, id in ids {
-    invariant draft.is_true(source.value)
     invariant every i in 0..done { draft.item_screens.has(ids[i]) }
     invariant every i in 0..done {
       source.items.get(ids[i])?.price_cents is none or is_listed(draft.subjects, listings, ids[i])
