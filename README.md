@@ -1,9 +1,10 @@
 # Kiosk Menu Batch Check
 
 An HTTP service for one restaurant chain. The menu team uploads a batch of changes to items, prices
-and nested option groups. The service resolves it for each restaurant's equipment and exclusions,
-and finds dead ends, invalid defaults and wrong advertised prices. A manager commits it to the
-restaurants that pass. The others keep their menus, and get the taps that show each problem.
+and nested option groups. The service resolves it for each restaurant's equipment, exclusions and
+own prices and defaults, and finds dead ends, invalid defaults and wrong advertised prices. A
+manager commits it to the restaurants that pass. The others keep their menus, and get the taps that
+show each problem.
 
 ## Running it
 Build it with `stet build`, and then start it with a first account:
@@ -59,7 +60,7 @@ the same `idempotency-key` header isn't done twice.
 |-|-|-|
 | `POST /login`, `/logout`, `/password` | anyone | The last takes `old_password` and `new_password` |
 | `GET`, `POST /accounts`, `DELETE /accounts/:id` | owner | An account has a `name`, `password` and `role` |
-| `GET /restaurants`, `/restaurants/:id` | viewer | Its setup, and the batch that it shows |
+| `GET /restaurants`, `/restaurants/:id` | viewer | Its setup, the batch that it shows, and its idle entries |
 | `GET /restaurants/:id/menu` | viewer | The committed menu, for its kiosks |
 | `PUT`, `DELETE /restaurants/:id` | manager | 409, with taps, if the setup would break its menu |
 | `POST /batches`, `DELETE /batches/:id` | editor | Uploads a draft, or discards one |
@@ -89,6 +90,42 @@ The refusal's `unknown_equipment` has the first 100 unknown kinds by id, each wi
 id that needs it, as in `[{"equipment":"fryr","item":"nuggets"}]`. Only an upload is judged so. This
 doesn't catch naming the wrong one of two known kinds, or a typing error in a restaurant's setup.
 
+**A restaurant's own values.** `PUT /restaurants/:id` takes `local`, with up to three lists of
+entries. Sending it replaces them all, so `{}` clears them, and leaving it out keeps them.
+
+| List | An entry | Is idle with a catalog if |
+|-|-|-|
+| `prices` | `item`, with `price_cents`, `advertised_cents` or both. One that's left out follows the chain, and a null `advertised_cents` advertises nothing | The item is missing, or has no chain price |
+| `extras` | `group`, `item` and `extra_cents`, for that group alone | The group, the option or its item is missing |
+| `defaults` | `group` and `items`. An empty list preselects nothing | The group is missing |
+
+Menus, reports, commits, taps and the check of a new setup all use these values. An
+`invalid_default` about a restaurant's own defaults, or a `wrong_price` about its own advertised
+price, has `"local":true`.
+
+No batch alters an entry. An *idle* one does nothing until a batch supplies what it names. One is
+*masked* in a batch if a chain value that it replaces differs between that batch's catalog and the
+one that the restaurant shows, and it's idle with neither. That's a change that the restaurant won't
+see. Neither holds it back. A restaurant's replies list its `idle` entries, its report lists `idle`
+and `masked` for that batch, and its row of the whole report has `idle_count` and `masked_count`.
+Each is left out if there are none. Entries are named as in `[{"item":"meal"},
+{"group":"side","item":"fries"},{"group":"side"}]`: prices, extras and defaults, in the order sent.
+
+**When its own entry holds a restaurant back.** A new setup has to pass with the menu that the
+restaurant shows now, so it can't take a value that's only right for the next. Say that the airport
+advertises its nuggets at 475, and a batch makes them start at 505. Advertising 505 gets 409. So
+advertise nothing, commit the batch again, and then advertise the new price:
+
+```sh
+advertise() { api PUT /restaurants/airport '{"name":"Airport","equipment":["fryer"],"excluded":["bbq"],
+  "local":{"prices":[{"item":"nuggets","advertised_cents":'$1'}]}}'; }
+advertise null
+api POST /batches/$BATCH/commit
+advertise 505
+```
+
+Send its other entries each time too, to keep them. For defaults, go by way of `"items":[]`.
+
 **Limits.** An id is up to 64 of `a-z`, `0-9`, `-` and `_`, a name 80 characters, and a price
 100,000,000 cents. There can be 5,000 restaurants, each with 50 kinds of equipment and 2,000
 exclusions, and 50 drafts, each of 20,000 changes or 16 MiB. A catalog can have 5,000 items, 5,000
@@ -98,6 +135,15 @@ restaurants took 48 s, and the server used 1 GB. Groups that demand nearly 200 c
 that time, and a server that's full with kiosks' requests took five times as long. Each draft, and
 each older catalog that's still shown, is a whole copy, which is 22 MB at those totals.
 
+A restaurant can have 1,000 entries, with 200 items in a group's defaults and 1,000 in all of them.
+This is what committing the largest catalog to 5,000 restaurants took (slow/most_entries.sh):
+
+| Each restaurant has | Time | The server's peak memory |
+|-|-|-|
+| No entries or exclusions | 52 s | 0.2 GB |
+| 200 entries | 56 s | 0.5 GB |
+| 1,000 entries, 1,000 default items and 2,000 exclusions | 68 s | 2.4 GB |
+
 Two pages of `GET /batches/:id/report` are worked out at once, and one for each account. The others
 wait their turn, and get 429 after 20 s.
 
@@ -105,22 +151,27 @@ wait their turn, and get 429 after 20 s.
 A catalog *passes* at a restaurant if there's a complete order from every item and group that a
 customer can tap to, those groups' defaults are offered and fill them, and each advertised price on
 the front page is the cheapest complete order's. src/kiosk.stet says that exactly, in terms of the
-catalog's own minimums, maximums and prices, and the restaurant's equipment and exclusions.
+catalog's minimums, maximums and prices, and the restaurant's equipment, exclusions and entries.
+Below, every price, extra and default is the restaurant's own where it has one.
 
 **Proved,** for every catalog and setup:
 - The check finds no problem if the catalog passes, and at least one if it doesn't.
 - A served menu has just the items, groups and options that a customer can reach, as the stored
   catalog has them. An item that's removed, excluded or lacks its equipment is never offered.
+- It shows the restaurant's own price, extra or defaults wherever there's an entry for them, and the
+  chain's everywhere else. Entries never change which items, groups and options it has.
 - Its front page has every offered item that has a price. Each starting price is what some complete
   order costs, and none costs less.
 - Every item and group that a menu names is in it, each group has enough options, and its defaults
   are among them.
 - Each reported problem is real. A customer can make the taps of a dead end or an invalid default,
-  and they lead to that group. A wrong price comes with the true cheapest one.
+  and they lead to that group. A wrong price comes with the true cheapest one. A problem has `local`
+  just if it's about the restaurant's own defaults or advertised price.
 - A commit gives the batch to each restaurant where its stored catalog passes at that moment, leaves
   every other's menu as it was, and says which are which. Of a restaurant's new setups, just those
   are refused that its committed catalog wouldn't pass with. A commit is refused just if the batch
   is unknown, out of date or passes nowhere.
+- Saving a setup changes no other restaurant and no catalog, and a commit changes no setup or entry.
 - A commit goes ahead only when it has counted at most 20 restaurants left to check, since other
   writers wait for those. The counting is only tested.
 - An upload saves a draft only if all the equipment that its items need is known to it. A refusal
@@ -145,16 +196,17 @@ store, and nothing scans rows that were saved before it.
 **Only tested:**
 - Against plain models, on drawn catalogs and histories: applying a batch's changes to the right
   base, a bad batch's other refusals, that each unknown kind of equipment is listed in order with
-  its first item, a batch's status, and that each route passes on what it was sent and sends what it
-  worked out. So are a commit that races with two other changes, and writes that are sent again.
+  its first item, a batch's status, which entries are listed as idle or masked, that a setup without
+  `local` keeps its entries, and that each route passes on what it was sent and sends what it worked
+  out. So are a commit that races with two other changes, and writes that are sent again.
 - Against a plain kiosk that tries every order: that every problem is listed, and just once; that
   its taps are the fewest; that a wrong price's taps are the whole cheapest order; why an option is
   unavailable; and the order of the front page.
 - By examples and simulations: the messages, the limits, paging, logins, each route's role, and that
   a commit lands whole or not at all through crashes and a failing disk.
-- On the built server: the largest catalog, that a refusal stops at 100 kinds of equipment, and that
-  a commit lands while setups keep changing or a kiosk asks for many reports. Nothing proves that a
-  commit ever catches up with the setups.
+- On the built server: the largest catalog and setup, data that was saved before there were entries,
+  that a refusal stops at 100 kinds of equipment, and that a commit lands while setups keep changing
+  or a kiosk asks for many reports. Nothing proves that a commit ever catches up with the setups.
 
 **Checked as it runs:** in every change, that there are at most 5,000 restaurants. A commit checks
 the restaurants before its change begins, so each one compares the catalog that it checked with the
