@@ -1,7 +1,11 @@
 # Notes
 
 ## Open questions about the spec
-None.
+- Should a chain's advertised price that's wrong without a restaurant's markup hold it back, if
+  raising it happens to give the true starting price? Today it passes, since the customer is told
+  the truth, and a `wrong_price` would show two equal amounts. An own price of 879 for a meal that's
+  advertised at 799 does that at 10%, and so can rounding or the limit. Clearing that markup alone
+  then gets 409.
 
 ## Rules that must always hold
 1. Whatever I tap on a committed menu, I can finish my order.
@@ -17,12 +21,16 @@ None.
     I declared it.
 11. A batch is never refused for equipment that's known to it.
 12. My kiosks show my own price, extra or defaults wherever I have an entry that isn't idle, and the
-    chain's everywhere else.
+    chain's everywhere else, with its prices and extras raised by my markup.
 13. My entries never change which items, groups and options a catalog offers me, another
     restaurant's menu from it, or the catalog itself.
-14. With my own values too, every order can be finished, defaults are valid, and each starting or
-    advertised price is the cheapest complete order's, to the cent.
-15. No batch alters one of my entries.
+14. With my own values and markup too, every order can be finished, defaults are valid, and each
+    starting or advertised price is the cheapest complete order's, to the cent.
+15. No batch alters one of my entries, or my markup.
+16. My markup never changes which items, options and defaults a catalog gives me, another
+    restaurant's menu, or the catalog itself.
+17. A chain's advertised price that's right for me without my markup never holds me back with it, or
+    gets my setup refused.
 
 ## Other rules
 - A customer may open an item's groups in any order, so one dead end doesn't hide another.
@@ -37,6 +45,11 @@ None.
 - An option can't be picked twice, or take money off. Use two groups, or a lower base price.
 - The chain's advertised price has to be right at every restaurant that shows the item and doesn't
   replace it. An item with none shows each restaurant's own cheapest price.
+- A markup rounds and limits each price and extra by itself. A starting price is their sum, so it can
+  differ from the old one raised, be over 100,000,000 cents, or be another order's.
+- A chain's advertised price that's right without the markup becomes the starting price with it.
+  "Without" keeps the restaurant's equipment, exclusions and entries. Any other is raised as a price
+  is, and that amount is checked and reported.
 - A restaurant may advertise a price for an item that the chain doesn't advertise.
 - In `local`, only `advertised_cents` may be null. Any other null gets 400, as does `"local":null`.
 - Defaults are shown in order, so a batch that only reorders a group's masks an entry for them.
