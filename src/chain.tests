@@ -4,6 +4,7 @@ import random
 import ./catalog { Catalog, Item }
 import ./changes { Change }
 import ./local { Local }
+import ./markup { Percent }
 import ./model { Kiosk }
 import ./names { Id }
 import ./setup { Equipment, Exclusions, Setup }
@@ -15,7 +16,7 @@ pub type Action =
   | upload(changes: List<Change>, new_equipment: List<Id>)
   | discard(Size)
   | commit(Size)
-  | set_up(Id, Equipment, Exclusions, Local?)
+  | set_up(Id, Equipment, Exclusions, Local?, Percent?)
   | close(Id)
 
 pub data PlainBatch { status: Text, catalog: Catalog }
@@ -53,12 +54,13 @@ pub fn Chain.act(edit self, action: Action) -> Answer {
       }
     }
     :commit(at) => @commit(at)
-    :set_up(id, equipment, excluded, local) => {
+    :set_up(id, equipment, excluded, local, percent) => {
       if edit @restaurants.get(id) is some(known) {
         changed = Kiosk(known.kiosk.chain, Setup {
           equipment,
           excluded,
           local: local else known.kiosk.setup.local,
+          markup_percent: percent else known.kiosk.setup.markup_percent,
         })
 
         if not changed.problems().is_empty() {
@@ -69,11 +71,14 @@ pub fn Chain.act(edit self, action: Action) -> Answer {
         return Answer { status: 200 }
       }
 
-      @restaurants[id] = PlainRestaurant {
-        kiosk: Kiosk(Catalog {}, Setup { equipment, excluded, local: local else Local {} }),
-        batch: none,
+      setup = Setup {
+        equipment,
+        excluded,
+        local: local else Local {},
+        markup_percent: percent else 0,
       }
 
+      @restaurants[id] = PlainRestaurant { kiosk: Kiosk(Catalog {}, setup), batch: none }
       Answer { status: 201 }
     }
     :close(id) => Answer { status: if @restaurants.swap_remove(id) is none { 404 } else { 204 } }
@@ -132,8 +137,10 @@ pub fn Chain.random_action(self, edit rng: random.Rng) -> Action {
   kind = rng.below(20)
   if kind == 0 { return :close(id) }
   if kind < 7 or @restaurants.size < 2 {
-    Setup { equipment, excluded, local } = model.random_setup(edit rng)
-    return :set_up(id, equipment, excluded, if rng.below(3) == 0 { none } else { some(local) })
+    Setup { equipment, excluded, local, markup_percent } = model.random_setup(edit rng)
+    sent_local = if rng.below(3) == 0 { none } else { some(local) }
+    sent_percent = if rng.below(3) == 0 { none } else { some(markup_percent) }
+    return :set_up(id, equipment, excluded, sent_local, sent_percent)
   }
 
   if kind < 13 or @batches.is_empty() {

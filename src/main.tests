@@ -394,9 +394,14 @@ test "a chain with no restaurants declares its equipment, up to 50 ids" with sce
   })
 }
 
-fn put_local(client: TestClient, id: Str, equipment: List<Id>, local: Str) -> Reply {
+// `fields` is the rest of the JSON object.
+fn put_fields(client: TestClient, id: Str, equipment: List<Id>, fields: Str) -> Reply {
   lists = "\"equipment\":{json.encode(equipment)},\"excluded\":[]"
-  client.put("/restaurants/{id}", "\{\"name\":\"{id}\",{lists},\"local\":{local}}")
+  client.put("/restaurants/{id}", "\{\"name\":\"{id}\",{lists},{fields}}")
+}
+
+fn put_local(client: TestClient, id: Str, equipment: List<Id>, local: Str) -> Reply {
+  put_fields(client, id, equipment, `"local":` + local)
 }
 
 const one_of_each_entry = `{"prices":[{"item":"meal","advertised_cents":null},`
@@ -645,6 +650,56 @@ fn entries_hold_a_restaurant_back(owner: TestClient) {
     and meal.local == true
 }
 
+fn mark_up_air(client: TestClient, percent: Str) -> Reply {
+  put_fields(client, "air", ["fryer"], `"markup_percent":` + percent)
+}
+
+const plain_air = `{"id":"air","name":"air","equipment":["fryer"],"excluded":[]}`
+
+test "a restaurant's markup is kept until it sends another, and 0 clears it" with scenarios {
+  with_server(() => {
+    owner = log_in("olga")
+    expect mark_up_air(owner, "100").int_at("markup_percent") == 100
+    expect put_local(owner, "air", [], `{}`).int_at("markup_percent") == 100
+
+    kill()
+    start([])
+    expect owner.get("/restaurants/air").int_at("markup_percent") == 100
+    expect owner.get("/restaurants").int_at("restaurants.0.markup_percent") == 100
+    expect mark_up_air(owner, "0").body == plain_air
+
+    expect mark_up_air(owner, "1").status() == 200
+    expect owner.delete("/restaurants/air").status() == 204
+    expect put_local(owner, "air", ["fryer"], `{}`).body == plain_air
+  })
+}
+
+test "a markup that's malformed or an editor's changes nothing" with scenarios {
+  with_server(() => {
+    owner = log_in("olga")
+    saved = mark_up_air(owner, "5")
+    expect saved.status() == 201
+    for percent in ["-1", "101", "2.5", `"10"`, "null", "true"] {
+      expect mark_up_air(owner, percent).status() == 400
+    }
+
+    expect mark_up_air(hire(owner, "eve", "editor"), "10").status() == 403
+    expect owner.get("/restaurants/air").body == saved.body
+  })
+}
+
+test "a markup and entries that are sent at the same time are both kept" with scenarios {
+  with_server(() => {
+    owner = log_in("olga")
+    _ = simulate(only: [], () => tasks.map_index(2, i => {
+      if i == 0 { mark_up_air(owner, "10") } else { put_local(owner, "air", [], one_of_each_entry) }
+    }))
+
+    saved = owner.get("/restaurants/air")
+    expect saved.int_at("markup_percent") == 10 and saved.json_at("local") == one_of_each_entry
+  })
+}
+
 test "of two drafts that are committed at once, just one lands" with scenarios {
   with_server(() => {
     owner = log_in("olga")
@@ -698,10 +753,11 @@ fn send(client: TestClient, action: Action, paths: [Text]) -> Reply {
     :upload(batch, declared) => try_changes(client, batch, declared)
     :discard(at) => client.delete(paths[at])
     :commit(at) => commit(client, paths[at])
-    :set_up(id, equipment, excluded, local) => {
+    :set_up(id, equipment, excluded, local, markup_percent) => {
       var details =
         json.object().put("name", id).put("equipment", equipment).put("excluded", excluded)
       if local is some(entries) { details = details.put("local", entries) }
+      if markup_percent is some(percent) { details = details.put("markup_percent", percent) }
       client.put("/restaurants/{id}", details.finish())
     }
     :close(id) => client.delete("/restaurants/{id}")
@@ -920,6 +976,7 @@ fn set_up_staff(name: Str) -> Customer {
   set_up(manager, "{name}-pier", full_kitchen.replace("Main", name))
   _ = open_chain(manager)
   expect put_local(manager, "main", ["fryer", "grill"], one_of_each_entry).status() == 200
+  set_up(manager, "airport", no_bbq.replace("}", `,"markup_percent":10}`))
   _ = upload(editor, drop_mustard)
   _ = upload(editor, one_of_each_change)
   expect try_changes(editor, [put_item("pizza", 900, ["oven"])], ["oven", "wok"]).status() == 201

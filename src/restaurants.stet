@@ -5,6 +5,7 @@ import server/http { Request, Response, SignedIn }
 import server/verbs { Verbs }
 import ./access { Manager }
 import ./local { Local }
+import ./markup { Percent }
 import ./names { Id, Name }
 import ./notices { EntryName }
 import ./paging { Wanted }
@@ -29,18 +30,20 @@ data RestaurantView is Json {
   equipment: List<Id>,
   excluded: List<Id>,
   local: Local?,
+  markup_percent: Percent?,
   batch: Text?,
   idle: List<EntryName>?,
 }
 
 fn view(state: State, id: Str, restaurant: Restaurant) -> RestaurantView {
-  Setup { equipment, excluded, local } = restaurant.setup.value
+  Setup { equipment, excluded, local, markup_percent } = restaurant.setup.value
   RestaurantView {
     id,
     name: restaurant.name,
     equipment,
     excluded,
     local: if local.is_empty() { none } else { some(local) },
+    markup_percent: if markup_percent == 0 { none } else { some(markup_percent) },
     batch: state.live.get(id),
     idle: idle_entries(state, id, local),
   }
@@ -70,8 +73,15 @@ fn show_menu(_: SignedIn<Text>, request: Request, id: Id) -> Response {
 }
 
 // Both lists are required, so that leaving one out can't clear it by accident. Leaving out `local`
-// keeps it.
-data Details { name: Name, equipment: Equipment, excluded: Exclusions, local: Local? }
+// or `markup_percent` keeps it.
+data Details {
+  name: Name,
+  equipment: Equipment,
+  excluded: Exclusions,
+  local: Local?,
+  markup_percent: Percent?,
+}
+
 Details is Json { null_is_none = false }
 
 data Refusal is Json { error: Text, message: Text, problems: List<Problem> }
@@ -79,8 +89,14 @@ data Refusal is Json { error: Text, message: Text, problems: List<Problem> }
 fn put(manager: Manager, request: Request, id: Id, details: Details) -> Response {
   database.write(request, manager.caller, (state, tx) => {
     access.check_role(tx, :manager)
-    local = details.local else state.restaurants.get(id)?.setup.local else Local {}
-    setup = Setup { equipment: details.equipment, excluded: details.excluded, local }
+    saved = state.restaurants.get(id)
+    setup = Setup {
+      equipment: details.equipment,
+      excluded: details.excluded,
+      local: details.local else saved?.setup.local else Local {},
+      markup_percent: details.markup_percent else saved?.setup.markup_percent else 0,
+    }
+
     restaurant = Restaurant { name: details.name, setup: Frozen.of(setup) }
     status: u16 = if state.restaurants.has(id) { 200 } else { 201 }
     state.put_restaurant(id, restaurant) catch WouldBreak(broken) {
