@@ -2,7 +2,6 @@
 import ./catalog { Catalog }
 import ./findings { Layout, Listing }
 import ./kiosk { Subject }
-import ./local { Local }
 import ./names { Id }
 import ./orders { Order }
 import ./plan { Plan }
@@ -11,7 +10,7 @@ import ./setup { Setup }
 
 // `layout` and `offered` are the plan's, for a restaurant with this setup.
 spec fn is_resolved(plan: Plan, setup: Setup, layout: Layout, offered: [Bool]) -> Bool {
-  plan.is_layout(setup.local, layout) and plan.is_offer(setup, offered)
+  plan.is_layout(setup, layout) and plan.is_offer(setup, offered)
 }
 
 proof fn same_orders(
@@ -40,19 +39,19 @@ proof fn same_orders(
   }
 }
 
-proof fn same_cost(plan: Plan, local: Local, layout: Layout, at: Int, order: Order, count: Int) {
-  require plan.is_layout(local, layout),
+proof fn same_cost(plan: Plan, setup: Setup, layout: Layout, at: Int, order: Order, count: Int) {
+  require plan.is_layout(setup, layout),
     0 <= at < plan.subjects.size,
     0 <= count <= order.picks.size
   decreases (at, count)
   claim orders.cost_up_to(layout.graph, at, order, count)
-    == kiosk.extras_up_to(plan.catalog.value, local, plan.subjects[at], order, count)
+    == kiosk.extras_up_to(plan.catalog.value, setup, plan.subjects[at], order, count)
 
   if count > 0 {
-    same_cost(plan, local, layout, at, order, count - 1)
+    same_cost(plan, setup, layout, at, order, count - 1)
     if layout.graph.screens[at].links.get(count - 1) is some(link)
         and order.picks[count - 1] is some(inner) {
-      same_cost(plan, local, layout, link.to, inner.value, inner.picks.size)
+      same_cost(plan, setup, layout, link.to, inner.value, inner.picks.size)
     }
   }
 }
@@ -75,10 +74,10 @@ pub proof fn same_start(
     orders.is_complete(layout.graph, offered, listing.at, order)
         == kiosk.is_complete(plan.catalog.value, setup, :item(id), order)
       and orders.cost(layout.graph, listing.at, order)
-        == kiosk.extras(plan.catalog.value, setup.local, :item(id), order)
+        == kiosk.extras(plan.catalog.value, setup, :item(id), order)
   } by {
     same_orders(plan, setup, layout, offered, listing.at, order)
-    same_cost(plan, setup.local, layout, listing.at, order, order.picks.size)
+    same_cost(plan, setup, layout, listing.at, order, order.picks.size)
   }
 }
 

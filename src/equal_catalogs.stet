@@ -2,7 +2,6 @@
 // where they pass.
 import ./catalog { Catalog, Option }
 import ./kiosk { Subject, can_reach, can_tap, extras, extras_up_to, is_complete, page_of, passes }
-import ./local { Local }
 import ./names { Id }
 import ./orders { Order }
 import ./setup { Setup }
@@ -21,11 +20,11 @@ proof fn pass_alike_at(a: Catalog, b: Catalog, setup: Setup) {
   prove every subject: Subject {
     every order: Order {
       is_complete(a, setup, subject, order) == is_complete(b, setup, subject, order)
-        and extras(a, setup.local, subject, order) == extras(b, setup.local, subject, order)
+        and extras(a, setup, subject, order) == extras(b, setup, subject, order)
     }
   } by {
     complete_alike(a, b, setup, subject, order)
-    cost_alike(a, b, setup.local, subject, order, order.picks.size)
+    cost_alike(a, b, setup, subject, order, order.picks.size)
   }
 
   prove every path: List<Subject> { can_tap(a, setup, path) == can_tap(b, setup, path) } by {
@@ -87,22 +86,22 @@ proof fn complete_alike(a: Catalog, b: Catalog, setup: Setup, subject: Subject, 
 proof fn cost_alike(
   a: Catalog,
   b: Catalog,
-  local: Local,
+  setup: Setup,
   subject: Subject,
   order: Order,
   count: Int,
 ) {
   require a == b
-  claim extras_up_to(a, local, subject, order, count)
-    == extras_up_to(b, local, subject, order, count)
+  claim extras_up_to(a, setup, subject, order, count)
+    == extras_up_to(b, setup, subject, order, count)
 
   same_page(a, b, subject)
   if 0 < count <= order.picks.size {
-    cost_alike(a, b, local, subject, order, count - 1)
+    cost_alike(a, b, setup, subject, order, count - 1)
     if page_of(a, subject) is some(page)
         and page.choices.get(count - 1) is some(choice)
         and order.picks[count - 1] is some(inner) {
-      cost_alike(a, b, local, choice.to, inner.value, inner.picks.size)
+      cost_alike(a, b, setup, choice.to, inner.value, inner.picks.size)
     }
   }
 }

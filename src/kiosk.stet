@@ -1,7 +1,8 @@
 // What a restaurant's kiosks should do, in the catalog's own names. Nothing here runs. The claims
 // elsewhere use these words, so this is the file to read to judge whether they say enough.
 import ./catalog { Catalog, Cents, Group, Option }
-import ./local { Local, LocalDefaults, LocalExtra, LocalPrice }
+import ./local { LocalDefaults, LocalExtra, LocalPrice }
+import ./markup { Percent }
 import ./names { Id }
 import ./orders { Order }
 import ./setup { Setup }
@@ -56,22 +57,35 @@ pub spec fn defaults_entry(entries: [LocalDefaults], group: Id) -> LocalDefaults
   entries.last_where(entry => entry.group == group)
 }
 
-// Each of these is the restaurant's own value, or else the chain's. An item that has no chain price
-// has no price anywhere, and isn't advertised.
-pub spec fn price_of(source: Catalog, entries: [LocalPrice], id: Id) -> Cents? {
-  chain_cents = try source.items.get(id)?.price_cents
-  price_entry(entries, id)?.price_cents else chain_cents
+// To the nearest cent, with a half going up, and no higher than a price can be.
+pub spec fn raised(cents: Size, percent: Percent) -> Cents {
+  opaque
+
+  claim if (percent == 0 and cents <= 100_000_000) or cents == 0 { result == cents }
+
+  min((cents * (100 + percent) + 50) / 100, 100_000_000)
 }
 
-pub spec fn advertised_of(source: Catalog, entries: [LocalPrice], id: Id) -> Cents? {
+// Each of these is the restaurant's own value, or else the chain's, with any amount marked up. An
+// item that has no chain price has no price anywhere, and isn't advertised.
+pub spec fn price_of(source: Catalog, setup: Setup, id: Id) -> Cents? {
+  chain_cents = try source.items.get(id)?.price_cents
+  price_entry(setup.local.prices, id)?.price_cents else raised(chain_cents, setup.markup_percent)
+}
+
+pub spec fn advertised_of(source: Catalog, setup: Setup, id: Id) -> Cents? {
   item = try source.items.get(id)
   if item.price_cents is none { return none }
-  entry = price_entry(entries, id) else return item.advertised_cents
-  if entry.advertised_cents is some(own) { own } else { item.advertised_cents }
+  if price_entry(setup.local.prices, id) is some(entry) and entry.advertised_cents is some(own) {
+    return own
+  }
+
+  raised(try item.advertised_cents, setup.markup_percent)
 }
 
-pub spec fn extra_of(entries: [LocalExtra], group: Id, option: Option) -> Cents {
-  extra_entry(entries, group, option.item)?.extra_cents else option.extra_cents
+pub spec fn extra_of(setup: Setup, group: Id, option: Option) -> Cents {
+  extra_entry(setup.local.extras, group, option.item)?.extra_cents
+    else raised(option.extra_cents, setup.markup_percent)
 }
 
 pub spec fn defaults_of(entries: [LocalDefaults], id: Id, group: Group) -> [Id] {
@@ -79,7 +93,7 @@ pub spec fn defaults_of(entries: [LocalDefaults], id: Id, group: Group) -> [Id] 
 }
 
 // `cents` is what the chain charges for it.
-pub spec data Choice { to: Subject, cents: Int }
+pub spec data Choice { to: Subject, cents: Cents }
 pub spec data Page { min: Int, max: Int, choices: List<Choice> }
 
 // An item needs all of its groups, and a group needs between `min` and `max` of its options.
@@ -116,50 +130,55 @@ pub spec fn can_finish(source: Catalog, setup: Setup, subject: Subject) -> Bool 
   any order: Order { is_complete(source, setup, subject, order) }
 }
 
-// What a restaurant with these entries charges for a choice on the page of `from`.
-pub spec fn cents_of(entries: [LocalExtra], from: Subject, choice: Choice) -> Int {
+// What a restaurant with these entries and this markup charges for a choice on the page of `from`.
+pub spec fn cents_of(
+  entries: [LocalExtra],
+  percent: Percent,
+  from: Subject,
+  choice: Choice,
+) -> Int {
   if from is :group(group)
       and choice.to is :item(item)
       and extra_entry(entries, group, item) is some(own) {
     own.extra_cents
   } else {
-    choice.cents
+    raised(choice.cents, percent)
   }
 }
 
 // The extras of the options that the order takes, at every level.
-pub spec fn extras(source: Catalog, local: Local, subject: Subject, order: Order) -> Int {
-  extras_up_to(source, local, subject, order, order.picks.size)
+pub spec fn extras(source: Catalog, setup: Setup, subject: Subject, order: Order) -> Int {
+  extras_up_to(source, setup, subject, order, order.picks.size)
 }
 
 // The same, for just the page's first `count` choices.
 pub spec fn extras_up_to(
   source: Catalog,
-  local: Local,
+  setup: Setup,
   subject: Subject,
   order: Order,
   count: Int,
 ) -> Int {
   if not 0 < count <= order.picks.size { return 0 }
-  earlier = extras_up_to(source, local, subject, order, count - 1)
+  earlier = extras_up_to(source, setup, subject, order, count - 1)
   page = page_of(source, subject) else return earlier
   choice = page.choices.get(count - 1) else return earlier
   inner = order.picks[count - 1] else return earlier
   earlier
-    + cents_of(local.extras, subject, choice)
-    + extras_up_to(source, local, choice.to, inner.value, inner.picks.size)
+    + cents_of(setup.local.extras, setup.markup_percent, subject, choice)
+    + extras_up_to(source, setup, choice.to, inner.value, inner.picks.size)
 }
 
 // Some complete order of the item costs exactly `cents`, and none costs less.
 pub spec fn starts_at(source: Catalog, setup: Setup, id: Id, cents: Int) -> Bool {
-  price_cents = price_of(source, setup.local.prices, id) else return false
+  price_cents = price_of(source, setup, id) else return false
   (any order: Order {
     is_complete(source, setup, :item(id), order)
-      and price_cents + extras(source, setup.local, :item(id), order) == cents
+      and price_cents + extras(source, setup, :item(id), order) == cents
   })
     and every order: Order {
       if is_complete(source, setup, :item(id), order) {
-        cents <= price_cents + extras(source, setup.local, :item(id), order)
+        cents <= price_cents + extras(source, setup, :item(id), order)
       }
     }
 }
@@ -209,7 +228,7 @@ pub spec fn shows_valid_defaults(source: Catalog, setup: Setup) -> Bool {
 
 pub spec fn advertises_truly(source: Catalog, setup: Setup) -> Bool {
   every id, _ in source.items {
-    if offers(source, setup, id) and advertised_of(source, setup.local.prices, id) is some(cents) {
+    if offers(source, setup, id) and advertised_of(source, setup, id) is some(cents) {
       starts_at(source, setup, id, cents)
     }
   }

@@ -1,31 +1,33 @@
-// Writes one restaurant's entries into a copy of a plan's layout. That's much quicker than laying
-// out a catalog of its own, which a commit would have to do for every restaurant.
+// Writes one restaurant's markup and entries into a copy of a plan's layout. That's much quicker
+// than laying out a catalog of its own, which a commit would have to do for every restaurant.
 import ./findings { Layout, Listing, Preset }
 import ./kiosk
-import ./local { Local, LocalDefaults, LocalExtra, LocalPrice }
+import ./local { LocalDefaults, LocalExtra, LocalPrice }
+import ./markup { Percent }
 import ./orders { Graph, Link, Screen }
 import ./plan {
   Plan, has_true_listings, has_true_presets, has_true_screens, is_true_listing, is_true_preset,
 }
 import ./names
+import ./setup { Setup }
 
-pub fn of(plan: Plan, local: Local) -> Frozen<Layout> {
-  claim plan.is_layout(local, result.value)
+pub fn of(plan: Plan, setup: Setup) -> Frozen<Layout> {
+  claim plan.is_layout(setup, result.value)
 
-  if local.is_empty() { return plan.layout }
+  if setup.local.is_empty() and setup.markup_percent == 0 { return plan.layout }
   Frozen.of(Layout {
-    graph: Graph { screens: screens_with(plan, local.extras) },
-    listings: listings_with(plan, local.prices),
-    presets: presets_with(plan, local.defaults),
+    graph: Graph { screens: screens_with(plan, setup.local.extras, setup.markup_percent) },
+    listings: listings_with(plan, setup),
+    presets: presets_with(plan, setup.local.defaults),
   })
 }
 
-fn screens_with(plan: Plan, extras: [LocalExtra]) -> List<Screen> {
-  claim has_true_screens(plan.catalog.value, extras, plan.subjects, result)
+fn screens_with(plan: Plan, extras: [LocalExtra], percent: Percent) -> List<Screen> {
+  claim has_true_screens(plan.catalog.value, extras, percent, plan.subjects, result)
 
-  var screens = plan.layout.graph.screens
+  var screens = plan.layout.graph.screens.map(screen => raised_screen(screen, percent))
   for done, entry in extras {
-    invariant has_true_screens(plan.catalog.value, extras[..done], plan.subjects, screens)
+    invariant has_true_screens(plan.catalog.value, extras[..done], percent, plan.subjects, screens)
 
     proof one_more_extra(extras, done)
     at = plan.screen_of_group(entry.group) else continue
@@ -36,15 +38,30 @@ fn screens_with(plan: Plan, extras: [LocalExtra]) -> List<Screen> {
   screens
 }
 
+fn raised_screen(screen: Screen, percent: Percent) -> Screen {
+  links = screen.links.map(link => Link { ..link, cents: markup.raise(link.cents, percent) })
+  Screen { ..screen, links }
+}
+
 fn with_link(screen: Screen, new: Link) -> Screen {
   Screen { ..screen, links: screen.links.map(link => if link.to == new.to { new } else { link }) }
 }
 
-fn listings_with(plan: Plan, prices: [LocalPrice]) -> List<Listing> {
-  claim has_true_listings(plan.catalog.value, prices, plan.subjects, result)
+fn listings_with(plan: Plan, setup: Setup) -> List<Listing> {
+  claim has_true_listings(plan.catalog.value, setup, plan.subjects, result)
 
-  by_screen = prices_by_screen(plan, prices)
-  plan.layout.listings.map(listing => with_price(listing, by_screen.get(listing.at)))
+  by_screen = prices_by_screen(plan, setup.local.prices)
+  plan.layout.listings.map(listing => {
+    with_price(raised_listing(listing, setup.markup_percent), by_screen.get(listing.at))
+  })
+}
+
+fn raised_listing(listing: Listing, percent: Percent) -> Listing {
+  Listing {
+    at: listing.at,
+    price_cents: markup.raise(listing.price_cents, percent),
+    advertised_cents: listing.advertised_cents.map(cents => markup.raise(cents, percent)),
+  }
 }
 
 fn prices_by_screen(plan: Plan, prices: [LocalPrice]) -> Map<Size, LocalPrice> {

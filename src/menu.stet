@@ -4,8 +4,8 @@ import ./agreement
 import ./catalog { Catalog, Group, Option }
 import ./findings { Findings, Layout, Listing }
 import ./kiosk { Subject }
-import ./local { Local }
 import ./local_layout
+import ./markup
 import ./names { Id }
 import ./orders { Order }
 import ./plan { Plan, leads_to_option }
@@ -15,11 +15,11 @@ import ./setup { Setup }
 pub type Inspection {
   pub readonly plan: read Plan,
   pub readonly setup: read Setup,
-  pub readonly layout: Frozen<Layout>,  // with the restaurant's own values
+  pub readonly layout: Frozen<Layout>,  // with the restaurant's own values and markup
   pub readonly offered: List<Bool>,
   pub readonly found: Findings,
 }
-  claim @plan.is_layout(@setup.local, @layout.value)
+  claim @plan.is_layout(@setup, @layout.value)
   claim @plan.is_offer(@setup, @offered)
   claim findings.is_explored(@layout.value, @offered, @found.arrivals)
   claim (@found.count() == 0) == kiosk.passes(@plan.catalog.value, @setup)
@@ -49,7 +49,7 @@ pub spec fn is_sound(layout: Layout, offered: [Bool]) -> Bool {
 
 pub fn inspect(plan: Plan, setup: Setup) -> Inspection {
   offered = plan.offered(setup)
-  layout = local_layout.of(plan, setup.local)
+  layout = local_layout.of(plan, setup)
   found = findings.examine(layout.value, offered)
   spec source = plan.catalog.value
 
@@ -110,7 +110,7 @@ spec fn is_true_entry(inspection: Inspection, entry: Listed) -> Bool {
   }
 }
 
-// The menu has all that a customer can reach, as the catalog and the restaurant's entries have it,
+// The menu has all that a customer can reach, as the catalog and the restaurant's setup have it,
 // and nothing else.
 pub spec fn Menu.is_of(self, source: Catalog, setup: Setup) -> Bool {
   @has_front_page_of(source, setup)
@@ -130,7 +130,7 @@ spec fn Menu.has_front_page_of(self, source: Catalog, setup: Setup) -> Bool {
 
 spec fn is_priced_truly(source: Catalog, setup: Setup, entry: Listed) -> Bool {
   kiosk.offers(source, setup, entry.item)
-    and kiosk.price_of(source, setup.local.prices, entry.item) == entry.price_cents
+    and kiosk.price_of(source, setup, entry.item) == entry.price_cents
     and kiosk.starts_at(source, setup, entry.item, entry.starting_cents)
 }
 
@@ -144,17 +144,16 @@ pub spec fn is_true_group(source: Catalog, setup: Setup, shown: Group) -> Bool {
   source.groups.get(shown.id) is some(group)
     and (shown.name, shown.min, shown.max) == (group.name, group.min, group.max)
     and shown.defaults == kiosk.defaults_of(setup.local.defaults, shown.id, group)
-    and are_own_options(setup.local, shown.id, offered_options(source, setup, group), shown.options)
+    and are_own_options(setup, shown.id, offered_options(source, setup, group), shown.options)
 }
 
 spec fn offered_options(source: Catalog, setup: Setup, group: Group) -> [Option] {
   group.options.filter(option => kiosk.offers(source, setup, option.item))
 }
 
-spec fn are_own_options(local: Local, group: Id, options: [Option], shown: [Option]) -> Bool {
+spec fn are_own_options(setup: Setup, group: Id, options: [Option], shown: [Option]) -> Bool {
   shown.size == options.size and every i, option in options {
-    shown[i].item == option.item
-      and shown[i].extra_cents == kiosk.extra_of(local.extras, group, option)
+    shown[i].item == option.item and shown[i].extra_cents == kiosk.extra_of(setup, group, option)
   }
 }
 
@@ -226,16 +225,20 @@ fn Inspection.shown_group(self, id: Id) -> Group {
   claim result.id == id and is_true_group(@plan.catalog.value, @setup, result)
 
   group = @plan.catalog.groups[id]
-  options = with_own_extras(@setup.local, id, group.options.filter(option => @offers(option.item)))
+  options = with_own_extras(@setup, id, group.options.filter(option => @offers(option.item)))
   defaults = @setup.local.defaults_for(id)?.items else group.defaults
   Group { ..group, id, options, defaults }
 }
 
-fn with_own_extras(local: Local, group: Id, take options: List<Option>) -> List<Option> {
-  claim are_own_options(local, group, old options, result)
+fn with_own_extras(setup: Setup, group: Id, chain_options: [Option]) -> List<Option> {
+  claim are_own_options(setup, group, chain_options, result)
 
-  for done, entry in local.extras {
-    proof local_layout.one_more_extra(local.extras, done)
+  var options = chain_options.map(option => {
+    Option { ..option, extra_cents: markup.raise(option.extra_cents, setup.markup_percent) }
+  })
+
+  for done, entry in setup.local.extras {
+    proof local_layout.one_more_extra(setup.local.extras, done)
     if entry.group != group { continue }
     for at in 0..options.size {
       if options[at].item == entry.item { options[at].extra_cents = entry.extra_cents }

@@ -40,3 +40,10 @@ test "a restaurant's own extra counts at any depth, and its own price only on th
   setup = Setup { equipment: ["grill", "fryer"], excluded: [], local }
   expect prices(inspect(plan, setup).menu()) == [("fries", 1), ("meal", 700 + 50 + 5)]
 }
+
+test "a markup raises the chain's amounts at any depth, and not the restaurant's own" {
+  local = json.decode<Local>(`{"extras":[{"group":"side","item":"nuggets","extra_cents":60}]}`)
+  plan = Plan.of(Frozen.of(catalog_after([unadvertised])))
+  setup = Setup { equipment: ["grill"], excluded: [], local, markup_percent: 10 }
+  expect prices(inspect(plan, setup).menu()) == [("meal", 770 + 60 + 28)]
+}

@@ -5,15 +5,40 @@ import random
 import ./catalog { Catalog, Cents, Group, Item, Maximum, Minimum, Option }
 import ./changes { Change, NewPrice, Target }
 import ./local { Local, LocalDefaults, LocalExtra, LocalPrice }
+import ./markup { Percent }
 import ./menu { Listed, Menu, ShownItem }
 import ./names { Id }
 import ./setup { Setup }
 
-// `catalog` is a copy of the chain's, with the restaurant's entries written into it.
+// `catalog` is a copy of the chain's, with the restaurant's markup and entries written into it.
 pub data Kiosk { chain: Catalog, catalog: Catalog, setup: Setup }
 
-pub fn Kiosk.new(chain: Catalog, setup: Setup) -> Kiosk {
+fn raised(cents: Cents, percent: Percent) -> Cents {
+  hundredths = cents * (100 + percent)
+  nearest = if hundredths % 100 < 50 { hundredths / 100 } else { hundredths / 100 + 1 }
+  Cents.of(nearest) else 100_000_000
+}
+
+fn raised_catalog(chain: Catalog, percent: Percent) -> Catalog {
   var own = chain
+  for id, item in chain.items {
+    own.items[id] = Item {
+      ..item,
+      price_cents: item.price_cents.map(it => raised(it, percent)),
+      advertised_cents: item.advertised_cents.map(it => raised(it, percent)),
+    }
+  }
+
+  for id, group in chain.groups {
+    own.groups[id].options =
+      group.options.map(it => Option { ..it, extra_cents: raised(it.extra_cents, percent) })
+  }
+
+  own
+}
+
+pub fn Kiosk.new(chain: Catalog, setup: Setup) -> Kiosk {
+  var own = raised_catalog(chain, setup.markup_percent)
   for entry in setup.local.prices {
     edit item = own.items.get(entry.item) else continue
     if item.price_cents is none { continue }
@@ -317,6 +342,7 @@ pub fn random_setup(edit rng: random.Rng) -> Setup {
     equipment: some_ids(edit rng, "e", 2, 2),
     excluded: some_ids(edit rng, "i", 8, 12),
     local: if rng.below(2) == 0 { random_local(edit rng) } else { Local {} },
+    markup_percent: if rng.below(2) == 0 { Percent(1 + rng.below(100)) } else { 0 },
   }
 }
 

@@ -103,7 +103,6 @@ proof fn finds_the_extra(local: Local, group: Id, item: Id) {
 proof fn comes_from_the_chain(source: Catalog, setup: Setup, group: Group, shown: Option) {
   require menu.is_true_group(source, setup, group), group.options.has(shown)
   claim any option in source.groups[group.id].options {
-    option.item == shown.item
-      and kiosk.extra_of(setup.local.extras, group.id, option) == shown.extra_cents
+    option.item == shown.item and kiosk.extra_of(setup, group.id, option) == shown.extra_cents
   }
 }

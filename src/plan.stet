@@ -2,10 +2,14 @@
 import ./catalog { Catalog, Group, Item, Rejection, max_levels, max_taps }
 import ./findings { Layout, Listing, Preset }
 import ./kiosk { Subject }
-import ./local { Local, LocalDefaults, LocalExtra, LocalPrice }
+import ./local { LocalDefaults, LocalExtra }
+import ./markup { Percent }
 import ./names { Id }
 import ./orders { Graph, Link, Screen }
 import ./setup { Setup }
+
+// A restaurant with this setup has the chain's own values.
+const plain_setup = Setup { equipment: [], excluded: [] }
 
 pub type Plan {
   pub readonly catalog: Frozen<Catalog>,
@@ -15,38 +19,42 @@ pub type Plan {
   group_screens: Map<Id, Size>,
   screens_needing: Map<Id, List<Size>>,  // by equipment
 }
-  claim has_true_screens(@catalog.value, [], @subjects, @layout.graph.screens)
+  claim has_true_screens(@catalog.value, [], 0, @subjects, @layout.graph.screens)
   claim finds_items(@subjects, @item_screens)
   claim finds_groups(@subjects, @group_screens)
   claim every id, _ in @catalog.items { @item_screens.has(id) }
-  claim has_true_listings(@catalog.value, [], @subjects, @layout.listings)
+  claim has_true_listings(@catalog.value, plain_setup, @subjects, @layout.listings)
   claim has_true_presets(@catalog.value, [], @subjects, @layout.presets)
   claim finds_needs(@catalog.value, @subjects, @screens_needing, @subjects.size)
 
-// `layout` is this plan's catalog, as a restaurant with these entries has it.
-pub spec fn Plan.is_layout(self, local: Local, layout: Layout) -> Bool {
+// `layout` is this plan's catalog, as a restaurant with this setup has it.
+pub spec fn Plan.is_layout(self, setup: Setup, layout: Layout) -> Bool {
   opaque
 
-  has_true_screens(@catalog.value, local.extras, @subjects, layout.graph.screens)
-    and has_true_listings(@catalog.value, local.prices, @subjects, layout.listings)
-    and has_true_presets(@catalog.value, local.defaults, @subjects, layout.presets)
+  has_true_screens(
+    @catalog.value, setup.local.extras, setup.markup_percent, @subjects, layout.graph.screens,
+  )
+    and has_true_listings(@catalog.value, setup, @subjects, layout.listings)
+    and has_true_presets(@catalog.value, setup.local.defaults, @subjects, layout.presets)
 }
 
 // Each screen has its subject's own minimum, maximum, choices and prices.
 pub spec fn has_true_screens(
   source: Catalog,
   extras: [LocalExtra],
+  percent: Percent,
   subjects: [Subject],
   screens: [Screen],
 ) -> Bool {
   subjects.size == screens.size and every at in 0..screens.size {
-    is_true_screen(source, extras, subjects, subjects[at], screens[at])
+    is_true_screen(source, extras, percent, subjects, subjects[at], screens[at])
   }
 }
 
 pub spec fn is_true_screen(
   source: Catalog,
   extras: [LocalExtra],
+  percent: Percent,
   subjects: [Subject],
   subject: Subject,
   screen: Screen,
@@ -57,18 +65,18 @@ pub spec fn is_true_screen(
     and screen.links.size == page.choices.size
     and every i, link in screen.links {
       subjects.get(link.to) == page.choices[i].to
-        and link.cents == kiosk.cents_of(extras, subject, page.choices[i])
+        and link.cents == kiosk.cents_of(extras, percent, subject, page.choices[i])
     }
 }
 
 // The front page has each item that has a price, and no other.
 pub spec fn has_true_listings(
   source: Catalog,
-  prices: [LocalPrice],
+  setup: Setup,
   subjects: [Subject],
   listings: [Listing],
 ) -> Bool {
-  (every listing in listings { is_true_listing(source, prices, subjects, listing) })
+  (every listing in listings { is_true_listing(source, setup, subjects, listing) })
     and every id, item in source.items {
       item.price_cents is none or is_listed(subjects, listings, id)
     }
@@ -76,13 +84,13 @@ pub spec fn has_true_listings(
 
 pub spec fn is_true_listing(
   source: Catalog,
-  prices: [LocalPrice],
+  setup: Setup,
   subjects: [Subject],
   listing: Listing,
 ) -> Bool {
   subjects.get(listing.at) is some(:item(id))
-    and kiosk.price_of(source, prices, id) == listing.price_cents
-    and kiosk.advertised_of(source, prices, id) == listing.advertised_cents
+    and kiosk.price_of(source, setup, id) == listing.price_cents
+    and kiosk.advertised_of(source, setup, id) == listing.advertised_cents
 }
 
 pub spec fn is_listed(subjects: [Subject], listings: [Listing], id: Id) -> Bool {
@@ -186,7 +194,7 @@ pub fn Plan.of(source: Frozen<Catalog>) -> Plan {
     }
 
     invariant every listing in listings {
-      is_true_listing(source.value, [], draft.subjects, listing)
+      is_true_listing(source.value, plain_setup, draft.subjects, listing)
     }
 
     item = source.items[id]
@@ -336,7 +344,7 @@ type Draft {
 }
 
 spec fn Draft.is_true(self, source: Catalog) -> Bool {
-  has_true_screens(source, [], @subjects, @screens)
+  has_true_screens(source, [], 0, @subjects, @screens)
     and has_true_presets(source, [], @subjects, @presets)
     and finds_items(@subjects, @item_screens)
     and finds_groups(@subjects, @group_screens)
@@ -460,9 +468,9 @@ proof fn one_more_screen(
   subject: Subject,
   screen: Screen,
 ) {
-  require has_true_screens(source, [], subjects, screens),
-    is_true_screen(source, [], subjects, subject, screen)
-  claim has_true_screens(source, [], subjects + [subject], screens + [screen])
+  require has_true_screens(source, [], 0, subjects, screens),
+    is_true_screen(source, [], 0, subjects, subject, screen)
+  claim has_true_screens(source, [], 0, subjects + [subject], screens + [screen])
 }
 
 pub proof fn leads_to_option(source: Catalog, id: Id, item: Id) {
@@ -472,7 +480,7 @@ pub proof fn leads_to_option(source: Catalog, id: Id, item: Id) {
 }
 
 proof fn links_are_options(source: Catalog, subjects: [Subject], subject: Subject, screen: Screen) {
-  require is_true_screen(source, [], subjects, subject, screen)
+  require is_true_screen(source, [], 0, subjects, subject, screen)
   claim if subject is :group(id) and source.groups.get(id) is some(group) {
     every item: Id {
       (any link in screen.links { subjects.get(link.to) == Subject.item(item) })

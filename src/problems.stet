@@ -4,7 +4,7 @@ import ./agreement
 import ./catalog { Catalog }
 import ./findings { Layout, Listing, Preset }
 import ./kiosk { Subject }
-import ./local { Local }
+import ./markup
 import ./menu { Inspection }
 import ./names { Id }
 import ./orders { Link, Order }
@@ -58,7 +58,7 @@ spec fn is_real(source: Catalog, setup: Setup, problem: Problem) -> Bool {
       and is_flag_for(found.local, any entry in setup.local.defaults { entry.group == found.group })
     :wrong_price(found) => found.taps.first() is some(first)
       and is_first_tap(source, setup, first)
-      and kiosk.advertised_of(source, setup.local.prices, first.item) == found.advertised_cents
+      and kiosk.advertised_of(source, setup, first.item) == found.advertised_cents
       and kiosk.starts_at(source, setup, first.item, found.cheapest_cents)
       and found.advertised_cents != found.cheapest_cents
       and is_flag_for(found.local, any entry in setup.local.prices {
@@ -82,7 +82,7 @@ spec fn is_first_tap(source: Catalog, setup: Setup, tap: Tap) -> Bool {
   tap.level == 0
     and tap.group is none
     and kiosk.offers(source, setup, tap.item)
-    and kiosk.price_of(source, setup.local.prices, tap.item) == tap.cents
+    and kiosk.price_of(source, setup, tap.item) == tap.cents
 }
 
 spec fn is_next_tap(source: Catalog, setup: Setup, previous: Tap, tap: Tap) -> Bool {
@@ -92,7 +92,7 @@ spec fn is_next_tap(source: Catalog, setup: Setup, previous: Tap, tap: Tap) -> B
     and opens(source, previous.item, id)
     and source.groups.get(id) is some(group)
     and any option in group.options {
-      option.item == tap.item and kiosk.extra_of(setup.local.extras, id, option) == tap.cents
+      option.item == tap.item and kiosk.extra_of(setup, id, option) == tap.cents
     }
 }
 
@@ -212,7 +212,6 @@ fn why_not(inspection: Inspection, item: Id) -> Unavailable? {
 fn taps_to(inspection: Inspection, group_at: Size) -> List<Tap> {
   spec source = inspection.plan.catalog.value
   spec subjects = inspection.plan.subjects
-  spec local = inspection.setup.local
   spec layout = inspection.layout.value
   claim if subjects.get(group_at) is some(:group(id)) {
     open_group(source, inspection.setup, result, id)
@@ -237,7 +236,7 @@ fn taps_to(inspection: Inspection, group_at: Size) -> List<Tap> {
     step = 2 * depth
     proof item_links_to_group(
       inspection.plan,
-      local,
+      inspection.setup,
       layout,
       taps[depth - 1].item,
       path[step - 2],
@@ -245,7 +244,7 @@ fn taps_to(inspection: Inspection, group_at: Size) -> List<Tap> {
     )
     links = inspection.layout.graph.screens[path[step - 1]].links
     link = links.first_where(it => it.to == path[step]) else panic("a path follows links")
-    proof group_links_to_option(inspection.plan, local, layout, path[step - 1], link)
+    proof group_links_to_option(inspection.plan, inspection.setup, layout, path[step - 1], link)
     taps.push(option_tap(inspection, path[step - 1], link, depth))
   }
 
@@ -254,7 +253,7 @@ fn taps_to(inspection: Inspection, group_at: Size) -> List<Tap> {
   } by {
     item_links_to_group(
       inspection.plan,
-      local,
+      inspection.setup,
       layout,
       taps[taps.size - 1].item,
       path[path.size - 2],
@@ -284,7 +283,8 @@ fn front_page_tap(inspection: Inspection, at: Size) -> Tap {
   item = inspection.plan.item_at(at)
   id = inspection.plan.id_at(at)
   chain_cents = item.price_cents else panic("an item on the front page has a price")
-  cents = inspection.setup.local.price_for(id)?.price_cents else chain_cents
+  cents = inspection.setup.local.price_for(id)?.price_cents
+    else markup.raise(chain_cents, inspection.setup.markup_percent)
   Tap { level: 0, group: none, item: id, name: item.name, cents }
 }
 
@@ -296,25 +296,25 @@ fn option_tap(inspection: Inspection, group_at: Size, link: Link, level: Int) ->
 
 proof fn item_links_to_group(
   plan: Plan,
-  local: Local,
+  setup: Setup,
   layout: Layout,
   item: Id,
   from: Int,
   to: Int,
 ) {
-  require plan.is_layout(local, layout)
+  require plan.is_layout(setup, layout)
   require plan.subjects.get(from) == Subject.item(item), reach.links_to(layout.graph, from, to)
   claim plan.subjects.get(to) is some(:group(id)) and opens(plan.catalog.value, item, id)
 }
 
-proof fn group_links_to_option(plan: Plan, local: Local, layout: Layout, from: Int, link: Link) {
-  require plan.is_layout(local, layout)
+proof fn group_links_to_option(plan: Plan, setup: Setup, layout: Layout, from: Int, link: Link) {
+  require plan.is_layout(setup, layout)
   require plan.subjects.get(from) is some(:group(_)), layout.graph.screens[from].links.has(link)
   claim plan.subjects.get(from) is some(:group(id))
     and plan.subjects.get(link.to) is some(:item(item))
     and plan.catalog.groups.get(id) is some(group)
     and any option in group.options {
-      option.item == item and kiosk.extra_of(local.extras, id, option) == link.cents
+      option.item == item and kiosk.extra_of(setup, id, option) == link.cents
     }
 
   if plan.subjects[from] is :group(id) and plan.catalog.groups.get(id) is some(group) {
@@ -322,7 +322,7 @@ proof fn group_links_to_option(plan: Plan, local: Local, layout: Layout, from: I
     prove every i, option in kiosk.options_left(plan.catalog.value, group) {
       group.options.has(option)
         and plan.subjects.get(links[i].to) == Subject.item(option.item)
-        and kiosk.extra_of(local.extras, id, option) == links[i].cents
+        and kiosk.extra_of(setup, id, option) == links[i].cents
     }
   }
 }

@@ -176,6 +176,7 @@ fn compare_with_model(plain: Kiosk) -> List<Text> {
       :wrong_price(found) => {
         expect replay(plain, found.taps) == found.cheapest_cents
         expect is_whole_order(plain, found.taps)
+        expect plain.catalog.items[found.taps[0].item].advertised_cents == found.advertised_cents
         expect plain.totals(found.taps[0].item).min() == found.cheapest_cents - found.taps[0].cents
         named.push(model.problem_name("wrong_price", found.taps[0].item, found.local is not none))
       }

@@ -7,7 +7,7 @@ import ./plan { Plan }
 import ./setup { Setup }
 
 pub fn count_problems(plan: Plan, setup: Setup) -> Size {
-  claim result > 0 or menu.is_sound(local_layout.of(plan, setup.local).value, plan.offered(setup))
+  claim result > 0 or menu.is_sound(local_layout.of(plan, setup).value, plan.offered(setup))
   claim (result == 0) == kiosk.passes(plan.catalog.value, setup)
 
   menu.inspect(plan, setup).found.count()
