@@ -73,6 +73,8 @@ pub spec fn price_of(source: Catalog, setup: Setup, id: Id) -> Cents? {
   price_entry(setup.local.prices, id)?.price_cents else raised(chain_cents, setup.markup_percent)
 }
 
+// This is the amount that the starting price has to match. There's none if a markup has moved a
+// right one of the chain's, since that just becomes the new starting price.
 pub spec fn advertised_of(source: Catalog, setup: Setup, id: Id) -> Cents? {
   item = try source.items.get(id)
   if item.price_cents is none { return none }
@@ -80,6 +82,7 @@ pub spec fn advertised_of(source: Catalog, setup: Setup, id: Id) -> Cents? {
     return own
   }
 
+  if setup.markup_percent > 0 and is_right_without_markup(source, setup, id) { return none }
   raised(try item.advertised_cents, setup.markup_percent)
 }
 
@@ -181,6 +184,16 @@ pub spec fn starts_at(source: Catalog, setup: Setup, id: Id, cents: Int) -> Bool
         cents <= price_cents + extras(source, setup, :item(id), order)
       }
     }
+}
+
+pub spec fn without_markup(setup: Setup) -> Setup { Setup { ..setup, markup_percent: 0 } }
+
+// But for the restaurant's markup, the item would start at the price that the chain advertises.
+pub spec fn is_right_without_markup(source: Catalog, setup: Setup, id: Id) -> Bool {
+  opaque
+
+  source.items.get(id)?.advertised_cents is some(cents)
+    and starts_at(source, without_markup(setup), id, cents)
 }
 
 pub spec fn is_on_front_page(source: Catalog, subject: Subject) -> Bool {

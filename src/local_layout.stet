@@ -51,16 +51,28 @@ fn listings_with(plan: Plan, setup: Setup) -> List<Listing> {
   claim has_true_listings(plan.catalog.value, setup, plan.subjects, result)
 
   by_screen = prices_by_screen(plan, setup.local.prices)
+  if setup.markup_percent == 0 {
+    return plan.layout.listings.map(listing => with_price(listing, by_screen.get(listing.at)))
+  }
+
+  unraised = Graph { screens: screens_with(plan, setup.local.extras, 0) }
+  cheapest = orders.cheapest_orders(unraised, plan.offered(setup))
   plan.layout.listings.map(listing => {
-    with_price(raised_listing(listing, setup.markup_percent), by_screen.get(listing.at))
+    entry = by_screen.get(listing.at)
+    was_right = cheapest[listing.at] is some(best)
+      and listing.advertised_cents == with_price(listing, entry).price_cents + best.cents
+    with_price(raised_listing(listing, setup.markup_percent, was_right), entry)
   })
 }
 
-fn raised_listing(listing: Listing, percent: Percent) -> Listing {
+// Raising an advertised price that was right could make it wrong, since its parts are rounded and
+// limited one by one, and entries aren't raised. So it follows the starting price, with no check.
+fn raised_listing(listing: Listing, percent: Percent, was_right: Bool) -> Listing {
+  advertised_cents = if was_right { none } else { listing.advertised_cents }
   Listing {
     at: listing.at,
     price_cents: markup.raise(listing.price_cents, percent),
-    advertised_cents: listing.advertised_cents.map(cents => markup.raise(cents, percent)),
+    advertised_cents: advertised_cents.map(cents => markup.raise(cents, percent)),
   }
 }
 

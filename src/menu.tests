@@ -1,4 +1,5 @@
 import ./local { Local }
+import ./markup { Percent }
 import ./samples { catalog_after }
 
 fn menu_for(equipment: List<Id>, excluded: List<Id>, edits: [Str]) -> Menu? {
@@ -46,4 +47,40 @@ test "a markup raises the chain's amounts at any depth, and not the restaurant's
   plan = Plan.of(Frozen.of(catalog_after([unadvertised])))
   setup = Setup { equipment: ["grill"], excluded: [], local, markup_percent: 10 }
   expect prices(inspect(plan, setup).menu()) == [("meal", 770 + 60 + 28)]
+}
+
+// With no fryer, the cheapest meal has nuggets for 50 and mustard for 25. Returns its starting
+// price, or none if the restaurant is held back.
+fn marked_up_meal(price: Int, advertised: Int, markup_percent: Percent, entries: Str) -> Int? {
+  repriced =
+    `{"op":"set_price","id":"meal",` + "\"price_cents\":{price},\"advertised_cents\":{advertised}}"
+  plan = Plan.of(Frozen.of(catalog_after([repriced])))
+  local = json.decode<Local>(entries)
+  setup = Setup { equipment: ["grill"], excluded: [], local, markup_percent }
+  (try inspect(plan, setup).menu()).listed[0].starting_cents
+}
+
+test "an advertised price stays right, however its parts are rounded or limited" {
+  expect marked_up_meal(705, 780, 10, `{}`) == 776 + 55 + 28  // 780 alone would become 858.
+  expect marked_up_meal(60_000_000, 60_000_075, 100, `{}`) == 100_000_000 + 100 + 50
+}
+
+test "an advertised price stays right when entries keep a part of it from going up" {
+  own_price = `{"prices":[{"item":"meal","price_cents":700}]}`
+  expect marked_up_meal(each(650, 700), 775, 10, own_price) == 700 + 55 + 28
+
+  // The markup makes another order the cheapest.
+  own_bbq = `{"extras":[{"group":"sauce","item":"bbq","extra_cents":26}]}`
+  expect marked_up_meal(700, 775, 10, own_bbq) == 770 + 55 + 26
+}
+
+test "an advertised price that's wrong without the markup is judged as it's raised" {
+  expect marked_up_meal(705, each(779, 782), 10, `{}`) is none
+  expect marked_up_meal(705, 781, 10, `{}`) == 859
+}
+
+test "a restaurant's own advertised price doesn't follow its markup" {
+  own = `{"prices":[{"item":"meal","advertised_cents":#}]}`
+  expect marked_up_meal(705, 780, 10, own.replace("#", each("780", "858"))) is none
+  expect marked_up_meal(705, 780, 10, own.replace("#", "859")) == 859
 }

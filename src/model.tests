@@ -61,7 +61,25 @@ pub fn Kiosk.new(chain: Catalog, setup: Setup) -> Kiosk {
     if edit own.groups.get(entry.group) is some(group) { group.defaults = entry.items }
   }
 
-  Kiosk { chain, catalog: own, setup }
+  var built = Kiosk { chain, catalog: own, setup }
+  if setup.markup_percent > 0 { built.restate_advertised_prices() }
+  built
+}
+
+pub fn Kiosk.without_markup(self) -> Kiosk { Kiosk(@chain, Setup { ..@setup, markup_percent: 0 }) }
+
+fn Kiosk.has_own_advertised_price(self, id: Id) -> Bool {
+  @setup.local.prices.any(it => it.item == id and it.advertised_cents is not none)
+}
+
+// Each of the chain's that's right without the markup is made right with it.
+fn Kiosk.restate_advertised_prices(edit self) {
+  before = Map.of_pairs(@without_markup().starting_prices())
+  for (id, cents) in @starting_prices() {
+    if @chain.items[id].advertised_cents == before[id] and not @has_own_advertised_price(id) {
+      @catalog.items[id].advertised_cents = Cents(cents)
+    }
+  }
 }
 
 // Each entry's name as JSON, and the chain's values that it replaces. An idle one replaces none.
@@ -220,8 +238,7 @@ pub fn Kiosk.problems(self) -> List<Text> {
 
   for (id, cents) in @starting_prices() {
     if @catalog.items[id].advertised_cents is some(advertised) and advertised != cents {
-      is_local = @setup.local.prices.any(it => it.item == id and it.advertised_cents is not none)
-      found.push(problem_name("wrong_price", id, is_local))
+      found.push(problem_name("wrong_price", id, @has_own_advertised_price(id)))
     }
   }
 

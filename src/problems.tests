@@ -1,5 +1,6 @@
 import ./catalog { Cents, Group, Option }
 import ./local { Local, LocalDefaults }
+import ./markup { Percent }
 import ./model { Kiosk }
 import ./plan { Plan }
 import ./samples { catalog_after }
@@ -203,4 +204,15 @@ test "the model's menus pass, and fail in each way" {
   }
 
   expect seen.size == 6 and seen.all((_, count) => count >= 100)
+}
+
+test "the chain's advertised prices are right with any markup, if they are without" (
+  seed: u64,
+  markup_percent: Percent,
+) {
+  plain = model.random_kiosk(seed).without_markup()
+  var chain = copy plain.chain
+  for (id, cents) in plain.starting_prices() { chain.items[id].advertised_cents = Cents(cents) }
+  kinds = compare_with_model(Kiosk(chain, Setup { ..plain.setup, markup_percent }))
+  expect not kinds.has("wrong_price")
 }
