@@ -2,8 +2,10 @@
 import http.client
 import json
 import os
+import pathlib
 import subprocess
 import time
+import zipfile
 
 SAUCES, MEALS, GROUPS, OPTIONS_EACH, GROUPS_EACH = 1000, 4000, 5000, 10, 20
 
@@ -39,6 +41,13 @@ def largest_changes():
                         "advertised_cents": starting_cents(meal),
                         "groups": [full_id("g", group) for group in groups_in(meal)]})
     return changes
+
+
+def restore(folder):
+    """Unpacks data that an earlier program saved, and returns what that replied at each path."""
+    saved = pathlib.Path(__file__).parent / folder
+    zipfile.ZipFile(saved / "data.zip").extractall("data")
+    return json.loads((saved / "replies.json").read_text())
 
 
 def start():

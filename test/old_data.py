@@ -3,15 +3,9 @@
 
 before_entries/ has that data, and what the program that saved it replied at each path.
 """
-import json
-import pathlib
-import zipfile
+from harness import call, log_in_as_owner, restore, start
 
-from harness import call, log_in_as_owner, start
-
-saved = pathlib.Path(__file__).parent / "before_entries"
-zipfile.ZipFile(saved / "data.zip").extractall("data")
-replies = json.loads((saved / "replies.json").read_text())
+replies = restore("before_entries")
 
 server = start()
 try:
