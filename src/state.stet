@@ -19,7 +19,8 @@ import ./setup { Setup }
 pub const max_restaurants = 5_000
 pub const max_drafts = 50
 
-// How many restaurants a commit may check while other writers wait. Each can take 20 ms.
+// How many restaurants a commit may check while other writers wait. Each can take 20 ms, or twice
+// that with a markup.
 const max_late_checks = 20
 
 pub data Restaurant { name: Name, setup: Frozen<Setup> }
