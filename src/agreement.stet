@@ -3,7 +3,7 @@ import ./catalog { Catalog }
 import ./findings { Layout, Listing }
 import ./kiosk { Subject }
 import ./names { Id }
-import ./orders { Order }
+import ./orders { Cheapest, Graph, Order }
 import ./plan { Plan }
 import ./reach { Arrival }
 import ./setup { Setup }
@@ -16,42 +16,40 @@ spec fn is_resolved(plan: Plan, setup: Setup, layout: Layout, offered: [Bool]) -
 proof fn same_orders(
   plan: Plan,
   setup: Setup,
-  layout: Layout,
+  graph: Graph,
   offered: [Bool],
   at: Int,
   order: Order,
 ) {
-  require is_resolved(plan, setup, layout, offered), 0 <= at < plan.subjects.size
+  require plan.is_graph(setup, graph), plan.is_offer(setup, offered), 0 <= at < plan.subjects.size
   decreases at
-  claim orders.is_complete(layout.graph, offered, at, order)
+  claim orders.is_complete(graph, offered, at, order)
     == kiosk.is_complete(plan.catalog.value, setup, plan.subjects[at], order)
 
-  links = layout.graph.screens[at].links
+  links = graph.screens[at].links
   prove every i in 0..min(links.size, order.picks.size) {
     if order.picks[i] is some(inner) {
-      orders.is_complete(layout.graph, offered, links[i].to, inner.value)
+      orders.is_complete(graph, offered, links[i].to, inner.value)
         == kiosk.is_complete(plan.catalog.value, setup, plan.subjects[links[i].to], inner.value)
     }
   } by {
     if order.picks[i] is some(inner) {
-      same_orders(plan, setup, layout, offered, links[i].to, inner.value)
+      same_orders(plan, setup, graph, offered, links[i].to, inner.value)
     }
   }
 }
 
-proof fn same_cost(plan: Plan, setup: Setup, layout: Layout, at: Int, order: Order, count: Int) {
-  require plan.is_layout(setup, layout),
-    0 <= at < plan.subjects.size,
-    0 <= count <= order.picks.size
+proof fn same_cost(plan: Plan, setup: Setup, graph: Graph, at: Int, order: Order, count: Int) {
+  require plan.is_graph(setup, graph), 0 <= at < plan.subjects.size, 0 <= count <= order.picks.size
   decreases (at, count)
-  claim orders.cost_up_to(layout.graph, at, order, count)
+  claim orders.cost_up_to(graph, at, order, count)
     == kiosk.extras_up_to(plan.catalog.value, setup, plan.subjects[at], order, count)
 
   if count > 0 {
-    same_cost(plan, setup, layout, at, order, count - 1)
-    if layout.graph.screens[at].links.get(count - 1) is some(link)
+    same_cost(plan, setup, graph, at, order, count - 1)
+    if graph.screens[at].links.get(count - 1) is some(link)
         and order.picks[count - 1] is some(inner) {
-      same_cost(plan, setup, layout, link.to, inner.value, inner.picks.size)
+      same_cost(plan, setup, graph, link.to, inner.value, inner.picks.size)
     }
   }
 }
@@ -59,25 +57,56 @@ proof fn same_cost(plan: Plan, setup: Setup, layout: Layout, at: Int, order: Ord
 pub proof fn same_start(
   plan: Plan,
   setup: Setup,
-  layout: Layout,
+  graph: Graph,
   offered: [Bool],
   listing: Listing,
   id: Id,
   cents: Int,
 ) {
-  require is_resolved(plan, setup, layout, offered), layout.listings.has(listing)
+  require plan.is_graph(setup, graph), plan.is_offer(setup, offered)
+  require kiosk.price_of(plan.catalog.value, setup, id) == listing.price_cents
   require plan.subjects.get(listing.at) == Subject.item(id)
-  claim findings.starts_at(layout.graph, offered, listing, cents)
+  claim findings.starts_at(graph, offered, listing, cents)
     == kiosk.starts_at(plan.catalog.value, setup, id, cents)
 
   prove every order: Order {
-    orders.is_complete(layout.graph, offered, listing.at, order)
+    orders.is_complete(graph, offered, listing.at, order)
         == kiosk.is_complete(plan.catalog.value, setup, :item(id), order)
-      and orders.cost(layout.graph, listing.at, order)
+      and orders.cost(graph, listing.at, order)
         == kiosk.extras(plan.catalog.value, setup, :item(id), order)
   } by {
-    same_orders(plan, setup, layout, offered, listing.at, order)
-    same_cost(plan, setup, layout, listing.at, order, order.picks.size)
+    same_orders(plan, setup, graph, offered, listing.at, order)
+    same_cost(plan, setup, graph, listing.at, order, order.picks.size)
+  }
+}
+
+// `graph`, `listing` and `found` are what the restaurant would have without its markup.
+pub proof fn same_without_markup(
+  plan: Plan,
+  setup: Setup,
+  graph: Graph,
+  offered: [Bool],
+  listing: Listing,
+  found: Cheapest?,
+) {
+  spec source = plan.catalog.value
+  spec plain = kiosk.without_markup(setup)
+
+  require plan.is_graph(plain, graph), plan.is_offer(setup, offered)
+  require orders.is_cheapest(graph, offered, listing.at, found)
+  require plan.subjects.get(listing.at) is some(:item(id))
+    and kiosk.price_of(source, plain, id) == listing.price_cents
+
+  claim if plan.subjects[listing.at] is :item(id) {
+    kiosk.is_right_without_markup(source, setup, id)
+      == (found is some(best)
+        and source.items.get(id)?.advertised_cents is some(cents)
+        and cents == listing.price_cents + best.cents)
+  }
+
+  if plan.subjects[listing.at] is :item(id)
+      and source.items.get(id)?.advertised_cents is some(cents) {
+    same_start(plan, plain, graph, offered, listing, id, cents)
   }
 }
 
@@ -94,7 +123,7 @@ pub proof fn same_finish(plan: Plan, setup: Setup, layout: Layout, offered: [Boo
         == kiosk.is_complete(plan.catalog.value, setup, plan.subjects[at], order)
     }
   } by {
-    same_orders(plan, setup, layout, offered, at, order)
+    same_orders(plan, setup, layout.graph, offered, at, order)
   }
 }
 
@@ -286,7 +315,7 @@ pub proof fn same_advertising(plan: Plan, setup: Setup, layout: Layout, offered:
   } by {
     if plan.subjects.get(listing.at) is some(:item(id))
         and listing.advertised_cents is some(cents) {
-      same_start(plan, setup, layout, offered, listing, id, cents)
+      same_start(plan, setup, layout.graph, offered, listing, id, cents)
     }
   }
 }

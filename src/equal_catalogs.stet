@@ -17,16 +17,8 @@ proof fn pass_alike_at(a: Catalog, b: Catalog, setup: Setup) {
   require a == b
   claim passes(a, setup) == passes(b, setup)
 
-  prove every subject: Subject {
-    every order: Order {
-      is_complete(a, setup, subject, order) == is_complete(b, setup, subject, order)
-        and extras(a, setup, subject, order) == extras(b, setup, subject, order)
-    }
-  } by {
-    complete_alike(a, b, setup, subject, order)
-    cost_alike(a, b, setup, subject, order, order.picks.size)
-  }
-
+  order_alike(a, b, setup)
+  order_alike(a, b, kiosk.without_markup(setup))
   prove every path: List<Subject> { can_tap(a, setup, path) == can_tap(b, setup, path) } by {
     prove every subject: Subject { page_of(a, subject) == page_of(b, subject) } by {
       same_page(a, b, subject)
@@ -35,9 +27,11 @@ proof fn pass_alike_at(a: Catalog, b: Catalog, setup: Setup) {
 
   prove every subject: Subject { can_reach(a, setup, subject) == can_reach(b, setup, subject) }
   prove every id: Id {
-    every cents: Int {
-      kiosk.starts_at(a, setup, id, cents) == kiosk.starts_at(b, setup, id, cents)
-    }
+    kiosk.is_right_without_markup(a, setup, id) == kiosk.is_right_without_markup(b, setup, id)
+  }
+
+  prove every id: Id {
+    kiosk.advertised_of(a, setup, id) == kiosk.advertised_of(b, setup, id)
   }
 
   prove every id: Id {
@@ -47,6 +41,25 @@ proof fn pass_alike_at(a: Catalog, b: Catalog, setup: Setup) {
   prove kiosk.has_no_dead_end(a, setup) == kiosk.has_no_dead_end(b, setup)
   prove kiosk.shows_valid_defaults(a, setup) == kiosk.shows_valid_defaults(b, setup)
   prove kiosk.advertises_truly(a, setup) == kiosk.advertises_truly(b, setup)
+}
+
+proof fn order_alike(a: Catalog, b: Catalog, setup: Setup) {
+  require a == b
+  claim every subject: Subject {
+    every order: Order {
+      is_complete(a, setup, subject, order) == is_complete(b, setup, subject, order)
+        and extras(a, setup, subject, order) == extras(b, setup, subject, order)
+    }
+  } by {
+    complete_alike(a, b, setup, subject, order)
+    cost_alike(a, b, setup, subject, order, order.picks.size)
+  }
+
+  claim every id: Id {
+    every cents: Int {
+      kiosk.starts_at(a, setup, id, cents) == kiosk.starts_at(b, setup, id, cents)
+    }
+  }
 }
 
 proof fn same_page(a: Catalog, b: Catalog, subject: Subject) {

@@ -1,5 +1,6 @@
 // Writes one restaurant's markup and entries into a copy of a plan's layout. That's much quicker
 // than laying out a catalog of its own, which a commit would have to do for every restaurant.
+import ./agreement
 import ./findings { Layout, Listing, Preset }
 import ./kiosk
 import ./local { LocalDefaults, LocalExtra, LocalPrice }
@@ -56,13 +57,24 @@ fn listings_with(plan: Plan, setup: Setup) -> List<Listing> {
   }
 
   unraised = Graph { screens: screens_with(plan, setup.local.extras, 0) }
-  cheapest = orders.cheapest_orders(unraised, plan.offered(setup))
-  plan.layout.listings.map(listing => {
+  offered = plan.offered(setup)
+  cheapest = orders.cheapest_orders(unraised, offered)
+  var listings = List<Listing>()
+  for done, listing in plan.layout.listings {
+    invariant listings.size == done and every i, it in listings {
+      it.at == plan.layout.listings[i].at
+        and is_true_listing(plan.catalog.value, setup, plan.subjects, it)
+    }
+
     entry = by_screen.get(listing.at)
-    was_right = cheapest[listing.at] is some(best)
-      and listing.advertised_cents == with_price(listing, entry).price_cents + best.cents
-    with_price(raised_listing(listing, setup.markup_percent, was_right), entry)
-  })
+    own = with_price(listing, entry)
+    was_right =
+      cheapest[own.at] is some(best) and listing.advertised_cents == own.price_cents + best.cents
+    proof agreement.same_without_markup(plan, setup, unraised, offered, own, cheapest[own.at])
+    listings.push(with_price(raised_listing(listing, setup.markup_percent, was_right), entry))
+  }
+
+  listings
 }
 
 // Raising an advertised price that was right could make it wrong, since its parts are rounded and

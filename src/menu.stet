@@ -284,7 +284,7 @@ fn Inspection.listed(self, listing: Listing) -> Listed {
   proof agreement.same_start(
     @plan,
     @setup,
-    @layout.value,
+    @layout.graph,
     @offered,
     listing,
     item,

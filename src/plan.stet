@@ -8,9 +8,6 @@ import ./names { Id }
 import ./orders { Graph, Link, Screen }
 import ./setup { Setup }
 
-// A restaurant with this setup has the chain's own values.
-const plain_setup = Setup { equipment: [], excluded: [] }
-
 pub type Plan {
   pub readonly catalog: Frozen<Catalog>,
   pub readonly layout: Frozen<Layout>,   // with the chain's own values
@@ -23,7 +20,8 @@ pub type Plan {
   claim finds_items(@subjects, @item_screens)
   claim finds_groups(@subjects, @group_screens)
   claim every id, _ in @catalog.items { @item_screens.has(id) }
-  claim has_true_listings(@catalog.value, plain_setup, @subjects, @layout.listings)
+  claim every listing in @layout.listings { is_chain_listing(@catalog.value, @subjects, listing) }
+  claim lists_every_price(@catalog.value, @subjects, @layout.listings)
   claim has_true_presets(@catalog.value, [], @subjects, @layout.presets)
   claim finds_needs(@catalog.value, @subjects, @screens_needing, @subjects.size)
 
@@ -31,11 +29,14 @@ pub type Plan {
 pub spec fn Plan.is_layout(self, setup: Setup, layout: Layout) -> Bool {
   opaque
 
-  has_true_screens(
-    @catalog.value, setup.local.extras, setup.markup_percent, @subjects, layout.graph.screens,
-  )
+  @is_graph(setup, layout.graph)
     and has_true_listings(@catalog.value, setup, @subjects, layout.listings)
     and has_true_presets(@catalog.value, setup.local.defaults, @subjects, layout.presets)
+}
+
+pub spec fn Plan.is_graph(self, setup: Setup, graph: Graph) -> Bool {
+  extras = setup.local.extras
+  has_true_screens(@catalog.value, extras, setup.markup_percent, @subjects, graph.screens)
 }
 
 // Each screen has its subject's own minimum, maximum, choices and prices.
@@ -77,9 +78,20 @@ pub spec fn has_true_listings(
   listings: [Listing],
 ) -> Bool {
   (every listing in listings { is_true_listing(source, setup, subjects, listing) })
-    and every id, item in source.items {
-      item.price_cents is none or is_listed(subjects, listings, id)
-    }
+    and lists_every_price(source, subjects, listings)
+}
+
+spec fn lists_every_price(source: Catalog, subjects: [Subject], listings: [Listing]) -> Bool {
+  every id, item in source.items {
+    item.price_cents is none or is_listed(subjects, listings, id)
+  }
+}
+
+spec fn is_chain_listing(source: Catalog, subjects: [Subject], listing: Listing) -> Bool {
+  subjects.get(listing.at) is some(:item(id))
+    and source.items.get(id) is some(item)
+    and item.price_cents == listing.price_cents
+    and item.advertised_cents == listing.advertised_cents
 }
 
 pub spec fn is_true_listing(
@@ -193,9 +205,7 @@ pub fn Plan.of(source: Frozen<Catalog>) -> Plan {
       source.items.get(ids[i])?.price_cents is none or is_listed(draft.subjects, listings, ids[i])
     }
 
-    invariant every listing in listings {
-      is_true_listing(source.value, plain_setup, draft.subjects, listing)
-    }
+    invariant every listing in listings { is_chain_listing(source.value, draft.subjects, listing) }
 
     item = source.items[id]
     at = draft.place_item(source.value, id, item)

@@ -61,6 +61,7 @@ spec fn is_real(source: Catalog, setup: Setup, problem: Problem) -> Bool {
       and kiosk.advertised_of(source, setup, first.item) == found.advertised_cents
       and kiosk.starts_at(source, setup, first.item, found.cheapest_cents)
       and found.advertised_cents != found.cheapest_cents
+      and (found.local == true or not kiosk.is_right_without_markup(source, setup, first.item))
       and is_flag_for(found.local, any entry in setup.local.prices {
         entry.item == first.item and entry.advertised_cents is not none
       })
@@ -181,7 +182,7 @@ fn wrong_price(inspection: Inspection, listing: Listing) -> Problem {
   proof agreement.same_start(
     inspection.plan,
     inspection.setup,
-    inspection.layout.value,
+    inspection.layout.graph,
     inspection.offered,
     listing,
     taps[0].item,
