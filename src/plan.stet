@@ -205,6 +205,7 @@ pub fn Plan.of(source: Frozen<Catalog>) -> Plan {
       source.items.get(ids[i])?.price_cents is none or is_listed(draft.subjects, listings, ids[i])
     }
 
+    // Placing a later item doesn't move the screens that are listed so far.
     invariant every listing in listings { is_chain_listing(source.value, draft.subjects, listing) }
 
     item = source.items[id]
@@ -444,8 +445,9 @@ fn Draft.place_group(edit self, source: Catalog, id: Id, group: Group) -> Size f
   }
 
   picks = group.defaults.map(item => linked_screen(@item_screens, links, item))
-  prove every i, item in group.defaults { is_true_pick(source, @subjects, group, item, picks[i]) }
   screen = Screen { min: group.min, max: group.max, links }
+  proof links_are_options(source, @subjects, :group(id), screen)
+  prove every i, item in group.defaults { is_true_pick(source, @subjects, group, item, picks[i]) }
   proof one_more_screen(source, @subjects, @screens, :group(id), screen)
   at = @add(:group(id), screen, extent)
   @group_screens[id] = at
