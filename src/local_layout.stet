@@ -26,7 +26,11 @@ pub fn of(plan: Plan, setup: Setup) -> Frozen<Layout> {
 fn screens_with(plan: Plan, extras: [LocalExtra], percent: Percent) -> List<Screen> {
   claim has_true_screens(plan.catalog.value, extras, percent, plan.subjects, result)
 
-  var screens = plan.layout.graph.screens.map(screen => raised_screen(screen, percent))
+  var screens = plan.layout.graph.screens
+  if percent > 0 {
+    screens = screens.map(screen => raised_screen(screen, percent))
+  }
+
   for done, entry in extras {
     invariant has_true_screens(plan.catalog.value, extras[..done], percent, plan.subjects, screens)
 
