@@ -45,13 +45,14 @@
 - An option can't be picked twice, or take money off. Use two groups, or a lower base price.
 - The chain's advertised price has to be right at every restaurant that shows the item and doesn't
   replace it. An item with none shows each restaurant's own cheapest price.
-- A markup rounds and limits each price and extra by itself. A starting price is their sum, so it can
-  differ from the old one raised, be over 100,000,000 cents, or be another order's.
+- A markup rounds and limits each price and extra by itself. A starting price is their sum, so it
+  can differ from the old one raised, be over 100,000,000 cents, or be another order's.
 - A chain's advertised price that's right without the markup becomes the starting price with it.
   "Without" keeps the restaurant's equipment, exclusions and entries. Any other is raised as a price
   is, and that amount is checked and reported.
 - A restaurant may advertise a price for an item that the chain doesn't advertise.
 - In `local`, only `advertised_cents` may be null. Any other null gets 400, as does `"local":null`.
+- A `markup_percent` of `10.0` counts as the whole number 10. One with an exponent gets 400.
 - Defaults are shown in order, so a batch that only reorders a group's masks an entry for them.
 - An entry can be masked even if its item is excluded, or its own value is the chain's new one. A
   restaurant with no menu has nothing masked.

@@ -1,10 +1,10 @@
 # Kiosk Menu Batch Check
 
 An HTTP service for one restaurant chain. The menu team uploads a batch of changes to items, prices
-and nested option groups. The service resolves it for each restaurant's equipment, exclusions and
-own prices and defaults, and finds dead ends, invalid defaults and wrong advertised prices. A
-manager commits it to the restaurants that pass. The others keep their menus, and get the taps that
-show each problem.
+and nested option groups. The service resolves it for each restaurant's equipment, exclusions,
+markup and own prices and defaults, and finds dead ends, invalid defaults and wrong advertised
+prices. A manager commits it to the restaurants that pass. The others keep their menus, and get the
+taps that show each problem.
 
 ## Running it
 Build it with `stet build`, and then start it with a first account:
@@ -126,6 +126,24 @@ advertise 505
 
 Send its other entries each time too, to keep them. For defaults, go by way of `"items":[]`.
 
+**A markup.** `PUT /restaurants/:id` also takes `markup_percent`, a whole number from 0 to 100.
+Leaving it out keeps it, and 0 clears it. A restaurant's replies show it unless it's 0.
+
+```sh
+api PUT /restaurants/airport '{"name":"Airport","equipment":["fryer"],"excluded":["bbq"],"markup_percent":10}'
+```
+
+That raises each price and extra that the restaurant takes from the chain, at once and in every
+later batch. Each is rounded to the nearest cent, with a half going up, and stops at 100,000,000.
+So nuggets at 450 with a sauce at 25 now start at 495 + 28.
+
+The chain's advertised prices go up too. One that's right at the restaurant without its markup
+becomes the new starting price, however the parts round. Any other is raised as a price is, and is a
+`wrong_price` unless that's the starting price.
+
+Entries are used as written, so a restaurant that advertises a price of its own has to send the new
+one with its markup. A markup isn't an entry: it's never idle or masked, and makes no problem `local`.
+
 **Limits.** An id is up to 64 of `a-z`, `0-9`, `-` and `_`, a name 80 characters, and a price
 100,000,000 cents. There can be 5,000 restaurants, each with 50 kinds of equipment and 2,000
 exclusions, and 50 drafts, each of 20,000 changes or 16 MiB. A catalog can have 5,000 items, 5,000
@@ -144,6 +162,9 @@ This is what committing the largest catalog to 5,000 restaurants took (slow/most
 | 200 entries | 56 s | 0.5 GB |
 | 1,000 entries, 1,000 default items and 2,000 exclusions | 68 s | 2.4 GB |
 
+A restaurant with a markup takes about twice as long to check, since it's priced both with and
+without. With one at each of the 5,000, that commit took 94 s (slow/most_markups.sh).
+
 Two pages of `GET /batches/:id/report` are worked out at once, and one for each account. The others
 wait their turn, and get 429 after 20 s.
 
@@ -152,14 +173,18 @@ A catalog *passes* at a restaurant if there's a complete order from every item a
 customer can tap to, those groups' defaults are offered and fill them, and each advertised price on
 the front page is the cheapest complete order's. src/kiosk.stet says that exactly, in terms of the
 catalog's minimums, maximums and prices, and the restaurant's equipment, exclusions and entries.
-Below, every price, extra and default is the restaurant's own where it has one.
+Below, every price, extra and default is the restaurant's own where it has one, and the chain's
+amounts have its markup.
 
 **Proved,** for every catalog and setup:
 - The check finds no problem if the catalog passes, and at least one if it doesn't.
 - A served menu has just the items, groups and options that a customer can reach, as the stored
   catalog has them. An item that's removed, excluded or lacks its equipment is never offered.
 - It shows the restaurant's own price, extra or defaults wherever there's an entry for them, and the
-  chain's everywhere else. Entries never change which items, groups and options it has.
+  chain's everywhere else, with amounts raised, rounded and limited as above. Neither entries nor a
+  markup change which items, groups and options it has, and a markup changes no defaults.
+- A chain's advertised price that's right without a restaurant's markup is never a problem with it.
+  A restaurant that passes with no markup, and advertises no price of its own, passes with any.
 - Its front page has every offered item that has a price. Each starting price is what some complete
   order costs, and none costs less.
 - Every item and group that a menu names is in it, each group has enough options, and its defaults
@@ -171,7 +196,8 @@ Below, every price, extra and default is the restaurant's own where it has one.
   every other's menu as it was, and says which are which. Of a restaurant's new setups, just those
   are refused that its committed catalog wouldn't pass with. A commit is refused just if the batch
   is unknown, out of date or passes nowhere.
-- Saving a setup changes no other restaurant and no catalog, and a commit changes no setup or entry.
+- Saving a setup changes no other restaurant and no catalog, and a commit changes no setup, entry or
+  markup.
 - A commit goes ahead only when it has counted at most 20 restaurants left to check, since other
   writers wait for those. The counting is only tested.
 - An upload saves a draft only if all the equipment that its items need is known to it. A refusal
@@ -197,16 +223,18 @@ store, and nothing scans rows that were saved before it.
 - Against plain models, on drawn catalogs and histories: applying a batch's changes to the right
   base, a bad batch's other refusals, that each unknown kind of equipment is listed in order with
   its first item, a batch's status, which entries are listed as idle or masked, that a setup without
-  `local` keeps its entries, and that each route passes on what it was sent and sends what it worked
-  out. So are a commit that races with two other changes, and writes that are sent again.
+  `local` or `markup_percent` keeps it, and that each route passes on what it was sent and sends
+  what it worked out. So are a commit that races with two other changes, and writes that are sent
+  again.
 - Against a plain kiosk that tries every order: that every problem is listed, and just once; that
   its taps are the fewest; that a wrong price's taps are the whole cheapest order; why an option is
   unavailable; and the order of the front page.
 - By examples and simulations: the messages, the limits, paging, logins, each route's role, and that
   a commit lands whole or not at all through crashes and a failing disk.
-- On the built server: the largest catalog and setup, data that was saved before there were entries,
-  that a refusal stops at 100 kinds of equipment, and that a commit lands while setups keep changing
-  or a kiosk asks for many reports. Nothing proves that a commit ever catches up with the setups.
+- On the built server: the largest catalog and setup, data that was saved before there were entries
+  or markups, that a refusal stops at 100 kinds of equipment, and that a commit lands while setups
+  keep changing or a kiosk asks for many reports. Nothing proves that a commit ever catches up with
+  the setups.
 
 **Checked as it runs:** in every change, that there are at most 5,000 restaurants. A commit checks
 the restaurants before its change begins, so each one compares the catalog that it checked with the
