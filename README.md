@@ -169,12 +169,13 @@ Two pages of `GET /batches/:id/report` are worked out at once, and one for each 
 wait their turn, and get 429 after 20 s.
 
 ## What's proved, and what's tested
-A catalog *passes* at a restaurant if there's a complete order from every item and group that a
-customer can tap to, those groups' defaults are offered and fill them, and each advertised price on
-the front page is the cheapest complete order's. src/kiosk.stet says that exactly, in terms of the
-catalog's minimums, maximums and prices, and the restaurant's equipment, exclusions and entries.
-Below, every price, extra and default is the restaurant's own where it has one, and the chain's
-amounts have its markup.
+A catalog *passes* at a restaurant if all of these hold there (src/kiosk.stet has the exact words):
+- Whatever a customer taps, they can finish their order.
+- In each group that they can reach, any defaults are on offer, and are neither too few nor too many.
+- Each advertised price on the front page is what the cheapest complete order costs.
+
+Every price, extra and default here is the restaurant's own where it has one. Otherwise it's the
+chain's, with amounts raised by the restaurant's markup.
 
 **Proved,** for every catalog and setup:
 - The check finds no problem if the catalog passes, and at least one if it doesn't.
@@ -182,7 +183,7 @@ amounts have its markup.
   catalog has them. An item that's removed, excluded or lacks its equipment is never offered.
 - It shows the restaurant's own price, extra or defaults wherever there's an entry for them, and the
   chain's everywhere else, with amounts raised, rounded and limited as above. Neither entries nor a
-  markup change which items, groups and options it has, and a markup changes no defaults.
+  markup change which items, groups and options a catalog gives it, and a markup changes no defaults.
 - A chain's advertised price that's right without a restaurant's markup is never a problem with it.
   A restaurant that passes with no markup, and advertises no price of its own, passes with any.
 - Its front page has every offered item that has a price. Each starting price is what some complete
@@ -193,13 +194,14 @@ amounts have its markup.
   and they lead to that group. A wrong price comes with the true cheapest one. A problem has `local`
   just if it's about the restaurant's own defaults or advertised price.
 - A commit gives the batch to each restaurant where its stored catalog passes at that moment, leaves
-  every other's menu as it was, and says which are which. Of a restaurant's new setups, just those
-  are refused that its committed catalog wouldn't pass with. A commit is refused just if the batch
-  is unknown, out of date or passes nowhere.
+  every other's menu as it was, and says which are which.
+- A batch that's unknown, out of date or passes nowhere is never committed. That every other batch
+  can be is proved only of the step that saves a commit. The steps before it are only tested.
+- A new setup is saved if the restaurant's committed catalog passes with it, and refused if it doesn't.
 - Saving a setup changes no other restaurant and no catalog, and a commit changes no setup, entry or
   markup.
-- A commit goes ahead only when it has counted at most 20 restaurants left to check, since other
-  writers wait for those. The counting is only tested.
+- A commit checks the restaurants first, so as not to hold up other writers. It starts saving only
+  when it counts at most 20 that are new or changed since. The counting is only tested.
 - An upload saves a draft only if all the equipment that its items need is known to it. A refusal
   for equipment lists only kinds that an item would need, and that aren't known to the batch. A
   refused upload saves nothing, and no upload changes a restaurant.
@@ -207,25 +209,28 @@ amounts have its markup.
 **Proved of every route,** including any that's added later:
 - Each restaurant's committed catalog is still stored, and passes with its saved setup. The latest
   batch and each draft still have their catalogs.
-- A restaurant never loses its menu, which only moves to the latest batch. Only a draft that builds
-  on the latest batch can take its place.
-- A batch's base and catalog are never replaced, and a committed batch is never edited or discarded.
-- Only a manager or an owner alters a restaurant or its menu, and a viewer alters no batch. That
-  rests on each change testing its caller's role.
+- A restaurant never loses its menu, unless the restaurant itself is deleted. Its menu only ever
+  moves to the latest batch.
+- Only a draft that builds on the latest batch can become the next latest.
+- A batch's base and catalog are never replaced, and a committed batch's record is never edited or
+  discarded. Its catalog is deleted, though, once it's superseded and no restaurant shows it.
+- Only a manager or an owner alters a restaurant or its menu, and a viewer alters no batch. Who gets
+  which role, and that reading needs a login, are only tested.
 
 **Where the proofs stop.** They begin with a catalog that a batch's changes have been applied to,
-and end before a reply is written as JSON. They take the store's word for what it saves, and don't
-cover refusals for a role, a malformed request, a limit or a full disk. They don't rule out every
-panic, or running out of time or memory. The rule about committed catalogs is proved from an empty
-store, and nothing scans rows that were saved before it.
+and end before a reply is written as JSON. That a report checks the right batch against the right
+setup, and passes on the verdict, is only tested. The proofs trust the store to keep what it saves.
+A request can still be refused for a role, a malformed body, a limit or a full disk, and can panic
+or run out of time or memory. Each write is proved to keep committed menus passing, but nothing
+checks the saved data when the server starts.
 
 **Only tested:**
 - Against plain models, on drawn catalogs and histories: applying a batch's changes to the right
-  base, a bad batch's other refusals, that each unknown kind of equipment is listed in order with
-  its first item, a batch's status, which entries are listed as idle or masked, that a setup without
-  `local` or `markup_percent` keeps it, and that each route passes on what it was sent and sends
-  what it worked out. So are a commit that races with two other changes, and writes that are sent
-  again.
+  base, that a good batch is accepted, a bad batch's other refusals, that each unknown kind of
+  equipment is listed in order with its first item, a batch's status, which entries are listed as
+  idle or masked, that a setup without `local` or `markup_percent` keeps it, and that each route
+  passes on what it was sent and sends what it worked out. So are a commit that races with two other
+  writes, and writes that are sent again.
 - Against a plain kiosk that tries every order: that every problem is listed, and just once; that
   its taps are the fewest; that a wrong price's taps are the whole cheapest order; why an option is
   unavailable; and the order of the front page.
@@ -236,8 +241,8 @@ store, and nothing scans rows that were saved before it.
   keep changing or a kiosk asks for many reports. Nothing proves that a commit ever catches up with
   the setups.
 
-**Checked as it runs:** in every change, that there are at most 5,000 restaurants. A commit checks
-the restaurants before its change begins, so each one compares the catalog that it checked with the
-stored one, and its proof rests on that. A menu is checked again each time that it's served.
+**Checked as it runs:** Every write checks that there are at most 5,000 restaurants. Every commit
+makes sure that the catalog it checked is the stored one, and its proof rests on that. A menu is
+checked again each time that it's served.
 
 NOTES.md has the decisions that the spec left open.
