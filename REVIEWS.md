@@ -37,3 +37,48 @@ These follow from rules that were settled earlier:
 4. **A typing error in a setup changes a live menu with no warning.** `"equipment":["fryr"]` gets 200,
    and takes off all that needs the fryer. `"excluded":["bacn"]` gets 200, and puts bacon back on sale.
 5. **An owner who leaves can't be removed.** One owner who tries to remove another gets 403.
+
+## 2027-01-08, at aa1446f (where the first review didn't look)
+**One small bug, which loses no data and changes no menu.** All of this was tried on the built server,
+on four cores.
+
+- During a commit that takes seconds: discarding its draft, logging out or removing its manager,
+  deleting 30 restaurants and adding them again, repeating its idempotency key, and hanging up.
+- A second server on the same data, a data folder behind a link, and one that's replaced while in
+  use. With the last, writes get 503, though `/healthz` still says `ok`.
+- 50 drafts of the largest catalog, and a restart. Drafts until memory ran short, after which menus,
+  setups, a restart, a discard and a commit all worked.
+- Report pages of 200 restaurants beside up to 150 busy kiosks, pages that large rows cut short, a
+  16 MB refusal of a setup, and batches of 20,000 changes.
+- 600 kiosks at once. All got a menu of 500 items. With the largest catalog, up to 166 got 503, which
+  I took for the library holding off callers. A commit beside them landed.
+- 1,200 accounts, and a 21st login. Repeated and unknown fields in a change, a group that's sent
+  twice, and an item that's its own optional choice.
+
+### The bug
+**`GET /accounts` doesn't page.**
+- Input: as the owner, add the viewers `ann` and `bob`, and ask for `GET /accounts?limit=1`.
+- The right answer: one account and a `next`. README.md says "A list takes `limit` (up to 200), and
+  `from`", and makes no exception for this route. `GET /restaurants?limit=1` answers that way.
+- What it did: 200, with all three accounts and no `next`. With 1,201 accounts, `limit=200` gave all
+  1,201. `limit=201` gets 200 here, and 400 at `/restaurants`.
+
+### For the owner to decide
+None of these breaks a rule in README.md or NOTES.md, but each could hurt a user.
+
+1. **One restaurant with an empty menu lets a batch through that works nowhere.** `main` has a fryer,
+   and sells only nuggets, which need it and demand the one sauce, `bbq`. Committing the removal of
+   `bbq` gets 409 `none_pass`. Add `new`, with no equipment yet, and the same commit gets 200, since
+   `new` passes with nothing on sale. A good draft that was waiting is now stale. Uploaded again, it
+   holds `main` back too, since it builds on the broken batch.
+2. **A commit ignores its body and its query.** Sent with `{"restaurants":["air"]}`, it gets 200 and
+   goes to `main` too. One with `?dry_run=true` really commits. Neither is an option that README.md
+   offers, but an upload's unknown field gets 400, and a commit can't be undone.
+3. **One manager's setup can undo another's with no warning.** Both read `"excluded":[]`. One sends
+   `["bacon"]`, and the other then sends `["cola"]`. Both get 200, and bacon is back on sale. An
+   `if-match` header is ignored.
+4. **A kiosk's login can read unreleased prices.** A viewer gets every draft's catalog, and every
+   other restaurant's setup. No role is limited to one restaurant's menu.
+
+NOTES.md is stricter than the program in one harmless case. A group that names a missing item is
+accepted (201) if the same batch then sends that group again without it.
