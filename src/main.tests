@@ -811,6 +811,67 @@ fn markup_is_cleared_and_limited(owner: TestClient) {
   expect front_page(owner, "air").has(("banquet", 100_000_000, 100_000_000))
 }
 
+const nuggets_with_sauce = """
+  [
+    \{"op":"put_item","id":"nuggets","name":"Nuggets","price_cents":450,"requires":["fryer"],
+     "groups":["sauce"]},
+    \{"op":"put_group","id":"sauce","name":"Sauce","min":1,"max":1,
+     "options":[\{"item":"bbq","extra_cents":25}]},
+    \{"op":"put_item","id":"bbq","name":"BBQ"}
+  ]
+  """
+
+const dearer_nuggets = `[{"op":"set_price","id":"nuggets","price_cents":460}]`
+
+// Both restaurants have a fryer, and sell only nuggets, which demand the one sauce.
+fn open_with_one_sauce(manager: TestClient) {
+  for id in ["air", "main"] { set_equipment(manager, id, ["fryer"]) }
+  expect commit(manager, upload(manager, nuggets_with_sauce)).json_at("held") == "[]"
+}
+
+fn nuggets_start_at(client: TestClient, cents: Int) -> Bool {
+  ["air", "main"].all(id => menu_at(client, id).listed.map(it => it.starting_cents) == [cents])
+}
+
+test "a commit with a query, or with anything in its body, is refused" with scenarios {
+  with_server(() => {
+    owner = log_in("olga")
+    open_with_one_sauce(owner)
+    (batch, only_air) = (upload(owner, dearer_nuggets), `{"restaurants":["air"]}`)
+    expect owner.post("{batch}/commit", only_air).status() == 400
+    expect owner.post("{batch}/commit", "air").status() == 400
+    expect owner.post("{batch}/commit?dry_run=true", "").status() == 400
+    expect hire(owner, "eve", "editor").post("{batch}/commit", only_air).status() == 403
+    expect anonymous().post("{batch}/commit", only_air).status() == 401
+    expect owner.get(batch).text_at("status") == "draft" and nuggets_start_at(owner, 475)
+
+    expect owner.post("{batch}/commit", `{}`).status() == 200 and nuggets_start_at(owner, 485)
+  })
+}
+
+test "a write that asks for a dry run is refused, and a read isn't" with scenarios {
+  with_server(() => {
+    owner = log_in("olga")
+    open_with_one_sauce(owner)
+    (draft, viewer) = (upload(owner, dearer_nuggets), hire(owner, "val", "viewer"))
+    before = (owner.get("/restaurants").body, owner.get("/batches").body)
+    marked_up = `{"name":"air","equipment":["fryer"],"excluded":[],"markup_percent":50}`
+    for (client, status) in [(owner, 400), (viewer, 403), (anonymous(), 401)] {
+      replies = [
+        client.put("/restaurants/air?dry_run=true", marked_up),
+        client.delete("/restaurants/air?dry_run=true"),
+        client.post("/batches?dry_run=true", `{"title":"Spring","changes":[]}`),
+        client.delete("{draft}?dry_run=true"),
+        client.call("DELETE", "/restaurants/air", `{"dry_run":true}`),
+      ]
+      expect replies.all(reply => reply.status() == status)
+    }
+
+    expect (owner.get("/restaurants").body, owner.get("/batches").body) == before
+    expect owner.get("/restaurants?dry_run=true").status() == 200
+  })
+}
+
 test "of two drafts that are committed at once, just one lands" with scenarios {
   with_server(() => {
     owner = log_in("olga")
