@@ -4,7 +4,7 @@ import random
 import tasks
 import server/access_test { Customer }
 import server/request_search
-import server/scenarios { Reply, TestClient, anonymous, as_user, kill, power_loss, start }
+import server/scenarios { Call, Reply, TestClient, anonymous, as_user, kill, power_loss, start }
 import ./catalog { Cents, Group, Item, Requirements }
 import ./chain { Action, Answer, Chain, restaurant_ids }
 import ./changes { Change, Target }
@@ -38,10 +38,14 @@ fn try_upload(client: TestClient, changes: Str) -> Reply {
   client.post("/batches", `{"title":"Spring","changes":` + changes + "}")
 }
 
+fn batch_body(changes: [Change], new_equipment: [Id]) -> Text {
+  var body = json.object().put("title", "Spring").put("changes", changes)
+  if not new_equipment.is_empty() { body = body.put("new_equipment", new_equipment) }
+  body.finish()
+}
+
 fn try_changes(client: TestClient, changes: [Change], new_equipment: [Id] = []) -> Reply {
-  if new_equipment.is_empty() { return try_upload(client, json.encode(changes)) }
-  body = json.object().put("title", "Spring").put("changes", changes)
-  client.post("/batches", body.put("new_equipment", new_equipment).finish())
+  client.post("/batches", batch_body(changes, new_equipment))
 }
 
 // Returns the new batch's path.
@@ -920,20 +924,24 @@ test "whatever fails, a commit lands whole or not at all" with scenarios {
 }
 
 // `paths` has the path of each batch that has been accepted.
-fn send(client: TestClient, action: Action, paths: [Text]) -> Reply {
+fn request_for(client: TestClient, action: Action, paths: [Text]) -> Call {
   match action {
-    :upload(batch, declared) => try_changes(client, batch, declared)
-    :discard(at) => client.delete(paths[at])
-    :commit(at) => commit(client, paths[at])
+    :upload(batch, declared) => client.new_request("POST", "/batches", batch_body(batch, declared))
+    :discard(at) => client.new_request("DELETE", paths[at], "")
+    :commit(at) => client.new_request("POST", "{paths[at]}/commit", "")
     :set_up(id, equipment, excluded, local, markup_percent) => {
       var details =
         json.object().put("name", id).put("equipment", equipment).put("excluded", excluded)
       if local is some(entries) { details = details.put("local", entries) }
       if markup_percent is some(percent) { details = details.put("markup_percent", percent) }
-      client.put("/restaurants/{id}", details.finish())
+      client.new_request("PUT", "/restaurants/{id}", details.finish())
     }
-    :close(id) => client.delete("/restaurants/{id}")
+    :close(id) => client.new_request("DELETE", "/restaurants/{id}", "")
   }
+}
+
+fn send(client: TestClient, action: Action, paths: [Text]) -> Reply {
+  request_for(client, action, paths).send()
 }
 
 fn unknown_equipment(reply: Reply) -> List<(Id, Id)> {
@@ -1076,6 +1084,42 @@ test "any write that's sent again under its key gets its first reply, and does n
 
     expect_restaurants(owner, plain, paths)
     for at, path in paths { expect_batch(owner, plain, at, path) }
+  })
+}
+
+const stray_queries: List<Text> = [
+  "dry_run=true", "limit=1", "id=main", "x", "x=", "=1", "&x", "%zz",
+]
+
+const stray_bodies: List<Text> = ["air", "null", "[]", `""`, " ", `{`, `{}{}`, `{"":{}}`]
+
+// Adds a query, a field or a body that no write takes.
+fn with_stray_input(call: Call, edit rng: random.Rng) -> Call {
+  match rng.below(3) {
+    0 => Call { ..call, path: "{call.path}?{stray_queries[rng.below(stray_queries.size)]}" }
+    1 => Call { ..call, body: stray_bodies[rng.below(stray_bodies.size)] }
+    else => {
+      pieces = (if call.body.is_empty() { `{}` } else { call.body[..] }).split('{').list()
+      at = 1 + rng.below(pieces.size - 1)  // The field goes in any one of the body's objects.
+      body = pieces[..at].join(`{`) + `{"dry_run":true,` + pieces[at..].join(`{`)
+      Call { ..call, body: body.replace(",}", "}") }
+    }
+  }
+}
+
+test "any write with a query or a body that it doesn't take gets 400, and does nothing" (seed: u64)
+    with scenarios {
+  set_time_limit(5m)
+  with_server(() => {
+    owner = log_in("olga")
+    var rng = random.new(seed), plain = Chain {}, paths = List<Text>()
+    for _ in 0..40 {
+      action = plain.random_action(edit rng)
+      before = (owner.get("/restaurants").body, owner.get("/batches").body)
+      expect with_stray_input(request_for(owner, action, paths), edit rng).send().status() == 400
+      expect (owner.get("/restaurants").body, owner.get("/batches").body) == before
+      _ = take_step(owner, action, edit plain, edit paths)
+    }
   })
 }
 
