@@ -31,6 +31,8 @@
     restaurant's menu, or the catalog itself.
 17. A chain's advertised price that's right for me without my markup never holds me back with it, or
     gets my setup refused.
+18. A write to a batch or a restaurant changes nothing if it has a query or a body that it doesn't
+    take.
 
 ## Other rules
 - A customer may open an item's groups in any order, so one dead end doesn't hide another.

@@ -56,6 +56,9 @@ The roles are viewer, editor, manager and owner, and each includes those before 
 be short, so go on until there's no `next`. A write to a batch or a restaurant that's sent again with
 the same `idempotency-key` header isn't done twice.
 
+A write under `/batches` or `/restaurants` gets 400 if it has any query parameter, or a field that it
+doesn't take. A commit or a `DELETE` there takes no body, or else an empty JSON object.
+
 | Route | Role | |
 |-|-|-|
 | `POST /login`, `/logout`, `/password` | anyone | The last takes `old_password` and `new_password` |
@@ -230,7 +233,7 @@ checks the saved data when the server starts.
   equipment is listed in order with its first item, a batch's status, which entries are listed as
   idle or masked, that a setup without `local` or `markup_percent` keeps it, and that each route
   passes on what it was sent and sends what it worked out. So are a commit that races with two other
-  writes, and writes that are sent again.
+  writes, writes that are sent again, and writes with a query or a body that they don't take.
 - Against a plain kiosk that tries every order: that every problem is listed, and just once; that
   its taps are the fewest; that a wrong price's taps are the whole cheapest order; why an option is
   unavailable; and the order of the front page.

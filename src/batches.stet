@@ -1,12 +1,13 @@
 // The routes for batches of changes.
 import error
 import json { Json }
-import server/http { Created, Reply, Request, Response, SignedIn }
+import server/http { Body, Created, Reply, Request, Response, SignedIn }
 import server/verbs { Verbs }
 import ./access { Editor, Manager }
 import ./catalog { Group, Item, Rejection }
 import ./changes { Change }
 import ./equipment { Need, UnknownEquipment }
+import ./inputs
 import ./names { Name }
 import ./paging { Wanted }
 import ./rollout { Rollout }
@@ -77,6 +78,7 @@ fn bad_batch(message: Str, unknown_equipment: List<Need>? = none) -> Response {
 }
 
 fn upload(editor: Editor, request: Request, new: NewBatch) -> Response {
+  inputs.refuse_query(request)
   database.write(request, editor.caller, (state, tx) => {
     access.check_role(tx, :editor)
     id = state.upload(edit tx, new.title, new.changes, new.new_equipment) catch failure {
@@ -92,7 +94,9 @@ fn upload(editor: Editor, request: Request, new: NewBatch) -> Response {
   })
 }
 
-fn discard(editor: Editor, request: Request, id: Str) -> Response {
+fn discard(editor: Editor, request: Request, id: Str, body: Body) -> Response {
+  inputs.refuse_query(request)
+  inputs.refuse_body(body)
   database.write(request, editor.caller, (state, tx) => {
     access.check_role(tx, :editor)
     state.discard(id)
@@ -100,7 +104,9 @@ fn discard(editor: Editor, request: Request, id: Str) -> Response {
   })
 }
 
-fn commit(manager: Manager, request: Request, id: Str) -> Response {
+fn commit(manager: Manager, request: Request, id: Str, body: Body) -> Response {
+  inputs.refuse_query(request)
+  inputs.refuse_body(body)
   var prepared = database.read(request, state => Frozen.of(state.prepare(id))) catch refusal {
     if refusal.status != 409 { fail refusal }
 

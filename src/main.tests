@@ -876,6 +876,16 @@ test "a write that asks for a dry run is refused, and a read isn't" with scenari
   })
 }
 
+test "an empty query or object is taken, however it's written" with scenarios {
+  with_server(() => {
+    owner = log_in("olga")
+    open_with_one_sauce(owner)
+    expect owner.post("{upload(owner, "[]")}/commit?", `{}`, :form).status() == 200
+    expect owner.call("DELETE", upload(owner, "[]"), " \{ }\n").status() == 204
+    expect owner.call("DELETE", "/restaurants/air?&", `{}`).status() == 204
+  })
+}
+
 test "of two drafts that are committed at once, just one lands" with scenarios {
   with_server(() => {
     owner = log_in("olga")
@@ -1193,6 +1203,7 @@ fn set_up_staff(name: Str) -> Customer {
   _ = open_chain(manager)
   expect put_local(manager, "main", ["fryer", "grill"], one_of_each_entry).status() == 200
   set_up(manager, "airport", no_bbq.replace("}", `,"markup_percent":10}`))
+  expect editor.delete(upload(editor, "[]")).status() == 204
   _ = upload(editor, drop_mustard)
   _ = upload(editor, one_of_each_change)
   expect try_changes(editor, [put_item("pizza", 900, ["oven"])], ["oven", "wok"]).status() == 201

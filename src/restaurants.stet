@@ -1,9 +1,10 @@
 // The routes for restaurants.
 import error
 import json { Json }
-import server/http { Request, Response, SignedIn }
+import server/http { Body, Request, Response, SignedIn }
 import server/verbs { Verbs }
 import ./access { Manager }
+import ./inputs
 import ./local { Local }
 import ./markup { Percent }
 import ./names { Id, Name }
@@ -87,6 +88,7 @@ Details is Json { null_is_none = false }
 data Refusal is Json { error: Text, message: Text, problems: List<Problem> }
 
 fn put(manager: Manager, request: Request, id: Id, details: Details) -> Response {
+  inputs.refuse_query(request)
   database.write(request, manager.caller, (state, tx) => {
     access.check_role(tx, :manager)
     saved = state.restaurants.get(id)
@@ -109,7 +111,9 @@ fn put(manager: Manager, request: Request, id: Id, details: Details) -> Response
   })
 }
 
-fn remove(manager: Manager, request: Request, id: Id) -> Response {
+fn remove(manager: Manager, request: Request, id: Id, body: Body) -> Response {
+  inputs.refuse_query(request)
+  inputs.refuse_body(body)
   database.write(request, manager.caller, (state, tx) => {
     access.check_role(tx, :manager)
     state.remove_restaurant(id)
