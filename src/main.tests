@@ -886,6 +886,91 @@ test "an empty query or object is taken, however it's written" with scenarios {
   })
 }
 
+fn etag_of(client: TestClient, id: Str) -> Text { client.get("/restaurants/{id}").header("etag") }
+
+fn exclude_at_main(client: TestClient, excluded: List<Id>) -> Reply {
+  details = `{"name":"main","equipment":["fryer"],"excluded":` + json.encode(excluded) + "}"
+  client.put("/restaurants/main", details)
+}
+
+test "a setup that's sent with an old etag doesn't undo a newer one" with scenarios {
+  with_server(() => {
+    owner = log_in("olga")
+    open_with_one_sauce(owner)
+    first = etag_of(owner, "main")
+    behind = owner.with_header("if-match", first)
+    saved = exclude_at_main(behind, ["bacon"])
+    second = saved.header("etag")
+    expect saved.status() == 200 and second != first
+
+    expect exclude_at_main(behind, ["cola"]).status() == 412
+    expect exclude_at_main(behind, ["bbq"]).status() == 412
+    expect behind.delete("/restaurants/main").status() == 412
+    expect owner.get("/restaurants/main").json_at("excluded") == `["bacon"]`
+
+    current = owner.with_header("if-match", second)
+    refused = exclude_at_main(current, ["bbq"])
+    expect refused.status() == 409 and refused.text_at("error") == "would_break_menu"
+
+    expect commit(owner, upload(owner, dearer_nuggets)).status() == 200
+    set_up(owner, "air", `{"name":"Airport","equipment":["fryer"],"excluded":[]}`)
+    kill()
+    start([])
+    expect etag_of(owner, "main") == second
+    expect exclude_at_main(current, ["bacon", "cola"]).status() == 200
+  })
+}
+
+const one_change_at_air: List<Text> = [
+  `{"name":"air","equipment":["fryer"],"excluded":[],"markup_percent":10}`,
+  `{"name":"Air","equipment":["fryer"],"excluded":[]}`,
+  `{"name":"Air","equipment":[],"excluded":[]}`,
+  `{"name":"Air","equipment":[],"excluded":[],"local":{"prices":[{"item":"x","price_cents":1}]}}`,
+  `{"name":"Air","equipment":[],"excluded":[],"local":{"prices":[{"item":"x","price_cents":2}]}}`,
+]
+
+test "a change to any one part of a setup outdates its etag" with scenarios {
+  with_server(() => {
+    owner = log_in("olga")
+    open_with_one_sauce(owner)
+    for details in one_change_at_air {
+      behind = owner.with_header("if-match", etag_of(owner, "air"))
+      expect owner.put("/restaurants/air", details).status() == 200
+      expect mark_up_air(behind, "20").status() == 412
+    }
+  })
+}
+
+test "a setup that's sent again under its key gets its first reply and etag" with scenarios {
+  with_server(() => {
+    owner = log_in("olga")
+    open_with_one_sauce(owner)
+    keyed = owner.with_header("if-match", etag_of(owner, "air")).with_header("idempotency-key", "k")
+    first = mark_up_air(keyed, "20")
+    expect first.status() == 200 and mark_up_air(keyed, "20").status() == 200
+
+    expect mark_up_air(owner, "30").status() == 200
+    kill()
+    start([])
+    again = mark_up_air(keyed, "20")
+    expect (again.body, again.header("etag")) == (first.body, first.header("etag"))
+    expect owner.get("/restaurants/air").int_at("markup_percent") == 30
+  })
+}
+
+test "an etag of * matches any restaurant that exists" with scenarios {
+  with_server(() => {
+    owner = log_in("olga")
+    open_with_one_sauce(owner)
+    starred = owner.with_header("if-match", "*")
+    expect mark_up_air(starred, "10").status() == 200
+    expect starred.put("/restaurants/new", full_kitchen).status() == 412
+    expect owner.get("/restaurants/new").status() == 404
+    expect starred.delete("/restaurants/new").status() == 404
+    expect starred.delete("/restaurants/air").status() == 204
+  })
+}
+
 test "of two drafts that are committed at once, just one lands" with scenarios {
   with_server(() => {
     owner = log_in("olga")
