@@ -1267,6 +1267,97 @@ test "a commit and any two other changes at once act as if they took turns" (see
   })
 }
 
+data Reading { etag: Text, details: (Text, Setup) }
+
+fn read_main(client: TestClient) -> Reading? {
+  reply = client.get("/restaurants/main")
+  if reply.status() == 404 { return none }
+  details = (reply.text_at("name"), json.decode<Setup>(reply.body))
+  Reading { etag: reply.header("etag"), details }
+}
+
+// Each field of a setup, with values that differ as little as they can.
+const close_values: List<(Text, List<Text>)> = [
+  ("name", [`"Main"`, `"main"`]),
+  ("equipment", [`[]`, `["a"]`]),
+  ("excluded", [`[]`, `["a"]`, `["a","b"]`, `["b","a"]`, `["ab"]`]),
+  ("markup_percent", ["0", "1"]),
+  (
+    "local",
+    [
+      `{}`,
+      `{"prices":[{"item":"a","price_cents":0}]}`,
+      `{"prices":[{"item":"a","price_cents":0,"advertised_cents":null}]}`,
+      `{"prices":[{"item":"a","advertised_cents":0}]}`,
+      `{"extras":[{"group":"a","item":"a","extra_cents":0}]}`,
+      `{"defaults":[{"group":"a","items":[]}]}`,
+    ],
+  ),
+]
+
+// `fields` is the setup that was last sent. The next differs from it in one field at most.
+fn random_write(client: TestClient, edit fields: Map<Text, Text>, edit rng: random.Rng) -> Call {
+  if rng.below(10) == 0 { return client.new_request("DELETE", "/restaurants/main", "") }
+  (changed, values) = close_values[rng.below(close_values.size)]
+  fields[changed] = values[rng.below(values.size)]
+  body = fields.map((field, value) => "\"{field}\":{value}").join(",")
+  client.new_request("PUT", "/restaurants/main", "\{{body}}")
+}
+
+test "a write with an etag lands just if the setup is the one that was read" (seed: u64)
+    with scenarios {
+  set_time_limit(5m)
+  with_server(() => {
+    owner = log_in("olga")
+    var rng = random.new(seed), readings = List<Reading>()
+    var fields = Map.of(close_values, ((field, values)) => (field, values[0]))
+    for _ in 0..100 {
+      current = read_main(owner)
+      if current is some(reading) { readings.push(reading) }
+      if readings.is_empty() or rng.below(3) == 0 {
+        call = random_write(owner, edit fields, edit rng)
+        expect (call.send().status() < 300) == (call.method == "PUT" or current is not none)
+        continue
+      }
+
+      seen = rng.choice(readings.last_items(4)) else panic("there's a reading")
+      call = random_write(owner.with_header("if-match", seen.etag), edit fields, edit rng)
+      (reply, after) = (call.send(), read_main(owner))
+      if current?.details != seen.details {
+        expect reply.status() == if current is none and call.method == "DELETE" { 404 } else { 412 }
+        expect after == current
+      } else if call.method == "DELETE" {
+        expect reply.status() == 204 and after is none
+      } else {
+        expect reply.status() == 200 and after?.etag == reply.header("etag")
+      }
+    }
+  })
+}
+
+test "of three writes at once with the same etag, just one lands" with scenarios {
+  with_server(() => {
+    owner = log_in("olga")
+    open_with_one_sauce(owner)
+    etag = etag_of(owner, "main")
+    managers =
+      ["ann", "bob", "cyd"].map(name => hire(owner, name, "manager").with_header("if-match", etag))
+    replies = simulate(only: [], () => tasks.map_index(3, i => match i {
+      0 => exclude_at_main(managers[i], ["bacon"])
+      1 => exclude_at_main(managers[i], ["cola"])
+      else => managers[i].delete("/restaurants/main")
+    }))
+
+    after = owner.get("/restaurants/main")
+    match replies.map(reply => reply.status()) {
+      [200, 412, 412] => expect after.json_at("excluded") == `["bacon"]`
+      [412, 200, 412] => expect after.json_at("excluded") == `["cola"]`
+      [412, 412, 204] => expect after.status() == 404
+      else => panic("one should land, and the others get 412")
+    }
+  })
+}
+
 const one_of_each_change = """
   [
     \{"op":"put_group","id":"dip","name":"Dip","min":0,"max":1,"defaults":["bbq"],
