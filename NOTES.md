@@ -33,6 +33,8 @@
     gets my setup refused.
 18. A write to a batch or a restaurant changes nothing if it has a query or a body that it doesn't
     take.
+19. When I send the etag that I read, I never overwrite or delete a setup that differs from the one
+    that I read, even if two of us write at once.
 
 ## Other rules
 - A customer may open an item's groups in any order, so one dead end doesn't hide another.
@@ -74,6 +76,10 @@
 - A commit that isn't ready in five minutes, or when the server stops, saves nothing.
 - A new setup is refused if the restaurant's committed menu would then have a problem. Excluding the
   affected items in the same request is the way through. Until then, its kiosks go on offering them.
+- An etag depends on the name and setup alone, with their lists in order. So one that's changed and
+  then changed back has its old etag again.
+- `if-match` may list several etags. One that's blank, weak or without its quotes matches nothing.
+  Other conditional headers are ignored, so a read never gets 304.
 - An exclusion may name an item that doesn't exist yet.
 - The front page is in the order of the items' ids. Groups and options keep the order they were sent.
 - A login lasts 30 days, and an account has at most 20 at once, so give each restaurant's kiosks

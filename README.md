@@ -65,7 +65,7 @@ doesn't take. A commit or a `DELETE` there takes no body, or else an empty JSON 
 | `GET`, `POST /accounts`, `DELETE /accounts/:id` | owner | An account has a `name`, `password` and `role` |
 | `GET /restaurants`, `/restaurants/:id` | viewer | Its setup, the batch that it shows, and its idle entries |
 | `GET /restaurants/:id/menu` | viewer | The committed menu, for its kiosks |
-| `PUT`, `DELETE /restaurants/:id` | manager | 409, with taps, if the setup would break its menu |
+| `PUT`, `DELETE /restaurants/:id` | manager | 412 if `if-match` isn't met. 409, with taps, if the setup would break its menu |
 | `POST /batches`, `DELETE /batches/:id` | editor | Uploads a draft, or discards one |
 | `GET /batches`, `/batches/:id` | viewer | Its status is draft, stale, latest or superseded |
 | `GET /batches/:id/catalog` | viewer | Every item and group, once the batch is applied |
@@ -92,6 +92,21 @@ batch alone, and gives no restaurant any equipment.
 The refusal's `unknown_equipment` has the first 100 unknown kinds by id, each with the first item by
 id that needs it, as in `[{"equipment":"fryr","item":"nuggets"}]`. Only an upload is judged so. This
 doesn't catch naming the wrong one of two known kinds, or a typing error in a restaurant's setup.
+
+**Editing a restaurant safely.** `GET /restaurants/:id` and a successful `PUT` reply with an `etag`
+header. Send it back, quotes and all, as `if-match` on your `PUT` or `DELETE`:
+
+```sh
+at_main() { curl -s 127.0.0.1:8080/restaurants/main -H "Authorization: Bearer $TOKEN" "$@"; }
+at_main -D headers.txt  # Prints the setup to edit.
+ETAG=$(sed -n 's/^etag: //p' headers.txt | tr -d '\r')
+at_main -X PUT -H "if-match: $ETAG" --json '{"name":"Main Street","equipment":["fryer"],"excluded":["bacon"]}'
+```
+
+If its name, equipment, exclusions, entries or markup have changed since, you get 412 and nothing is
+saved, so read it again and redo your edit. A commit or a restart doesn't change an etag.
+`if-match: *` asks only that the restaurant exists. With either, putting a missing one gets 412, and
+deleting it 404. Without `if-match`, the last write wins.
 
 **A restaurant's own values.** `PUT /restaurants/:id` takes `local`, with up to three lists of
 entries. Sending it replaces them all, so `{}` clears them, and leaving it out keeps them.
@@ -237,6 +252,8 @@ checks the saved data when the server starts.
 - Against a plain kiosk that tries every order: that every problem is listed, and just once; that
   its taps are the fewest; that a wrong price's taps are the whole cheapest order; why an option is
   unavailable; and the order of the front page.
+- On drawn setups, and with three writers at once: that a write with an etag lands just if the setup
+  is the one that was read.
 - By examples and simulations: the messages, the limits, paging, logins, each route's role, and that
   a commit lands whole or not at all through crashes and a failing disk.
 - On the built server: the largest catalog and setup, data that was saved before there were entries

@@ -971,6 +971,21 @@ test "an etag of * matches any restaurant that exists" with scenarios {
   })
 }
 
+test "a blank etag matches nothing, and no other header is a condition" with scenarios {
+  with_server(() => {
+    owner = log_in("olga")
+    open_with_one_sauce(owner)
+    expect mark_up_air(owner.with_header("if-match", " "), "10").status() == 412
+    expect mark_up_air(owner.with_header("if-none-match", "*"), "10").status() == 200
+
+    // A 304 would hide the new batch.
+    caching = owner.with_header("if-none-match", etag_of(owner, "air"))
+    batch = upload(owner, dearer_nuggets)
+    expect commit(owner, batch).status() == 200
+    expect "/batches/{caching.get("/restaurants/air").text_at("batch")}" == batch
+  })
+}
+
 test "of two drafts that are committed at once, just one lands" with scenarios {
   with_server(() => {
     owner = log_in("olga")

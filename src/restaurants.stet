@@ -4,6 +4,7 @@ import json { Json }
 import server/http { Body, Request, Response, SignedIn }
 import server/verbs { Verbs }
 import ./access { Manager }
+import ./etags
 import ./inputs
 import ./local { Local }
 import ./markup { Percent }
@@ -65,8 +66,12 @@ fn list(_: SignedIn<Text>, request: Request, wanted: Wanted) -> RestaurantList {
   })
 }
 
-fn show(_: SignedIn<Text>, request: Request, id: Id) -> RestaurantView {
-  database.read(request, state => view(state, id, error.found(state.restaurants.get(id))))
+fn respond(status: u16, state: State, id: Str, restaurant: Restaurant) -> Response {
+  http.json_of(status, view(state, id, restaurant)).header("etag", etags.of(restaurant))
+}
+
+fn show(_: SignedIn<Text>, request: Request, id: Id) -> Response {
+  database.read(request, state => respond(200, state, id, error.found(state.restaurants.get(id))))
 }
 
 fn show_menu(_: SignedIn<Text>, request: Request, id: Id) -> Response {
@@ -92,6 +97,7 @@ fn put(manager: Manager, request: Request, id: Id, details: Details) -> Response
   database.write(request, manager.caller, (state, tx) => {
     access.check_role(tx, :manager)
     saved = state.restaurants.get(id)
+    etags.check_match(request, saved)
     setup = Setup {
       equipment: details.equipment,
       excluded: details.excluded,
@@ -107,7 +113,7 @@ fn put(manager: Manager, request: Request, id: Id, details: Details) -> Response
       return http.json(409, json.encode(refusal))
     }
 
-    http.json_of(status, view(state, id, restaurant))
+    respond(status, state, id, restaurant)
   })
 }
 
@@ -116,6 +122,7 @@ fn remove(manager: Manager, request: Request, id: Id, body: Body) -> Response {
   inputs.refuse_body(body)
   database.write(request, manager.caller, (state, tx) => {
     access.check_role(tx, :manager)
+    etags.check_match(request, error.found(state.restaurants.get(id)))
     state.remove_restaurant(id)
     http.empty(204)
   })
