@@ -986,6 +986,52 @@ test "a blank etag matches nothing, and no other header is a condition" with sce
   })
 }
 
+test "a restaurant with nothing to sell doesn't let a broken batch through" with scenarios {
+  with_server(() => {
+    owner = log_in("olga")
+    open_with_one_sauce(owner)
+    set_equipment(owner, "new", [])
+    good = upload(owner, dearer_nuggets)
+    broken = upload(owner, `[{"op":"remove_item","id":"bbq"}]`)
+    for id in ["air", "main", "new"] {
+      expect owner.get("{broken}/report/{id}").json_at("passes") == "{id == "new"}"
+    }
+
+    refused = commit(owner, broken)
+    expect refused.status() == 409 and refused.text_at("error") == "none_pass"
+    expect refused.text_at("message")
+      == "No restaurant that passes with this batch would have anything to sell on its front page."
+    expect [good, broken].all(batch => owner.get(batch).text_at("status") == "draft")
+    expect owner.get("/restaurants/new/menu").status() == 404
+    expect commit(owner, good).json_at("committed") == `["air","main","new"]`
+  })
+}
+
+test "one item on sale lets a draft through, and the latest batch needs none" with scenarios {
+  with_server(() => {
+    owner = log_in("olga")
+    open_with_one_sauce(owner)
+    set_equipment(owner, "new", [])
+    edits = [Change.remove_item(Target { id: "bbq" }), put_item("cola", 150, [])]
+    batch = upload(owner, json.encode(edits))
+    first = commit(owner, batch)
+    expect first.json_at("committed") == `["new"]` and first.int_at("held.size") == 2
+
+    set_up(owner, "new", `{"name":"new","equipment":[],"excluded":["cola"]}`)
+    again = commit(owner, batch)
+    expect again.status() == 200 and again.body == first.body
+  })
+}
+
+test "a batch that fails nowhere may empty every menu" with scenarios {
+  with_server(() => {
+    owner = log_in("olga")
+    open_with_one_sauce(owner)
+    batch = upload(owner, `[{"op":"remove_item","id":"nuggets"}]`)
+    expect commit(owner, batch).body == `{"committed":["air","main"],"held":[]}`
+  })
+}
+
 test "of two drafts that are committed at once, just one lands" with scenarios {
   with_server(() => {
     owner = log_in("olga")
