@@ -200,6 +200,13 @@ pub spec fn is_on_front_page(source: Catalog, subject: Subject) -> Bool {
   subject is :item(id) and source.items.get(id)?.price_cents is not none
 }
 
+// The restaurant has an item on its front page.
+pub spec fn sells_anything(source: Catalog, setup: Setup) -> Bool {
+  any id: Id {
+    is_on_front_page(source, :item(id)) and offers(source, setup, id)
+  }
+}
+
 pub spec fn leads_to(source: Catalog, from: Subject, to: Subject) -> Bool {
   page_of(source, from) is some(page) and any choice in page.choices { choice.to == to }
 }

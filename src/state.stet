@@ -104,9 +104,12 @@ pub State is saved_state.Stored {
       message: "There can be at most 5,000 restaurants.",
     )
 
-    // Checking every menu would take a minute, so this is proved of each route and never run.
+    // Checking every menu would take a minute, so these are proved of each route and never run.
     if not tx.skips_proof {
       proved require if before.is_valid() { after.is_valid() }
+
+      // A draft that holds a restaurant back gives another something to sell.
+      proved require if latest != before.latest and after.holds_any_back() { after.sells_latest() }
     }
   }
 }
@@ -136,6 +139,23 @@ spec fn State.has_sound_history(self) -> Bool {
 }
 
 spec fn State.is_committed(self, id: Text) -> Bool { @batches.row(id)?.committed is not none }
+
+spec fn State.holds_any_back(self) -> Bool {
+  any id: Text {
+    @restaurants.row(id) is not none and @live.row(id) != @latest
+  }
+}
+
+// Some restaurant shows the latest batch, and has something to sell.
+spec fn State.sells_latest(self) -> Bool {
+  @latest is some(batch) and any id: Text { @live.row(id) == batch and @would_sell(id, batch) }
+}
+
+spec fn State.would_sell(self, id: Text, batch: Text) -> Bool {
+  @restaurants.row(id) is some(restaurant)
+    and @catalogs.row(batch) is some(stored)
+    and kiosk.sells_anything(stored.value, restaurant.setup.value)
+}
 
 pub proof fn new_state_is_valid() { claim State {}.is_valid() }
 
