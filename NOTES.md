@@ -11,7 +11,8 @@
 1. Whatever I tap on a committed menu, I can finish my order.
 2. The starting price that I'm shown is exactly what the cheapest complete order costs.
 3. What's preselected for me is on offer here, and is enough and not too much for its group.
-4. My restaurant gets the whole batch if it passes, and otherwise keeps the menu that it had.
+4. When a batch is committed, my restaurant gets all of it if it passes, and otherwise keeps the menu
+   that it had.
 5. When my restaurant is held back, I get the taps that show each problem.
 6. Only a manager changes what a restaurant's kiosks show.
 7. I'm never offered an item that this restaurant has excluded, or hasn't the equipment to make.
@@ -35,6 +36,7 @@
     take.
 19. When I send the etag that I read, I never overwrite or delete a setup that differs from the one
     that I read, even if two of us write at once.
+20. A draft that holds a restaurant back is never committed unless it gives another something to sell.
 
 ## Other rules
 - A customer may open an item's groups in any order, so one dead end doesn't hide another.
@@ -68,8 +70,8 @@
   a limit. Its equipment is only judged once there's no other reason to refuse it.
 - An option's item has to exist when its group is sent, or be added later in the batch. So a group
   that's sent again has to leave out the items that were removed before.
-- A batch that passes nowhere can't be committed. Committing one draft makes all the others stale,
-  and they have to be uploaded again. A stale or superseded batch has no report or catalog.
+- Committing one draft makes all the others stale, and they have to be uploaded again. A stale or
+  superseded batch has no report or catalog.
 - Each batch builds on the last committed one, so a restaurant that passes a later batch gets those
   that it missed with it. It never gets one alone.
 - A commit checks again, with the setups as they are then, so it can differ from an earlier report.

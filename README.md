@@ -82,6 +82,11 @@ A batch's changes are made in order, to the last batch that was committed. `?` m
 | `set_price` | `id`, `price_cents`, `advertised_cents`?, which stays if it's left out and is withdrawn by null |
 | `remove_item`, `remove_group` | `id` |
 
+**A batch that works nowhere.** A commit gets 409 `none_pass` if no restaurant passes. A draft's also
+gets it if some restaurant fails, and none that passes would have an item on its front page. An
+empty menu still passes, and gets the batch when a commit goes ahead. This has a limit: one passing
+restaurant that sells anything is enough, however many others fail.
+
 **Equipment.** An upload gets 422 `bad_batch`, and saves nothing, if any item needs unknown equipment
 once all of its changes are made, even an item that's only an option. A kind is *known* to a batch
 if a restaurant has it at the moment of the upload, an item in the catalog that the batch builds on
@@ -213,8 +218,9 @@ chain's, with amounts raised by the restaurant's markup.
   just if it's about the restaurant's own defaults or advertised price.
 - A commit gives the batch to each restaurant where its stored catalog passes at that moment, leaves
   every other's menu as it was, and says which are which.
-- A batch that's unknown, out of date or passes nowhere is never committed. That every other batch
-  can be is proved only of the step that saves a commit. The steps before it are only tested.
+- A batch that's unknown, out of date or passes nowhere is never committed. Nor is a draft that
+  fails somewhere, and passes only where nothing would be on sale. That every other batch can be is
+  proved only of the step that saves a commit. The steps before it are only tested.
 - A new setup is saved if the restaurant's committed catalog passes with it, and refused if it doesn't.
 - Saving a setup changes no other restaurant and no catalog, and a commit changes no setup, entry or
   markup.
@@ -229,7 +235,8 @@ chain's, with amounts raised by the restaurant's markup.
   batch and each draft still have their catalogs.
 - A restaurant never loses its menu, unless the restaurant itself is deleted. Its menu only ever
   moves to the latest batch.
-- Only a draft that builds on the latest batch can become the next latest.
+- Only a draft that builds on the latest batch can become the next latest. If it holds a restaurant
+  back as it does, it gives another an item on its front page.
 - A batch's base and catalog are never replaced, and a committed batch's record is never edited or
   discarded. Its catalog is deleted, though, once it's superseded and no restaurant shows it.
 - Only a manager or an owner alters a restaurant or its menu, and a viewer alters no batch. Who gets

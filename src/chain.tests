@@ -106,12 +106,23 @@ pub fn Chain.counts(self, at: Size) -> List<(Id, Int)> {
   })
 }
 
+// Some restaurant would pass with a batch, and have an item on its front page.
+fn Chain.has_seller(self, at: Size) -> Bool {
+  @restaurants.any((_, it) => {
+    kiosk = Kiosk(@batches[at].catalog, it.kiosk.setup)
+    kiosk.problems().is_empty() and not kiosk.front_page().is_empty()
+  })
+}
+
 fn Chain.commit(edit self, at: Size) -> Answer {
   status = @batches[at].status
   if status == "discarded" { return Answer { status: 404 } }
   if status is "stale" | "superseded" { return Answer { status: 409, error: "out_of_date" } }
   counts = @counts(at)
   if counts.all(((_, count)) => count > 0) { return Answer { status: 409, error: "none_pass" } }
+  if status == "draft" and counts.any(((_, count)) => count > 0) and not @has_seller(at) {
+    return Answer { status: 409, error: "none_pass" }
+  }
 
   for (id, count) in counts {
     if count > 0 { continue }
@@ -182,8 +193,13 @@ test "drawn histories have each kind of answer, and leave restaurants on old men
   for seed in 0..100 {
     var rng = random.new(u64(seed)), chain = Chain {}
     for _ in 0..60 {
-      answer = chain.act(chain.random_action(edit rng))
+      action = chain.random_action(edit rng)
+      answer = chain.act(action)
       if answer.error is some(code) { seen.increment(code) }
+      if answer.error == "none_pass" and action is :commit(at) {
+        if chain.counts(at).any(((_, count)) => count == 0) { seen.increment("nothing_to_sell") }
+      }
+
       if answer.counts.any(((_, count)) => count > 0) { seen.increment("held") }
       if not answer.unknown_equipment.is_empty() { seen.increment("unknown_equipment") }
       if not answer.counts.is_empty() and chain.has_old_menu() { seen.increment("behind") }
@@ -191,5 +207,5 @@ test "drawn histories have each kind of answer, and leave restaurants on old men
     }
   }
 
-  expect seen.size == 9 and seen.all((_, count) => count >= 20)
+  expect seen.size == 10 and seen.all((_, count) => count >= 20)
 }

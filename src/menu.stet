@@ -303,6 +303,12 @@ pub fn Inspection.offers(self, item: Id) -> Bool {
   @plan.screen_of(item) is some(at) and @offered[at]
 }
 
+pub fn Inspection.sells_anything(self) -> Bool {
+  claim result == kiosk.sells_anything(@plan.catalog.value, @setup)
+
+  @layout.listings.any(listing => @offered[listing.at])
+}
+
 proof fn true_menu_is_whole(menu: Menu, source: Catalog, setup: Setup) {
   require menu.is_of(source, setup),
     kiosk.passes(source, setup),

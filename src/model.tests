@@ -134,7 +134,7 @@ pub fn Kiosk.options(self, group: Group) -> List<Option> {
   group.options.filter(it => @has(it.item))
 }
 
-fn Kiosk.front_page(self) -> List<Item> {
+pub fn Kiosk.front_page(self) -> List<Item> {
   @catalog.items.values()
     .filter(it => it.price_cents is not none and @has(it.id))
     .sorted_by(it => it.id)

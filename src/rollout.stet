@@ -1,28 +1,38 @@
 // Checking thousands of restaurants takes too long to hold up other writers. So a commit checks
 // them first, and its change only checks again the few whose setups have changed since.
+import ./catalog { Catalog }
 import ./kiosk
 import ./local_layout
 import ./menu
 import ./plan { Plan }
 import ./setup { Setup }
 
-pub fn count_problems(plan: Plan, setup: Setup) -> Size {
-  claim result > 0 or menu.is_sound(local_layout.of(plan, setup).value, plan.offered(setup))
-  claim (result == 0) == kiosk.passes(plan.catalog.value, setup)
+pub data Verdict { problem_count: Size, sells_anything: Bool }
 
-  menu.inspect(plan, setup).found.count()
+spec fn Verdict.is_true(self, source: Catalog, setup: Setup) -> Bool {
+  (@problem_count == 0) == kiosk.passes(source, setup)
+    and @sells_anything == kiosk.sells_anything(source, setup)
 }
 
-data Verdict { setup: Frozen<Setup>, problem_count: Size }
+fn judge(plan: Plan, setup: Setup) -> Verdict {
+  claim result.problem_count > 0
+    or menu.is_sound(local_layout.of(plan, setup).value, plan.offered(setup))
+  claim result.is_true(plan.catalog.value, setup)
+
+  inspection = menu.inspect(plan, setup)
+  Verdict { problem_count: inspection.found.count(), sells_anything: inspection.sells_anything() }
+}
+
+data EarlyCheck { setup: Frozen<Setup>, verdict: Verdict }
 
 pub type Rollout {
   pub readonly batch: Text,
   pub readonly plan: Frozen<Plan>,
-  verdicts: Map<Text, Verdict> = Map(),  // by restaurant
+  checks: Map<Text, EarlyCheck> = Map(),  // by restaurant
 }
-  claim every _, verdict in @verdicts {
-    verdict.problem_count == count_problems(@plan.value, verdict.setup.value)
-      and (verdict.problem_count == 0) == kiosk.passes(@plan.catalog.value, verdict.setup.value)
+  claim every _, early in @checks {
+    early.verdict == judge(@plan.value, early.setup.value)
+      and early.verdict.is_true(@plan.catalog.value, early.setup.value)
   }
 
 pub fn Rollout.new(batch: Str, take plan: Plan) -> Rollout {
@@ -31,20 +41,20 @@ pub fn Rollout.new(batch: Str, take plan: Plan) -> Rollout {
 
 pub fn Rollout.check_early(edit self, restaurant: Str, setup: Frozen<Setup>) {
   if @has_checked(restaurant, setup) { return }
-  problem_count = count_problems(@plan.value, setup.value)
-  @verdicts[restaurant] = Verdict { setup, problem_count }
+  verdict = judge(@plan.value, setup.value)
+  @checks[restaurant] = EarlyCheck { setup, verdict }
 }
 
 pub fn Rollout.has_checked(self, restaurant: Str, setup: Frozen<Setup>) -> Bool {
-  @verdicts.get(restaurant) is some(verdict) and verdict.setup == setup
+  @checks.get(restaurant) is some(early) and early.setup == setup
 }
 
-pub fn Rollout.problem_count(self, restaurant: Str, setup: Frozen<Setup>) -> Size {
+pub fn Rollout.verdict(self, restaurant: Str, setup: Frozen<Setup>) -> Verdict {
   // An early verdict is never out of date.
-  claim result == count_problems(@plan.value, setup.value)
-  claim (result == 0) == kiosk.passes(@plan.catalog.value, setup.value)
-  claim if @has_checked(restaurant, setup) { count_problems never called }
+  claim result == judge(@plan.value, setup.value)
+  claim result.is_true(@plan.catalog.value, setup.value)
+  claim if @has_checked(restaurant, setup) { judge never called }
 
-  if @has_checked(restaurant, setup) { return @verdicts[restaurant].problem_count }
-  count_problems(@plan.value, setup.value)
+  if @has_checked(restaurant, setup) { return @checks[restaurant].verdict }
+  judge(@plan.value, setup.value)
 }

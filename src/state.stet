@@ -13,7 +13,7 @@ import ./menu { Menu }
 import ./names { Id, Name }
 import ./plan { Plan }
 import ./problems { Problem }
-import ./rollout { Rollout }
+import ./rollout { Rollout, Verdict }
 import ./setup { Setup }
 
 pub const max_restaurants = 5_000
@@ -386,14 +386,27 @@ spec fn State.is_due(self, id: Text, batch: Text) -> Bool {
   @restaurants.row(id) is some(restaurant) and @passes_with(batch, restaurant)
 }
 
+spec fn State.passes_everywhere(self, batch: Text) -> Bool {
+  every id: Text { @restaurants.row(id) is none or @is_due(id, batch) }
+}
+
+spec fn State.would_sell_somewhere(self, batch: Text) -> Bool {
+  any id: Text { @is_due(id, batch) and @would_sell(id, batch) }
+}
+
 // The latest batch can be committed again, for restaurants that are new or have been put right.
 pub fn State.commit(edit self, tx: Tx, prepared: Rollout) -> Outcome {
   proved require @is_ready(prepared)
   spec before = old self
 
-  // It's only refused if the batch is out of date, or passes nowhere.
+  // It's only refused if the batch is out of date, passes nowhere, or is a draft that fails
+  // somewhere and gives no restaurant anything to sell.
   claim succeeds
-    == (before.is_open(prepared.batch) and any id: Text { before.is_due(id, prepared.batch) })
+    == (before.is_open(prepared.batch)
+      and (any id: Text { before.is_due(id, prepared.batch) })
+      and (before.latest == prepared.batch
+        or before.passes_everywhere(prepared.batch)
+        or before.would_sell_somewhere(prepared.batch)))
 
   // Each restaurant that passes with the stored catalog gets the batch, and every other keeps the
   // one that it had. The outcome says which are which.
@@ -416,7 +429,7 @@ pub fn State.commit(edit self, tx: Tx, prepared: Rollout) -> Outcome {
   if stored != prepared.plan.catalog { panic("a batch's catalog never changes once it's checked") }
   proof equal_catalogs.pass_alike(stored.value, prepared.plan.catalog.value)
 
-  outcome = move_those_that_pass(edit @live, @restaurants, prepared)
+  (outcome, any_sells) = move_those_that_pass(edit @live, @restaurants, prepared)
 
   // Later batches would otherwise build on a catalog that works nowhere.
   if outcome.committed.is_empty() {
@@ -424,6 +437,15 @@ pub fn State.commit(edit self, tx: Tx, prepared: Rollout) -> Outcome {
   }
 
   if @latest != prepared.batch {
+    // An empty menu passes however broken the catalog is.
+    if not any_sells and not outcome.held.is_empty() {
+      prove outcome.holds(outcome.held[0].restaurant)
+      fail error.conflict(
+        "No restaurant that passes with this batch would have anything to sell on its front page.",
+        code: "none_pass",
+      )
+    }
+
     @latest = prepared.batch
     stamp = Stamp { by: tx.user_id, at: tx.now }
     _ = @batches.update(prepared.batch, batch => { batch.committed = stamp })
@@ -438,20 +460,28 @@ spec fn passes(restaurants: store.Table<Text, Restaurant>, prepared: Rollout, id
     and kiosk.passes(prepared.plan.catalog.value, restaurant.setup.value)
 }
 
+spec fn sells(restaurants: store.Table<Text, Restaurant>, prepared: Rollout, id: Text) -> Bool {
+  restaurants.row(id) is some(restaurant)
+    and kiosk.sells_anything(prepared.plan.catalog.value, restaurant.setup.value)
+}
+
+// Also returns whether any of them has something to sell.
 fn move_those_that_pass(
   edit live: store.Table<Text, Text>,
   restaurants: store.Table<Text, Restaurant>,
   prepared: Rollout,
-) -> Outcome {
+) -> (Outcome, Bool) {
   claim every id: Text {
-    result.committed.has(id) == passes(restaurants, prepared, id)
-      and result.holds(id)
+    result.0.committed.has(id) == passes(restaurants, prepared, id)
+      and result.0.holds(id)
         == (restaurants.row(id) is not none and not passes(restaurants, prepared, id))
       and live.row(id)
-        == if result.committed.has(id) { some(prepared.batch) } else { (old live).row(id) }
+        == if result.0.committed.has(id) { some(prepared.batch) } else { (old live).row(id) }
   }
 
-  var outcome = Outcome {}
+  claim result.1 == any id in result.0.committed { sells(restaurants, prepared, id) }
+
+  var outcome = Outcome {}, any_sells = false
   ids = restaurants.all().keys()
   for done, id in ids {
     invariant every other: Text {
@@ -468,17 +498,20 @@ fn move_those_that_pass(
         == if outcome.committed.has(other) { some(prepared.batch) } else { (old live).row(other) }
     }
 
+    invariant any_sells == any other in outcome.committed { sells(restaurants, prepared, other) }
+
     restaurant = restaurants.get(id) else panic("that's one of its keys")
-    problem_count = prepared.problem_count(id, restaurant.setup)
+    Verdict { problem_count, sells_anything } = prepared.verdict(id, restaurant.setup)
     if problem_count == 0 {
       live.put(id, prepared.batch)
       outcome.committed.push(id)
+      if sells_anything { any_sells = true }
     } else {
       outcome.held.push(Held { restaurant: id, problem_count })
     }
   }
 
-  outcome
+  (outcome, any_sells)
 }
 
 fn State.remove_unused_catalogs(edit self) {

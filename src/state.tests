@@ -10,10 +10,7 @@ fn is_allowed(before: State, role: Role, make_edit: fn(edit State)) -> Bool {
 }
 
 fn add_restaurants(edit state: State, count: Int) {
-  setup = Frozen.of(Setup { equipment: [], excluded: [] })
-  for number in 0..count {
-    state.put_restaurant("r{number}", Restaurant { name: "R", setup })
-  }
+  for number in 0..count { state.put_restaurant("r{number}", restaurant([])) }
 }
 
 test "only a manager changes a restaurant" {
@@ -125,6 +122,21 @@ test "a commit goes by the setups as they are when it's saved" {
   held = Held { restaurant: "breaks", problem_count: 1 }
   expect state.commit(tx, prepared) == Outcome { committed: ["mends", "opens"], held: [held] }
   expect state.live.all().keys() == ["mends", "opens"]
+}
+
+test "whether a restaurant has anything to sell goes by its setup when the commit is saved" {
+  var state = State {}, tx = saved_state.fake_tx("ann", Moment.epoch())
+  (selling, empty) = (restaurant([]), restaurant(["meal", "fries"]))
+  (early, late) = each((selling, empty), (empty, selling))
+  state.put_restaurant("broken", restaurant(["bbq", "mustard"]))
+  state.put_restaurant("main", early)
+  prepared = state.prepare(upload_json(edit state, edit tx, samples.opening_changes))
+  state.put_restaurant("main", late)
+  if late == selling {
+    expect state.commit(tx, prepared).committed == ["main"]
+  } else {
+    expect state.commit(tx, prepared) fails error.Error { code: "none_pass", .. }
+  }
 }
 
 test "a commit is ready with 20 restaurants left to check, and catches up with any more" {
