@@ -1437,6 +1437,8 @@ fn set_up_staff(name: Str) -> Customer {
   editor = hire(owner, "{name}-editor", "editor")
   viewer = hire(owner, "{name}-viewer", "viewer")
   set_up(manager, "{name}-pier", full_kitchen.replace("Main", name))
+  set_up(manager, "main", no_fryer)
+  expect manager.delete("/restaurants/main").status() == 204
   _ = open_chain(manager)
   expect put_local(manager, "main", ["fryer", "grill"], one_of_each_entry).status() == 200
   set_up(manager, "airport", no_bbq.replace("}", `,"markup_percent":10}`))
