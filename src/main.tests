@@ -1032,6 +1032,29 @@ test "a batch that fails nowhere may empty every menu" with scenarios {
   })
 }
 
+fn why_refused(client: TestClient, changes: [Change]) -> Text {
+  refused = try_changes(client, changes)
+  expect refused.status() == 422 and refused.text_at("error") == "bad_batch"
+  refused.text_at("message")
+}
+
+test "a batch that removes a group in use is told which item uses it" with scenarios {
+  with_server(() => {
+    owner = log_in("olga")
+    open_with_one_sauce(owner)
+    removal = Change.remove_group(Target { id: "sauce" })
+    dippers = Item { id: "dippers", name: "Dippers", groups: ["sauce"] }
+    expect why_refused(owner, [removal]) == "Item nuggets still uses group sauce."
+    expect why_refused(owner, [removal, :put_item(dippers)])
+      == "Item dippers still uses group sauce."
+    expect try_changes(owner, [removal, :remove_item(Target { id: "nuggets" })]).status() == 201
+
+    expect why_refused(owner, [:remove_group(Target { id: "dip" })]) == "There's no group dip."
+    expect why_refused(owner, [:put_item(Item { ..dippers, groups: ["dip"] })])
+      == "There's no group dip."
+  })
+}
+
 test "of two drafts that are committed at once, just one lands" with scenarios {
   with_server(() => {
     owner = log_in("olga")
