@@ -103,6 +103,48 @@ test "batches that are accepted in turn do the same when they're sent as one" (s
   }
 }
 
+// Changes that each can be made in turn, and the catalog that they leave. Their groups have no
+// options, so only a missing group can get them refused.
+fn random_group_changes(base: Catalog, edit rng: random.Rng) -> (List<Change>, Catalog) {
+  var batch = List<Change>(), after = base
+  for _ in 0..1 + rng.below(6) {
+    (item, group) = (Id("i{rng.below(9)}"), Id("g{6 + rng.below(3)}"))
+    change: Change = match rng.below(5) {
+      0 => :put_item(Item { id: item, name: "I", groups: [group] })
+      1 => :put_group(Group { id: group, name: "G", min: 0, max: 1, options: [] })
+      2 => :remove_item(Target { id: item })
+      else => :remove_group(Target { id: group })
+    }
+
+    apply_one(edit after, change) catch Rejection(_) { continue }
+    batch.push(change)
+  }
+
+  (batch, after)
+}
+
+test "whatever a refusal says of a missing group is true" (seed: u64) {
+  var rng = random.new(seed), truths = List<Text>()
+  base = model.random_kiosk(seed).catalog
+  (batch, after) = random_group_changes(base, edit rng)
+  for group in Set.of(after.items.values().flat_map(item => item.groups)) {
+    if after.groups.has(group) { continue }
+    users = after.items.keys().filter(id => after.items[id].groups.has(group)).sorted()
+    if batch.has(:remove_group(Target { id: group })) {
+      truths.push("Item {users[0]} still uses group {group}.")
+    } else {
+      truths.push("There's no group {group}.")
+    }
+  }
+
+  _ = apply(base, batch) catch Rejection(why) {
+    expect truths.has(why.message())
+    return
+  }
+
+  expect truths.is_empty()
+}
+
 test "the model's batches are accepted, and refused in each way" {
   var seen = Map<Text, Int>()
   for seed in 0..300 {
