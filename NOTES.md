@@ -68,6 +68,8 @@
 - A batch is refused outright (422) if it names something that doesn't exist, removes a group that's
   in use, reprices an item that's only an option, makes an item one of its own choices, or is over
   a limit. Its equipment is only judged once there's no other reason to refuse it.
+- The refusal of a batch that removes a group in use names the first item by id that uses it, once
+  all of the changes are made. If several groups are missing, it names just one of them.
 - An option's item has to exist when its group is sent, or be added later in the batch. So a group
   that's sent again has to leave out the items that were removed before.
 - Committing one draft makes all the others stale, and they have to be uploaded again. A stale or

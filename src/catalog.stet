@@ -60,6 +60,7 @@ fn has_no_repeats(ids: [Id]) -> Bool { Set.of(ids).size == ids.size }
 pub type Rejection =
   | unknown_item(Text)
   | unknown_group(Text)
+  | group_in_use(group: Text, item: Text)
   | not_listed(Text)
   | contains_itself(Text)
   | too_deep(Text)
@@ -70,6 +71,7 @@ pub fn Rejection.message(self) -> Text {
   match self {
     :unknown_item(id) => "There's no item {id}."
     :unknown_group(id) => "There's no group {id}."
+    :group_in_use(group, item) => "Item {item} still uses group {group}."
     :not_listed(id) => "Item {id} is only an option, so its groups say what it costs."
     :contains_itself(id) => "Item {id} is one of its own choices."
     :too_deep(id) => "Item {id} has more than {max_levels} levels of groups."

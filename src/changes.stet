@@ -24,7 +24,7 @@ pub fn apply(base: Catalog, changes: [Change]) -> Catalog {
 
   for _, item in next.items {
     for id in item.groups {
-      if not next.groups.has(id) { fail Rejection.unknown_group(id) }
+      if not next.groups.has(id) { fail missing_group(next, changes, id) }
     }
   }
 
@@ -42,6 +42,13 @@ pub fn apply(base: Catalog, changes: [Change]) -> Catalog {
   }
 
   next
+}
+
+// Why a batch is refused, when an item that it leaves has a group that isn't there.
+fn missing_group(next: Catalog, changes: [Change], id: Id) -> Rejection {
+  if not changes.has(:remove_group(Target { id })) { return :unknown_group(id) }
+  users = next.items.keys().filter(item => next.items[item].groups.has(id))
+  :group_in_use(group: id, item: users.min() else panic("an item has the group"))
 }
 
 fn apply_one(edit next: Catalog, change: Change) {

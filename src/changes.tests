@@ -31,7 +31,7 @@ test "a batch can edit a group, and then remove one of its sauces" {
 
 test "a group can only be removed along with its uses" {
   removal = `{"op":"remove_group","id":"sauce"}`
-  expect catalog_after([removal]) fails Rejection.unknown_group("sauce")
+  expect catalog_after([removal]) fails Rejection.group_in_use("sauce", "nuggets")
   after = catalog_after([removal, `{"op":"put_item","id":"nuggets","name":"Nuggets"}`])
   expect after.groups.keys() == ["side"]
 }
@@ -151,5 +151,5 @@ test "the model's batches are accepted, and refused in each way" {
     for ending in compare_with_model(u64(seed)) { seen.increment(ending) }
   }
 
-  expect seen.size == 5 and seen.all((_, count) => count >= 30)
+  expect seen.size == 6 and seen.all((_, count) => count >= 30)
 }
