@@ -86,6 +86,7 @@
   Other conditional headers are ignored, so a read never gets 304.
 - An exclusion may name an item that doesn't exist yet.
 - The front page is in the order of the items' ids. Groups and options keep the order they were sent.
+- Accounts are listed in the order that they were added.
 - A login lasts 30 days, and an account has at most 20 at once, so give each restaurant's kiosks
   their own account. To change someone's role, remove their account and add it again.
 - An owner can't be removed. Starting with a new `OWNER_NAME` adds another owner, and neither can

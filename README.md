@@ -52,9 +52,9 @@ For a `dead_end` or an `invalid_default`, the taps lead to the item that opens t
 
 ## Routes
 The roles are viewer, editor, manager and owner, and each includes those before it. A list takes
-`limit` (up to 200), and `from`, which is the `next` of the page before. A page of large rows can
-be short, so go on until there's no `next`. A write to a batch or a restaurant that's sent again with
-the same `idempotency-key` header isn't done twice.
+`limit` (50 by default, and up to 200), and `from`, which is the `next` of the page before. A page of
+large rows can be short, so go on until there's no `next`. A write to a batch or a restaurant that's
+sent again with the same `idempotency-key` header isn't done twice.
 
 A write under `/batches` or `/restaurants` gets 400 if it has any query parameter, or a field that it
 doesn't take. A commit or a `DELETE` there takes no body, or else an empty JSON object.

@@ -6,6 +6,7 @@ import server/http { Anyone, Created, NoLimit, Reply, Request, Response, SignedI
 import server/members
 import server/verbs { Verbs }
 import ./access { Owner, Role }
+import ./paging { Wanted }
 import ./state { database }
 
 pub fn add_routes(edit router: http.Router<Text>) {
@@ -44,14 +45,15 @@ fn change_password(caller: SignedIn<Text>, request: Request, sent: Passwords) ->
 }
 
 data Account is Json { id: Text, name: Text, role: Role }
-data Accounts is Json { accounts: List<Account> }
+data Accounts is Json { accounts: List<Account>, next: Text? }
 
-fn list(_: Owner) -> Accounts {
-  accounts = database.members().list().items.map(member => {
+fn list(_: Owner, wanted: Wanted) -> Accounts {
+  page = database.members().list(wanted.from, wanted.limit)
+  accounts = page.items.map(member => {
     Account { id: member.id, name: member.name, role: Role.of_rank(member.role) }
   })
 
-  Accounts { accounts }
+  Accounts { accounts, next: page.next }
 }
 
 data NewAccount is Json { name: Text, password: Text, role: Role }
