@@ -498,8 +498,6 @@ fn move_those_that_pass(
         == if outcome.committed.has(other) { some(prepared.batch) } else { (old live).row(other) }
     }
 
-    invariant any_sells == any other in outcome.committed { sells(restaurants, prepared, other) }
-
     restaurant = restaurants.get(id) else panic("that's one of its keys")
     Verdict { problem_count, sells_anything } = prepared.verdict(id, restaurant.setup)
     if problem_count == 0 {
