@@ -1,11 +1,8 @@
 # Notes
 
 ## Open questions about the spec
-- Should a chain's advertised price that's wrong without a restaurant's markup hold it back, if
-  raising it happens to give the true starting price? Today it passes, since the customer is told
-  the truth, and a `wrong_price` would show two equal amounts. An own price of 879 for a meal that's
-  advertised at 799 does that at 10%, and so can rounding or the limit. Clearing that markup alone
-  then gets 409.
+- Should a write to an account refuse a query or a body that it doesn't take, too? Today only those
+  under `/batches` and `/restaurants` do, so `DELETE /accounts/:id?dry_run=true` really removes one.
 
 ## Rules that must always hold
 1. Whatever I tap on a committed menu, I can finish my order.
@@ -56,6 +53,8 @@
 - A chain's advertised price that's right without the markup becomes the starting price with it.
   "Without" keeps the restaurant's equipment, exclusions and entries. Any other is raised as a price
   is, and that amount is checked and reported.
+- One that's wrong without the markup passes if raising it gives the true starting price, since the
+  customer is told the truth. Clearing that markup alone then gets 409.
 - A restaurant may advertise a price for an item that the chain doesn't advertise.
 - In `local`, only `advertised_cents` may be null. Any other null gets 400, as does `"local":null`.
 - A `markup_percent` of `10.0` counts as the whole number 10. One with an exponent gets 400.
@@ -76,6 +75,8 @@
   superseded batch has no report or catalog.
 - Each batch builds on the last committed one, so a restaurant that passes a later batch gets those
   that it missed with it. It never gets one alone.
+- A write with a query or a body that it doesn't take gets 400 even if its batch or restaurant is
+  missing or out of date. A bare `?` is no query, and a body over the route's limit gets 413.
 - A commit checks again, with the setups as they are then, so it can differ from an earlier report.
 - A commit that isn't ready in five minutes, or when the server stops, saves nothing.
 - A new setup is refused if the restaurant's committed menu would then have a problem. Excluding the
