@@ -53,22 +53,50 @@ fn upload(client: TestClient, changes: Str) -> Text {
   "/batches/{try_upload(client, changes).text_at("id")}"
 }
 
-const full_kitchen = `{"name":"Main Street","equipment":["fryer","grill"],"excluded":[]}`
-const no_fryer = `{"name":"Mall","equipment":["grill"],"excluded":[]}`
-const no_bbq = `{"name":"Airport","equipment":["fryer","grill"],"excluded":["bbq"]}`
-const no_sauce = `{"name":"Airport","equipment":["fryer","grill"],"excluded":["bbq","mustard"]}`
+// A setup to send. Its name is the restaurant's id unless it's given. `local` and `markup_percent`
+// are JSON as it's written, so that a test can send a malformed one.
+data Details {
+  name: Text? = none,
+  equipment: List<Id> = [],
+  excluded: List<Id> = [],
+  local: Text? = none,
+  markup_percent: Text? = none,
+}
 
-fn set_up(manager: TestClient, id: Str, details: Str) {
-  expect manager.put("/restaurants/{id}", details).status() is 200 | 201
+const full_kitchen = Details { name: "Main Street", equipment: ["fryer", "grill"] }
+const only_fryer = Details { equipment: ["fryer"] }
+const no_fryer = Details { name: "Mall", equipment: ["grill"] }
+const no_equipment = Details {}
+const no_bbq = Details { name: "Airport", equipment: ["fryer", "grill"], excluded: ["bbq"] }
+const no_sauce = Details { ..no_bbq, excluded: ["bbq", "mustard"] }
+
+fn setup_request(client: TestClient, id: Str, details: Details) -> Call {
+  var fields: List<Text> = [
+    `"name":` + json.quote(details.name else id),
+    `"equipment":` + json.encode(details.equipment),
+    `"excluded":` + json.encode(details.excluded),
+  ]
+  if details.local is some(local) { fields.push(`"local":` + local) }
+  if details.markup_percent is some(percent) { fields.push(`"markup_percent":` + percent) }
+  client.new_request("PUT", "/restaurants/{id}", "\{{fields.join(",")}}")
+}
+
+fn try_set_up(client: TestClient, id: Str, details: Details) -> Reply {
+  setup_request(client, id, details).send()
+}
+
+fn set_up(manager: TestClient, id: Str, details: Details) {
+  expect try_set_up(manager, id, details).status() is 200 | 201
 }
 
 test "a restaurant is saved, and survives a crash" with scenarios {
   with_server(() => {
     owner = log_in("olga")
-    expect anonymous().put("/restaurants/main", full_kitchen).status() == 401
-    expect owner.put("/restaurants/main", full_kitchen).status() == 201
-    expect owner.put("/restaurants/main", full_kitchen).status() == 200
-    expect owner.put("/restaurants/main", full_kitchen.replace("fryer", "Fryer")).status() == 400
+    expect try_set_up(anonymous(), "main", full_kitchen).status() == 401
+    expect try_set_up(owner, "main", full_kitchen).status() == 201
+    expect try_set_up(owner, "main", full_kitchen).status() == 200
+    not_an_id = `{"name":"Main Street","equipment":["Fryer","grill"],"excluded":[]}`
+    expect owner.put("/restaurants/main", not_an_id).status() == 400
 
     kill()
     start([])
@@ -84,8 +112,8 @@ test "only the owner manages accounts, and a removed account loses its access" w
     expect add_account(manager, "eve", "viewer").status() == 403
     expect add_account(owner, "max", "viewer").status() == 409
     expect add_account(owner, "otto", "owner").status() == 400
-    expect manager.put("/restaurants/main", full_kitchen).status() == 201
-    expect hire(owner, "ed", "editor").put("/restaurants/main", no_fryer).status() == 403
+    expect try_set_up(manager, "main", full_kitchen).status() == 201
+    expect try_set_up(hire(owner, "ed", "editor"), "main", no_fryer).status() == 403
 
     accounts = owner.get("/accounts")
     expect accounts.text_at("accounts.1.role") == "manager"
@@ -294,12 +322,12 @@ test "a new setup can't break a committed menu" with scenarios {
   with_server(() => {
     owner = log_in("olga")
     _ = open_chain(owner)
-    refused = owner.put("/restaurants/main", no_sauce)
+    refused = try_set_up(owner, "main", no_sauce)
     expect refused.status() == 409 and refused.text_at("problems.0.taps.1.item") == "nuggets"
-    expect owner.put("/restaurants/main", no_fryer).text_at("problems.0.kind") == "wrong_price"
+    expect try_set_up(owner, "main", no_fryer).text_at("problems.0.kind") == "wrong_price"
     expect owner.get("/restaurants/main").json_at("excluded") == "[]"
 
-    set_up(owner, "main", no_sauce.replace(`"bbq"`, `"bbq","nuggets"`))
+    set_up(owner, "main", Details { ..no_sauce, excluded: ["bbq", "nuggets", "mustard"] })
     expect not owner.get("/restaurants/main/menu").contains("nuggets")
   })
 }
@@ -323,15 +351,10 @@ fn put_item(id: Id, price_cents: Cents?, requires: Requirements) -> Change {
   :put_item(Item { id, name: "An item", price_cents, requires })
 }
 
-fn set_equipment(manager: TestClient, id: Str, equipment: List<Id>) {
-  details = json.object().put("name", id).put("equipment", equipment).put("excluded", List<Id>())
-  set_up(manager, id, details.finish())
-}
-
 // Both restaurants have a fryer, and sell nuggets and cola. Only one has a grill.
 fn open_with_nuggets(manager: TestClient) {
-  set_equipment(manager, "main", ["fryer", "grill"])
-  set_equipment(manager, "air", ["fryer"])
+  set_up(manager, "main", full_kitchen)
+  set_up(manager, "air", only_fryer)
   opening = [put_item("nuggets", 450, ["fryer"]), put_item("cola", 150, [])]
   expect commit(manager, upload(manager, json.encode(opening))).json_at("held") == "[]"
 }
@@ -400,7 +423,7 @@ test "equipment is judged at the upload, and not at the commit" with scenarios {
     open_with_nuggets(owner)
     burger = [put_item("burger", 600, ["grill"])]
     first = try_changes(owner, burger)
-    set_equipment(owner, "main", ["fryer"])
+    set_up(owner, "main", only_fryer)
     expect first.status() == 201 and try_changes(owner, burger).status() == 422
     expect_commit_without(owner, first, "burger")
   })
@@ -435,14 +458,8 @@ test "a chain with no restaurants declares its equipment, up to 50 ids" with sce
   })
 }
 
-// `fields` is the rest of the JSON object.
-fn put_fields(client: TestClient, id: Str, equipment: List<Id>, fields: Str) -> Reply {
-  lists = "\"equipment\":{json.encode(equipment)},\"excluded\":[]"
-  client.put("/restaurants/{id}", "\{\"name\":\"{id}\",{lists},{fields}}")
-}
-
 fn put_local(client: TestClient, id: Str, equipment: List<Id>, local: Str) -> Reply {
-  put_fields(client, id, equipment, `"local":` + local)
+  try_set_up(client, id, Details { equipment, local })
 }
 
 const one_of_each_entry = `{"prices":[{"item":"meal","advertised_cents":null},`
@@ -455,7 +472,7 @@ test "a restaurant's entries are kept as they were sent, until it sends others" 
   with_server(() => {
     owner = log_in("olga")
     expect put_local(owner, "air", [], one_of_each_entry).json_at("local") == one_of_each_entry
-    set_equipment(owner, "air", ["fryer"])
+    set_up(owner, "air", only_fryer)
 
     kill()
     start([])
@@ -526,7 +543,7 @@ test "a setup that leaves out its entries doesn't undo those sent at the same ti
     owner = log_in("olga")
     set_up(owner, "main", full_kitchen)
     _ = simulate(only: [], () => tasks.map_index(2, i => {
-      if i == 0 { return owner.put("/restaurants/main", no_fryer) }
+      if i == 0 { return try_set_up(owner, "main", no_fryer) }
       put_local(owner, "main", [], one_of_each_entry)
     }))
 
@@ -563,8 +580,8 @@ fn advertise_salad_meal(manager: TestClient, cents: Str) -> Reply {
 test "two restaurants keep their own values through a run of batches" with scenarios {
   with_server(() => {
     owner = log_in("olga")
-    set_equipment(owner, "main", ["fryer"])
-    set_equipment(owner, "air", [])
+    set_up(owner, "main", only_fryer)
+    set_up(owner, "air", no_equipment)
     opening = upload(owner, meal_with_sides)
     expect commit(owner, opening).body
       == `{"committed":["main"],"held":[{"restaurant":"air","problem_count":2}]}`
@@ -590,7 +607,7 @@ fn entries_let_a_restaurant_pass(owner: TestClient, opening: Str) {
 
 fn entries_cover_a_broken_fryer(owner: TestClient) {
   first_menu = menu_at(owner, "main")
-  refused = owner.put("/restaurants/main", `{"name":"main","equipment":[],"excluded":[]}`)
+  refused = try_set_up(owner, "main", no_equipment)
   expect refused.status() == 409 and refused.int_at("problems.size") == 2
   expect not refused.body.contains("local")
 
@@ -626,7 +643,7 @@ fn own_prices_are_checked_and_kept(owner: TestClient) {
   expect put_local(owner, "main", ["fryer"], local.replace("#", "949")).status() == 200
   expect front_page(owner, "main") == [("fries", 199, 199), ("meal", 899, 949)]
   own_menu = menu_at(owner, "main")
-  set_equipment(owner, "main", ["fryer"])
+  set_up(owner, "main", only_fryer)
   kill()
   start([])
   expect owner.get("/restaurants/main").json_at("local") == local.replace("#", "949")
@@ -692,7 +709,7 @@ fn entries_hold_a_restaurant_back(owner: TestClient) {
 }
 
 fn mark_up_air(client: TestClient, percent: Str) -> Reply {
-  put_fields(client, "air", ["fryer"], `"markup_percent":` + percent)
+  try_set_up(client, "air", Details { ..only_fryer, markup_percent: percent })
 }
 
 const plain_air = `{"id":"air","name":"air","equipment":["fryer"],"excluded":[]}`
@@ -775,7 +792,7 @@ fn refused_price(reply: Reply) -> WrongPrice {
 test "an airport keeps its markup through new setups and batches" with scenarios {
   with_server(() => {
     owner = log_in("olga")
-    for id in ["air", "main"] { set_equipment(owner, id, ["fryer"]) }
+    for id in ["air", "main"] { set_up(owner, id, only_fryer) }
     opening = upload(owner, meal_and_nuggets)
     expect commit(owner, opening).json_at("committed") == `["air","main"]`
 
@@ -825,8 +842,7 @@ fn markup_follows_a_new_price(owner: TestClient) {
 }
 
 fn markup_shows_in_a_wrong_price(owner: TestClient) {
-  problem =
-    refused_price(owner.put("/restaurants/air", `{"name":"air","equipment":[],"excluded":[]}`))
+  problem = refused_price(try_set_up(owner, "air", no_equipment))
   expect (problem.advertised_cents, problem.cheapest_cents) == (912, 967) and problem.local is none
   expect problem.taps.map(tap => (tap.item, tap.cents)) == [("meal", 912), ("salad", 55)]
 }
@@ -841,7 +857,7 @@ fn markup_is_checked_against_own_advertising(owner: TestClient) {
 }
 
 fn markup_is_cleared_and_limited(owner: TestClient) {
-  cleared = put_fields(owner, "air", ["fryer"], `"markup_percent":0,"local":{}`)
+  cleared = try_set_up(owner, "air", Details { ..only_fryer, local: `{}`, markup_percent: "0" })
   expect cleared.status() == 200 and not cleared.body.contains("markup_percent")
   expect menu_at(owner, "air") == menu_at(owner, "main")
 
@@ -866,7 +882,7 @@ const dearer_nuggets = `[{"op":"set_price","id":"nuggets","price_cents":460}]`
 
 // Both restaurants have a fryer, and sell only nuggets, which demand the one sauce.
 fn open_with_one_sauce(manager: TestClient) {
-  for id in ["air", "main"] { set_equipment(manager, id, ["fryer"]) }
+  for id in ["air", "main"] { set_up(manager, id, only_fryer) }
   expect commit(manager, upload(manager, nuggets_with_sauce)).json_at("held") == "[]"
 }
 
@@ -925,10 +941,7 @@ test "an empty query or object is taken, however it's written" with scenarios {
 
 fn etag_of(client: TestClient, id: Str) -> Text { client.get("/restaurants/{id}").header("etag") }
 
-fn exclude_at_main(client: TestClient, excluded: List<Id>) -> Reply {
-  details = `{"name":"main","equipment":["fryer"],"excluded":` + json.encode(excluded) + "}"
-  client.put("/restaurants/main", details)
-}
+fn without(excluded: List<Id>) -> Details { Details { ..only_fryer, excluded } }
 
 test "a setup that's sent with an old etag doesn't undo a newer one" with scenarios {
   with_server(() => {
@@ -936,34 +949,34 @@ test "a setup that's sent with an old etag doesn't undo a newer one" with scenar
     open_with_one_sauce(owner)
     first = etag_of(owner, "main")
     behind = owner.with_header("if-match", first)
-    saved = exclude_at_main(behind, ["bacon"])
+    saved = try_set_up(behind, "main", without(["bacon"]))
     second = saved.header("etag")
     expect saved.status() == 200 and second != first
 
-    expect exclude_at_main(behind, ["cola"]).status() == 412
-    expect exclude_at_main(behind, ["bbq"]).status() == 412
+    expect try_set_up(behind, "main", without(["cola"])).status() == 412
+    expect try_set_up(behind, "main", without(["bbq"])).status() == 412
     expect behind.delete("/restaurants/main").status() == 412
     expect owner.get("/restaurants/main").json_at("excluded") == `["bacon"]`
 
     current = owner.with_header("if-match", second)
-    refused = exclude_at_main(current, ["bbq"])
+    refused = try_set_up(current, "main", without(["bbq"]))
     expect refused.status() == 409 and refused.text_at("error") == "would_break_menu"
 
     expect commit(owner, upload(owner, dearer_nuggets)).status() == 200
-    set_up(owner, "air", `{"name":"Airport","equipment":["fryer"],"excluded":[]}`)
+    set_up(owner, "air", Details { ..only_fryer, name: "Airport" })
     kill()
     start([])
     expect etag_of(owner, "main") == second
-    expect exclude_at_main(current, ["bacon", "cola"]).status() == 200
+    expect try_set_up(current, "main", without(["bacon", "cola"])).status() == 200
   })
 }
 
-const one_change_at_air: List<Text> = [
-  `{"name":"air","equipment":["fryer"],"excluded":[],"markup_percent":10}`,
-  `{"name":"Air","equipment":["fryer"],"excluded":[]}`,
-  `{"name":"Air","equipment":[],"excluded":[]}`,
-  `{"name":"Air","equipment":[],"excluded":[],"local":{"prices":[{"item":"x","price_cents":1}]}}`,
-  `{"name":"Air","equipment":[],"excluded":[],"local":{"prices":[{"item":"x","price_cents":2}]}}`,
+const one_change_at_air: List<Details> = [
+  Details { ..only_fryer, markup_percent: "10" },
+  Details { ..only_fryer, name: "Air" },
+  Details { name: "Air" },
+  Details { name: "Air", local: `{"prices":[{"item":"x","price_cents":1}]}` },
+  Details { name: "Air", local: `{"prices":[{"item":"x","price_cents":2}]}` },
 ]
 
 test "a change to any one part of a setup outdates its etag" with scenarios {
@@ -972,7 +985,7 @@ test "a change to any one part of a setup outdates its etag" with scenarios {
     open_with_one_sauce(owner)
     for details in one_change_at_air {
       behind = owner.with_header("if-match", etag_of(owner, "air"))
-      expect owner.put("/restaurants/air", details).status() == 200
+      expect try_set_up(owner, "air", details).status() == 200
       expect mark_up_air(behind, "20").status() == 412
     }
   })
@@ -1001,7 +1014,7 @@ test "an etag of * matches any restaurant that exists" with scenarios {
     open_with_one_sauce(owner)
     starred = owner.with_header("if-match", "*")
     expect mark_up_air(starred, "10").status() == 200
-    expect starred.put("/restaurants/new", full_kitchen).status() == 412
+    expect try_set_up(starred, "new", full_kitchen).status() == 412
     expect owner.get("/restaurants/new").status() == 404
     expect starred.delete("/restaurants/new").status() == 404
     expect starred.delete("/restaurants/air").status() == 204
@@ -1027,7 +1040,7 @@ test "a restaurant with nothing to sell doesn't let a broken batch through" with
   with_server(() => {
     owner = log_in("olga")
     open_with_one_sauce(owner)
-    set_equipment(owner, "new", [])
+    set_up(owner, "new", no_equipment)
     good = upload(owner, dearer_nuggets)
     broken = upload(owner, `[{"op":"remove_item","id":"bbq"}]`)
     for id in ["air", "main", "new"] {
@@ -1048,13 +1061,13 @@ test "one item on sale lets a draft through, and the latest batch needs none" wi
   with_server(() => {
     owner = log_in("olga")
     open_with_one_sauce(owner)
-    set_equipment(owner, "new", [])
+    set_up(owner, "new", no_equipment)
     edits = [Change.remove_item(Target { id: "bbq" }), put_item("cola", 150, [])]
     batch = upload(owner, json.encode(edits))
     first = commit(owner, batch)
     expect first.json_at("committed") == `["new"]` and first.int_at("held.size") == 2
 
-    set_up(owner, "new", `{"name":"new","equipment":[],"excluded":["cola"]}`)
+    set_up(owner, "new", Details { excluded: ["cola"] })
     again = commit(owner, batch)
     expect again.status() == 200 and again.body == first.body
   })
@@ -1112,7 +1125,7 @@ test "a commit and a new setup can't both take a sauce away" with scenarios {
     set_up(owner, "pier", full_kitchen)
     batch = upload(owner, drop_mustard)
     replies = simulate(only: [], () => tasks.map_index(2, i => {
-      if i == 0 { commit(owner, batch) } else { owner.put("/restaurants/main", no_bbq) }
+      if i == 0 { commit(owner, batch) } else { try_set_up(owner, "main", no_bbq) }
     }))
 
     expect replies[0].status() == 200
@@ -1145,13 +1158,12 @@ fn request_for(client: TestClient, action: Action, paths: [Text]) -> Call {
     :upload(batch, declared) => client.new_request("POST", "/batches", batch_body(batch, declared))
     :discard(at) => client.new_request("DELETE", paths[at], "")
     :commit(at) => client.new_request("POST", "{paths[at]}/commit", "")
-    :set_up(id, equipment, excluded, local, markup_percent) => {
-      var details =
-        json.object().put("name", id).put("equipment", equipment).put("excluded", excluded)
-      if local is some(entries) { details = details.put("local", entries) }
-      if markup_percent is some(percent) { details = details.put("markup_percent", percent) }
-      client.new_request("PUT", "/restaurants/{id}", details.finish())
-    }
+    :set_up(id, equipment, excluded, local, percent) => setup_request(client, id, Details {
+      equipment,
+      excluded,
+      local: local.map(entries => json.encode(entries)),
+      markup_percent: percent.map(it => "{it}"),
+    })
     :close(id) => client.new_request("DELETE", "/restaurants/{id}", "")
   }
 }
@@ -1464,8 +1476,8 @@ test "of three writes at once with the same etag, just one lands" with scenarios
     managers =
       ["ann", "bob", "cyd"].map(name => hire(owner, name, "manager").with_header("if-match", etag))
     replies = simulate(only: [], () => tasks.map_index(3, i => match i {
-      0 => exclude_at_main(managers[i], ["bacon"])
-      1 => exclude_at_main(managers[i], ["cola"])
+      0 => try_set_up(managers[i], "main", without(["bacon"]))
+      1 => try_set_up(managers[i], "main", without(["cola"]))
       else => managers[i].delete("/restaurants/main")
     }))
 
@@ -1496,12 +1508,12 @@ fn set_up_staff(name: Str) -> Customer {
   manager = hire(owner, "{name}-manager", "manager")
   editor = hire(owner, "{name}-editor", "editor")
   viewer = hire(owner, "{name}-viewer", "viewer")
-  set_up(manager, "{name}-pier", full_kitchen.replace("Main", name))
+  set_up(manager, "{name}-pier", Details { ..full_kitchen, name: "{name} Street" })
   set_up(manager, "main", no_fryer)
   expect manager.delete("/restaurants/main").status() == 204
   _ = open_chain(manager)
   expect put_local(manager, "main", ["fryer", "grill"], one_of_each_entry).status() == 200
-  set_up(manager, "airport", no_bbq.replace("}", `,"markup_percent":10}`))
+  set_up(manager, "airport", Details { ..no_bbq, markup_percent: "10" })
   expect editor.delete(upload(editor, "[]")).status() == 204
   _ = upload(editor, drop_mustard)
   _ = upload(editor, one_of_each_change)
