@@ -34,18 +34,15 @@ fn hire(owner: TestClient, name: Str, role: Str) -> TestClient {
   log_in(name)
 }
 
-fn try_upload(client: TestClient, changes: Str) -> Reply {
-  client.post("/batches", `{"title":"Spring","changes":` + changes + "}")
+// `changes` is a JSON list.
+fn upload_request(client: TestClient, changes: Str, new_equipment: [Id]) -> Call {
+  var body: Text = `{"title":"Spring","changes":` + changes
+  if not new_equipment.is_empty() { body += `,"new_equipment":` + json.encode(new_equipment) }
+  client.new_request("POST", "/batches", body + "}")
 }
 
-fn batch_body(changes: [Change], new_equipment: [Id]) -> Text {
-  var body = json.object().put("title", "Spring").put("changes", changes)
-  if not new_equipment.is_empty() { body = body.put("new_equipment", new_equipment) }
-  body.finish()
-}
-
-fn try_changes(client: TestClient, changes: [Change], new_equipment: [Id] = []) -> Reply {
-  client.post("/batches", batch_body(changes, new_equipment))
+fn try_upload(client: TestClient, changes: Str, new_equipment: [Id] = []) -> Reply {
+  upload_request(client, changes, new_equipment).send()
 }
 
 // Returns the new batch's path.
@@ -241,11 +238,31 @@ fn live_batch(client: TestClient, restaurant: Str) -> Text {
   "/batches/{client.get("/restaurants/{restaurant}/menu").text_at("batch")}"
 }
 
-// Two restaurants that have the opening menu. Returns its batch.
-fn open_chain(manager: TestClient) -> Text {
-  set_up(manager, "airport", no_bbq)
-  set_up(manager, "main", full_kitchen)
-  batch = upload(manager, opening_changes)
+// A chain's restaurants, and a first batch that they all pass.
+data Opening { restaurants: List<(Text, Details)>, changes: Text }
+
+// Both sell a meal, whose nuggets demand a sauce. The airport's only sauce is mustard.
+const meal_chain = Opening {
+  restaurants: [("airport", no_bbq), ("main", full_kitchen)],
+  changes: opening_changes,
+}
+
+// Both have a fryer, and sell nuggets and cola. Only one has a grill.
+const one_grill_chain = Opening {
+  restaurants: [("main", full_kitchen), ("air", only_fryer)],
+  changes: json.encode([put_item("nuggets", 450, ["fryer"]), put_item("cola", 150, [])]),
+}
+
+// Both have a fryer, and sell only nuggets, which demand the one sauce.
+const one_sauce_chain = Opening {
+  restaurants: [("air", only_fryer), ("main", only_fryer)],
+  changes: nuggets_with_sauce,
+}
+
+// Sets up the restaurants, commits the batch to all of them, and returns its path.
+fn open_chain(manager: TestClient, opening: Opening) -> Text {
+  for (id, details) in opening.restaurants { set_up(manager, id, details) }
+  batch = upload(manager, opening.changes)
   expect commit(manager, batch).json_at("held") == "[]"
   batch
 }
@@ -256,7 +273,7 @@ const drop_mustard =
 test "a restaurant that fails keeps all of its menu, until a later batch mends it" with scenarios {
   with_server(() => {
     owner = log_in("olga")
-    _ = open_chain(owner)
+    _ = open_chain(owner, meal_chain)
     previous = owner.get("/restaurants/airport/menu").body
 
     batch = upload(owner, drop_mustard)
@@ -276,7 +293,7 @@ test "a restaurant that fails keeps all of its menu, until a later batch mends i
 test "the latest batch can be committed again, and no other can" with scenarios {
   with_server(() => {
     owner = log_in("olga")
-    opening = open_chain(owner)
+    opening = open_chain(owner, meal_chain)
     (batch, rival) = (upload(owner, drop_mustard), upload(owner, "[]"))
     expect commit(owner, batch).status() == 200
     for closed in [opening, rival] {
@@ -300,7 +317,7 @@ test "the latest batch can be committed again, and no other can" with scenarios 
 test "a commit that's sent again under its key says that it landed" with scenarios {
   with_server(() => {
     owner = log_in("olga")
-    _ = open_chain(owner)
+    _ = open_chain(owner, meal_chain)
     (batch, keyed) = (upload(owner, drop_mustard), owner.with_header("idempotency-key", "spring"))
     first = commit(keyed, batch)
     expect first.status() == 200 and commit(owner, upload(owner, "[]")).status() == 200
@@ -311,7 +328,7 @@ test "a commit that's sent again under its key says that it landed" with scenari
 test "a batch that passes nowhere isn't built on" with scenarios {
   with_server(() => {
     owner = log_in("olga")
-    opening = open_chain(owner)
+    opening = open_chain(owner, meal_chain)
     batch = upload(owner, `[{"op":"set_price","id":"meal","price_cents":701}]`)
     expect commit(owner, batch).text_at("error") == "none_pass"
     expect owner.get(opening).text_at("status") == "latest"
@@ -321,7 +338,7 @@ test "a batch that passes nowhere isn't built on" with scenarios {
 test "a new setup can't break a committed menu" with scenarios {
   with_server(() => {
     owner = log_in("olga")
-    _ = open_chain(owner)
+    _ = open_chain(owner, meal_chain)
     refused = try_set_up(owner, "main", no_sauce)
     expect refused.status() == 409 and refused.text_at("problems.0.taps.1.item") == "nuggets"
     expect try_set_up(owner, "main", no_fryer).text_at("problems.0.kind") == "wrong_price"
@@ -335,7 +352,7 @@ test "a new setup can't break a committed menu" with scenarios {
 test "a restaurant that's removed and added again has no menu" with scenarios {
   with_server(() => {
     owner = log_in("olga")
-    batch = open_chain(owner)
+    batch = open_chain(owner, meal_chain)
     expect owner.delete("/restaurants/main").status() == 204
     expect owner.delete("/restaurants/main").status() == 404
     set_up(owner, "main", no_sauce)
@@ -351,19 +368,11 @@ fn put_item(id: Id, price_cents: Cents?, requires: Requirements) -> Change {
   :put_item(Item { id, name: "An item", price_cents, requires })
 }
 
-// Both restaurants have a fryer, and sell nuggets and cola. Only one has a grill.
-fn open_with_nuggets(manager: TestClient) {
-  set_up(manager, "main", full_kitchen)
-  set_up(manager, "air", only_fryer)
-  opening = [put_item("nuggets", 450, ["fryer"]), put_item("cola", 150, [])]
-  expect commit(manager, upload(manager, json.encode(opening))).json_at("held") == "[]"
-}
-
 test "a batch with mistyped equipment is refused" with scenarios {
   with_server(() => {
     owner = log_in("olga")
-    open_with_nuggets(owner)
-    refused = try_changes(owner, [put_item("nuggets", 450, ["fryr"])])
+    _ = open_chain(owner, one_grill_chain)
+    refused = try_upload(owner, json.encode([put_item("nuggets", 450, ["fryr"])]))
     expect refused.status() == 422 and refused.text_at("error") == "bad_batch"
     expect refused.json_at("unknown_equipment") == `[{"equipment":"fryr","item":"nuggets"}]`
     expect ["fryr", "nuggets", "new_equipment"].all(it => refused.text_at("message").contains(it))
@@ -374,13 +383,16 @@ test "a batch with mistyped equipment is refused" with scenarios {
 test "a refusal lists each undeclared kind, with the first item that needs it" with scenarios {
   with_server(() => {
     owner = log_in("olga")
-    open_with_nuggets(owner)
-    batch = [put_item("wings", 500, ["oven", "fryr"]), put_item("bacon", none, ["grill", "oven"])]
-    refused = try_changes(owner, batch)
+    _ = open_chain(owner, one_grill_chain)
+    batch = json.encode([
+      put_item("wings", 500, ["oven", "fryr"]),
+      put_item("bacon", none, ["grill", "oven"]),
+    ])
+    refused = try_upload(owner, batch)
     expect refused.status() == 422
     expect unknown_equipment(refused) == [("fryr", "wings"), ("oven", "bacon")]
     expect refused.text_at("message").starts_with("Item wings needs fryr,")
-    with_oven = try_changes(owner, batch, ["oven"])
+    with_oven = try_upload(owner, batch, ["oven"])
     expect with_oven.status() == 422 and unknown_equipment(with_oven) == [("fryr", "wings")]
   })
 }
@@ -388,12 +400,12 @@ test "a refusal lists each undeclared kind, with the first item that needs it" w
 test "a declaration is for one batch, whose items make it known once committed" with scenarios {
   with_server(() => {
     owner = log_in("olga")
-    open_with_nuggets(owner)
-    pizza = try_changes(owner, [put_item("pizza", 900, ["oven"])], ["oven"])
-    calzone = [put_item("calzone", 800, ["oven"])]
-    expect pizza.status() == 201 and try_changes(owner, calzone).status() == 422
+    _ = open_chain(owner, one_grill_chain)
+    pizza = try_upload(owner, json.encode([put_item("pizza", 900, ["oven"])]), ["oven"])
+    calzone = json.encode([put_item("calzone", 800, ["oven"])])
+    expect pizza.status() == 201 and try_upload(owner, calzone).status() == 422
     expect_commit_without(owner, pizza, "pizza")
-    expect try_changes(owner, calzone).status() == 201
+    expect try_upload(owner, calzone).status() == 201
   })
 }
 
@@ -409,22 +421,22 @@ fn expect_commit_without(manager: TestClient, uploaded: Reply, item: Str) {
 test "equipment is judged once all of a batch's changes are made" with scenarios {
   with_server(() => {
     owner = log_in("olga")
-    open_with_nuggets(owner)
+    _ = open_chain(owner, one_grill_chain)
     mended = [put_item("nuggets", 450, ["fryr"]), put_item("nuggets", 450, ["fryer"])]
-    expect try_changes(owner, mended).status() == 201
+    expect try_upload(owner, json.encode(mended)).status() == 201
     removed = [put_item("wings", 500, ["fryr"]), Change.remove_item(Target { id: "wings" })]
-    expect try_changes(owner, removed).status() == 201
+    expect try_upload(owner, json.encode(removed)).status() == 201
   })
 }
 
 test "equipment is judged at the upload, and not at the commit" with scenarios {
   with_server(() => {
     owner = log_in("olga")
-    open_with_nuggets(owner)
-    burger = [put_item("burger", 600, ["grill"])]
-    first = try_changes(owner, burger)
+    _ = open_chain(owner, one_grill_chain)
+    burger = json.encode([put_item("burger", 600, ["grill"])])
+    first = try_upload(owner, burger)
     set_up(owner, "main", only_fryer)
-    expect first.status() == 201 and try_changes(owner, burger).status() == 422
+    expect first.status() == 201 and try_upload(owner, burger).status() == 422
     expect_commit_without(owner, first, "burger")
   })
 }
@@ -432,27 +444,29 @@ test "equipment is judged at the upload, and not at the commit" with scenarios {
 test "any other refusal comes before one for equipment" with scenarios {
   with_server(() => {
     owner = log_in("olga")
-    open_with_nuggets(owner)
+    _ = open_chain(owner, one_grill_chain)
     nuggets = Item { id: "nuggets", name: "Nuggets", price_cents: 450, requires: ["fryr"] }
-    no_group = try_changes(owner, [:put_item(Item { ..nuggets, groups: ["nope"] })])
+    no_group =
+      try_upload(owner, json.encode([Change.put_item(Item { ..nuggets, groups: ["nope"] })]))
     expect no_group.status() == 422
     expect no_group.body == `{"error":"bad_batch","message":"There's no group nope."}`
     looped = opening_changes.replace(`"BBQ"`, `"BBQ","requires":["fryr"],"groups":["sauce"]`)
     expect try_upload(owner, looped).text_at("message") == "Item bbq is one of its own choices."
 
     for _ in 0..50 { _ = upload(owner, "[]") }
-    expect try_changes(owner, [:put_item(nuggets)]).text_at("error") == "too_many_drafts"
+    expect try_upload(owner, json.encode([Change.put_item(nuggets)])).text_at("error")
+      == "too_many_drafts"
   })
 }
 
 test "a chain with no restaurants declares its equipment, up to 50 ids" with scenarios {
   with_server(() => {
     owner = log_in("olga")
-    batch = [put_item("nuggets", 450, ["fryer"])]
-    expect try_changes(owner, batch).status() == 422
-    expect try_changes(owner, batch, ["fryer", "fryer", "oven"]).status() == 201
-    expect try_changes(owner, batch, List.filled(50, Id("fryer"))).status() == 201
-    expect try_changes(owner, batch, List.filled(51, Id("fryer"))).status() == 400
+    batch = json.encode([put_item("nuggets", 450, ["fryer"])])
+    expect try_upload(owner, batch).status() == 422
+    expect try_upload(owner, batch, ["fryer", "fryer", "oven"]).status() == 201
+    expect try_upload(owner, batch, List.filled(50, Id("fryer"))).status() == 201
+    expect try_upload(owner, batch, List.filled(51, Id("fryer"))).status() == 400
     not_an_id = `{"title":"Spring","changes":[],"new_equipment":["Fryer"]}`
     expect owner.post("/batches", not_an_id).status() == 400
   })
@@ -880,12 +894,6 @@ const nuggets_with_sauce = """
 
 const dearer_nuggets = `[{"op":"set_price","id":"nuggets","price_cents":460}]`
 
-// Both restaurants have a fryer, and sell only nuggets, which demand the one sauce.
-fn open_with_one_sauce(manager: TestClient) {
-  for id in ["air", "main"] { set_up(manager, id, only_fryer) }
-  expect commit(manager, upload(manager, nuggets_with_sauce)).json_at("held") == "[]"
-}
-
 fn nuggets_start_at(client: TestClient, cents: Int) -> Bool {
   ["air", "main"].all(id => menu_at(client, id).listed.map(it => it.starting_cents) == [cents])
 }
@@ -893,7 +901,7 @@ fn nuggets_start_at(client: TestClient, cents: Int) -> Bool {
 test "a commit with a query, or with anything in its body, is refused" with scenarios {
   with_server(() => {
     owner = log_in("olga")
-    open_with_one_sauce(owner)
+    _ = open_chain(owner, one_sauce_chain)
     (batch, only_air) = (upload(owner, dearer_nuggets), `{"restaurants":["air"]}`)
     expect owner.post("{batch}/commit", only_air).status() == 400
     expect owner.post("{batch}/commit", "air").status() == 400
@@ -909,7 +917,7 @@ test "a commit with a query, or with anything in its body, is refused" with scen
 test "a write that asks for a dry run is refused, and a read isn't" with scenarios {
   with_server(() => {
     owner = log_in("olga")
-    open_with_one_sauce(owner)
+    _ = open_chain(owner, one_sauce_chain)
     (draft, viewer) = (upload(owner, dearer_nuggets), hire(owner, "val", "viewer"))
     before = (owner.get("/restaurants").body, owner.get("/batches").body)
     marked_up = `{"name":"air","equipment":["fryer"],"excluded":[],"markup_percent":50}`
@@ -932,7 +940,7 @@ test "a write that asks for a dry run is refused, and a read isn't" with scenari
 test "an empty query or object is taken, however it's written" with scenarios {
   with_server(() => {
     owner = log_in("olga")
-    open_with_one_sauce(owner)
+    _ = open_chain(owner, one_sauce_chain)
     expect owner.post("{upload(owner, "[]")}/commit?", `{}`, :form).status() == 200
     expect owner.call("DELETE", upload(owner, "[]"), " \{ }\n").status() == 204
     expect owner.call("DELETE", "/restaurants/air?&", `{}`).status() == 204
@@ -946,7 +954,7 @@ fn without(excluded: List<Id>) -> Details { Details { ..only_fryer, excluded } }
 test "a setup that's sent with an old etag doesn't undo a newer one" with scenarios {
   with_server(() => {
     owner = log_in("olga")
-    open_with_one_sauce(owner)
+    _ = open_chain(owner, one_sauce_chain)
     first = etag_of(owner, "main")
     behind = owner.with_header("if-match", first)
     saved = try_set_up(behind, "main", without(["bacon"]))
@@ -982,7 +990,7 @@ const one_change_at_air: List<Details> = [
 test "a change to any one part of a setup outdates its etag" with scenarios {
   with_server(() => {
     owner = log_in("olga")
-    open_with_one_sauce(owner)
+    _ = open_chain(owner, one_sauce_chain)
     for details in one_change_at_air {
       behind = owner.with_header("if-match", etag_of(owner, "air"))
       expect try_set_up(owner, "air", details).status() == 200
@@ -994,7 +1002,7 @@ test "a change to any one part of a setup outdates its etag" with scenarios {
 test "a setup that's sent again under its key gets its first reply and etag" with scenarios {
   with_server(() => {
     owner = log_in("olga")
-    open_with_one_sauce(owner)
+    _ = open_chain(owner, one_sauce_chain)
     keyed = owner.with_header("if-match", etag_of(owner, "air")).with_header("idempotency-key", "k")
     first = mark_up_air(keyed, "20")
     expect first.status() == 200 and mark_up_air(keyed, "20").status() == 200
@@ -1011,7 +1019,7 @@ test "a setup that's sent again under its key gets its first reply and etag" wit
 test "an etag of * matches any restaurant that exists" with scenarios {
   with_server(() => {
     owner = log_in("olga")
-    open_with_one_sauce(owner)
+    _ = open_chain(owner, one_sauce_chain)
     starred = owner.with_header("if-match", "*")
     expect mark_up_air(starred, "10").status() == 200
     expect try_set_up(starred, "new", full_kitchen).status() == 412
@@ -1024,7 +1032,7 @@ test "an etag of * matches any restaurant that exists" with scenarios {
 test "a blank etag matches nothing, and no other header is a condition" with scenarios {
   with_server(() => {
     owner = log_in("olga")
-    open_with_one_sauce(owner)
+    _ = open_chain(owner, one_sauce_chain)
     expect mark_up_air(owner.with_header("if-match", " "), "10").status() == 412
     expect mark_up_air(owner.with_header("if-none-match", "*"), "10").status() == 200
 
@@ -1039,7 +1047,7 @@ test "a blank etag matches nothing, and no other header is a condition" with sce
 test "a restaurant with nothing to sell doesn't let a broken batch through" with scenarios {
   with_server(() => {
     owner = log_in("olga")
-    open_with_one_sauce(owner)
+    _ = open_chain(owner, one_sauce_chain)
     set_up(owner, "new", no_equipment)
     good = upload(owner, dearer_nuggets)
     broken = upload(owner, `[{"op":"remove_item","id":"bbq"}]`)
@@ -1060,7 +1068,7 @@ test "a restaurant with nothing to sell doesn't let a broken batch through" with
 test "one item on sale lets a draft through, and the latest batch needs none" with scenarios {
   with_server(() => {
     owner = log_in("olga")
-    open_with_one_sauce(owner)
+    _ = open_chain(owner, one_sauce_chain)
     set_up(owner, "new", no_equipment)
     edits = [Change.remove_item(Target { id: "bbq" }), put_item("cola", 150, [])]
     batch = upload(owner, json.encode(edits))
@@ -1076,14 +1084,14 @@ test "one item on sale lets a draft through, and the latest batch needs none" wi
 test "a batch that fails nowhere may empty every menu" with scenarios {
   with_server(() => {
     owner = log_in("olga")
-    open_with_one_sauce(owner)
+    _ = open_chain(owner, one_sauce_chain)
     batch = upload(owner, `[{"op":"remove_item","id":"nuggets"}]`)
     expect commit(owner, batch).body == `{"committed":["air","main"],"held":[]}`
   })
 }
 
 fn why_refused(client: TestClient, changes: [Change]) -> Text {
-  refused = try_changes(client, changes)
+  refused = try_upload(client, json.encode(changes))
   expect refused.status() == 422 and refused.text_at("error") == "bad_batch"
   refused.text_at("message")
 }
@@ -1091,13 +1099,15 @@ fn why_refused(client: TestClient, changes: [Change]) -> Text {
 test "a batch that removes a group in use is told which item uses it" with scenarios {
   with_server(() => {
     owner = log_in("olga")
-    open_with_one_sauce(owner)
+    _ = open_chain(owner, one_sauce_chain)
     removal = Change.remove_group(Target { id: "sauce" })
     dippers = Item { id: "dippers", name: "Dippers", groups: ["sauce"] }
     expect why_refused(owner, [removal]) == "Item nuggets still uses group sauce."
     expect why_refused(owner, [removal, :put_item(dippers)])
       == "Item dippers still uses group sauce."
-    expect try_changes(owner, [removal, :remove_item(Target { id: "nuggets" })]).status() == 201
+    expect try_upload(owner, json.encode([removal, :remove_item(Target { id: "nuggets" })]))
+        .status()
+      == 201
 
     expect why_refused(owner, [:remove_group(Target { id: "dip" })]) == "There's no group dip."
     expect why_refused(owner, [:put_item(Item { ..dippers, groups: ["dip"] })])
@@ -1108,7 +1118,7 @@ test "a batch that removes a group in use is told which item uses it" with scena
 test "of two drafts that are committed at once, just one lands" with scenarios {
   with_server(() => {
     owner = log_in("olga")
-    _ = open_chain(owner)
+    _ = open_chain(owner, meal_chain)
     drafts = [upload(owner, "[]"), upload(owner, "[]")]
     statuses = simulate(only: [], () => tasks.map_index(2, i => commit(owner, drafts[i]).status()))
     expect statuses.sorted() == [200, 409]
@@ -1121,7 +1131,7 @@ test "of two drafts that are committed at once, just one lands" with scenarios {
 test "a commit and a new setup can't both take a sauce away" with scenarios {
   with_server(() => {
     owner = log_in("olga")
-    opening = open_chain(owner)
+    opening = open_chain(owner, meal_chain)
     set_up(owner, "pier", full_kitchen)
     batch = upload(owner, drop_mustard)
     replies = simulate(only: [], () => tasks.map_index(2, i => {
@@ -1138,7 +1148,7 @@ test "a commit and a new setup can't both take a sauce away" with scenarios {
 test "whatever fails, a commit lands whole or not at all" with scenarios {
   with_server(() => {
     owner = log_in("olga")
-    opening = open_chain(owner)
+    opening = open_chain(owner, meal_chain)
     batch = upload(owner, `[{"op":"set_price","id":"fries","price_cents":275}]`)
     reply = simulate(() => commit(owner, batch))
 
@@ -1155,7 +1165,7 @@ test "whatever fails, a commit lands whole or not at all" with scenarios {
 // `paths` has the path of each batch that has been accepted.
 fn request_for(client: TestClient, action: Action, paths: [Text]) -> Call {
   match action {
-    :upload(batch, declared) => client.new_request("POST", "/batches", batch_body(batch, declared))
+    :upload(batch, declared) => upload_request(client, json.encode(batch), declared)
     :discard(at) => client.new_request("DELETE", paths[at], "")
     :commit(at) => client.new_request("POST", "{paths[at]}/commit", "")
     :set_up(id, equipment, excluded, local, percent) => setup_request(client, id, Details {
@@ -1471,7 +1481,7 @@ test "a write with an etag lands just if the setup is the one that was read" (se
 test "of three writes at once with the same etag, just one lands" with scenarios {
   with_server(() => {
     owner = log_in("olga")
-    open_with_one_sauce(owner)
+    _ = open_chain(owner, one_sauce_chain)
     etag = etag_of(owner, "main")
     managers =
       ["ann", "bob", "cyd"].map(name => hire(owner, name, "manager").with_header("if-match", etag))
@@ -1511,13 +1521,15 @@ fn set_up_staff(name: Str) -> Customer {
   set_up(manager, "{name}-pier", Details { ..full_kitchen, name: "{name} Street" })
   set_up(manager, "main", no_fryer)
   expect manager.delete("/restaurants/main").status() == 204
-  _ = open_chain(manager)
+  _ = open_chain(manager, meal_chain)
   expect put_local(manager, "main", ["fryer", "grill"], one_of_each_entry).status() == 200
   set_up(manager, "airport", Details { ..no_bbq, markup_percent: "10" })
   expect editor.delete(upload(editor, "[]")).status() == 204
   _ = upload(editor, drop_mustard)
   _ = upload(editor, one_of_each_change)
-  expect try_changes(editor, [put_item("pizza", 900, ["oven"])], ["oven", "wok"]).status() == 201
+  expect try_upload(editor, json.encode([put_item("pizza", 900, ["oven"])]), ["oven", "wok"])
+      .status()
+    == 201
   passwords = json.object()
     .put("old_password", "{name}-spare password")
     .put("new_password", "something-secret")
