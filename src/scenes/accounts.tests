@@ -1,5 +1,5 @@
 // Logging in, and the accounts that the owner manages.
-import server/scenarios { Reply, anonymous }
+import server/scenarios { Reply, anonymous, kill, start }
 import ../main { with_server }
 import ./fixtures { full_kitchen, no_fryer }
 import ./requests { add_account, hire, log_in, try_set_up }
@@ -66,5 +66,22 @@ test "a new password replaces the one that the owner chose" with scenarios {
     expect editor.post("/password", passwords).status() == 200
     expect anonymous().post("/login", "name=eve&password=eve+password", :form).status() == 401
     expect anonymous().post("/login", "name=eve&password=something-secret", :form).status() == 200
+  })
+}
+
+test "logging out ends one login, and removing the account ends them all" with scenarios {
+  with_server(() => {
+    owner = log_in("olga")
+    id = add_account(owner, "val", "viewer").text_at("id")
+    logins = [log_in("val"), log_in("val")]
+    expect logins[0].post("/logout", "").status() < 300
+    expect logins.map(it => it.get("/restaurants").status()) == [401, 200]
+
+    kill()
+    start([])
+    expect logins.map(it => it.get("/restaurants").status()) == [401, 200]
+    expect owner.delete("/accounts/{id}?dry_run=true").status() == 204  // It ignores the query.
+    expect logins.map(it => it.get("/restaurants").status()) == [401, 401]
+    expect hire(owner, "val", "viewer").get("/restaurants").status() == 200
   })
 }

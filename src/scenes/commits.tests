@@ -13,7 +13,9 @@ import ./fixtures {
 }
 import ./lockstep { expect_restaurants, is_answer, send, take_step }
 import ./replies { live_batch }
-import ./requests { Details, commit, hire, log_in, open_chain, set_up, try_set_up, upload }
+import ./requests {
+  Details, add_account, commit, hire, log_in, open_chain, set_up, try_set_up, upload,
+}
 
 test "a restaurant that fails keeps all of its menu, until a later batch mends it" with scenarios {
   with_server(() => {
@@ -32,6 +34,24 @@ test "a restaurant that fails keeps all of its menu, until a later batch mends i
     mend = upload(owner, `[{"op":"put_item","id":"mustard","name":"Honey mustard"}]`)
     expect commit(owner, mend).int_at("held.size") == 0
     expect owner.get("/restaurants/airport/menu").int_at("menu.listed.0.starting_cents") == 275
+  })
+}
+
+test "a batch records its base, who uploaded it and who first committed it" with scenarios {
+  with_server(() => {
+    owner = log_in("olga")
+    opening = open_chain(owner, one_sauce_chain)
+    editor_id = add_account(owner, "eve", "editor").text_at("id")
+    manager_id = add_account(owner, "max", "manager").text_at("id")
+    batch = upload(log_in("eve"), dearer_nuggets)
+    draft = owner.get(batch)
+    expect "/batches/{draft.text_at("base")}" == opening
+    expect draft.text_at("uploaded.by") == editor_id and not draft.body.contains("committed")
+
+    expect commit(log_in("max"), batch).status() == 200
+    committed = owner.get(batch)
+    expect committed.text_at("committed.by") == manager_id
+    expect commit(owner, batch).status() == 200 and owner.get(batch).body == committed.body
   })
 }
 

@@ -5,10 +5,10 @@ import server/scenarios { Reply, TestClient, kill, start }
 import ../catalog { Cents }
 import ../main { with_server }
 import ../problems { Problem, WrongPrice }
-import ./fixtures { no_equipment, one_of_each_entry, only_fryer, put_item }
+import ./fixtures { no_equipment, one_of_each_entry, one_sauce_chain, only_fryer, put_item }
 import ./replies { front_page, menu_at }
 import ./requests {
-  Details, commit, hire, log_in, mark_up_air, put_local, set_up, try_set_up, upload,
+  Details, commit, hire, log_in, mark_up_air, open_chain, put_local, set_up, try_set_up, upload,
 }
 
 const plain_air = `{"id":"air","name":"air","equipment":["fryer"],"excluded":[]}`
@@ -36,7 +36,7 @@ test "a markup that's malformed or an editor's changes nothing" with scenarios {
     owner = log_in("olga")
     saved = mark_up_air(owner, "5")
     expect saved.status() == 201
-    for percent in ["-1", "101", "2.5", `"10"`, "null", "true"] {
+    for percent in ["-1", "101", "2.5", `"10"`, "null", "true", "1e1"] {
       expect mark_up_air(owner, percent).status() == 400
     }
 
@@ -165,4 +165,20 @@ fn markup_is_cleared_and_limited(owner: TestClient) {
   expect commit(owner, batch).json_at("committed") == `["air","main"]`
   expect front_page(owner, "air").has(("meal", 1658, 1658))
   expect front_page(owner, "air").has(("banquet", 100_000_000, 100_000_000))
+}
+
+test "a markup that makes a wrong advertised price right can't just be cleared" with scenarios {
+  with_server(() => {
+    owner = log_in("olga")
+    _ = open_chain(owner, one_sauce_chain)
+    expect mark_up_air(owner, "10.0").status() == 200
+    expect front_page(owner, "air") == [("nuggets", 495, 523)]
+
+    mistyped = `[{"op":"set_price","id":"nuggets","price_cents":705,"advertised_cents":731}]`
+    expect commit(owner, upload(owner, mistyped)).body
+      == `{"committed":["air"],"held":[{"restaurant":"main","problem_count":1}]}`
+    expect front_page(owner, "air") == [("nuggets", 776, 804)]
+    problem = refused_price(mark_up_air(owner, "0"))
+    expect (problem.advertised_cents, problem.cheapest_cents) == (731, 730)
+  })
 }

@@ -57,8 +57,13 @@ pub fn mark_up_air(client: TestClient, percent: Str) -> Reply {
 }
 
 // `changes` is a JSON list.
-pub fn upload_request(client: TestClient, changes: Str, new_equipment: [Id]) -> Call {
-  var body: Text = `{"title":"Spring","changes":` + changes
+pub fn upload_request(
+  client: TestClient,
+  changes: Str,
+  new_equipment: [Id] = [],
+  title: Str = "Spring",
+) -> Call {
+  var body: Text = `{"title":` + json.quote(title) + `,"changes":` + changes
   if not new_equipment.is_empty() { body += `,"new_equipment":` + json.encode(new_equipment) }
   client.new_request("POST", "/batches", body + "}")
 }

@@ -20,6 +20,17 @@ test "a restaurant is saved, and survives a crash" with scenarios {
   })
 }
 
+test "a name has up to 80 characters, and isn't blank" with scenarios {
+  with_server(() => {
+    owner = log_in("olga")
+    set_up(owner, "air", full_kitchen)
+    names: List<Text> = ["é".repeat(80), "é".repeat(81), "   "]
+    replies = names.map(name => try_set_up(owner, "air", Details { ..full_kitchen, name }))
+    expect replies.map(reply => reply.status()) == [200, 400, 400]
+    expect owner.get("/restaurants/air").text_at("name") == names[0]
+  })
+}
+
 test "a new setup can't break a committed menu" with scenarios {
   with_server(() => {
     owner = log_in("olga")
