@@ -1,4 +1,4 @@
-"""What the scripts here share: the largest catalog, and a client for the built server."""
+"""What the scripts here share: the largest catalog, the built server, and a client for it."""
 import http.client
 import json
 import os
@@ -50,13 +50,7 @@ def restore(folder):
     return json.loads((saved / "replies.json").read_text())
 
 
-def start():
-    owner = {"OWNER_NAME": "olga", "OWNER_PASSWORD": "a long password"}
-    started = subprocess.Popen([os.environ["PROGRAM"]], env={**os.environ, **owner},
-                               stdout=subprocess.PIPE, stderr=open("server.log", "a"))
-    assert started.stdout.readline(), "the server didn't start"
-    return started
-
+OWNER = {"name": "olga", "password": "a long password"}
 
 headers = {"content-type": "application/json"}
 
@@ -75,6 +69,54 @@ def call(method, path, body=None, status=200, token=None):
     return None if status == 204 else json.loads(reply)
 
 
-def log_in_as_owner():
-    token = call("POST", "/login", {"name": "olga", "password": "a long password"})["token"]
-    headers["authorization"] = f"Bearer {token}"
+class Server:
+    """Runs the built server for a `with` block, in which `call` is logged in as the owner."""
+
+    def __enter__(self):
+        try:
+            self._start()
+            headers["authorization"] = "Bearer " + call("POST", "/login", OWNER)["token"]
+        except BaseException:
+            self._kill()
+            raise
+        return self
+
+    def __exit__(self, *_):
+        self._kill()
+
+    def kill_and_restart(self):
+        self._kill()
+        self._start()
+
+    def stop_cleanly(self):
+        self._process.terminate()
+        assert self._process.wait(30) == 0, "the server didn't stop cleanly"
+
+    def _start(self):
+        owner = {"OWNER_NAME": OWNER["name"], "OWNER_PASSWORD": OWNER["password"]}
+        self._process = subprocess.Popen([os.environ["PROGRAM"]], env={**os.environ, **owner},
+                                         stdout=subprocess.PIPE, stderr=open("server.log", "a"))
+        assert self._process.stdout.readline(), "the server didn't start"
+
+    def _kill(self):
+        self._process.kill()
+        self._process.wait()
+
+
+def restaurant_id(number):
+    return f"r{number:04}"
+
+
+def put_setup(restaurant, status=200, **fields):
+    """Unless `fields` says otherwise, the restaurant has all of EQUIPMENT and excludes nothing."""
+    details = {"name": "R", "equipment": EQUIPMENT, "excluded": [], **fields}
+    return call("PUT", f"/restaurants/{restaurant}", details, status)
+
+
+def upload(changes):
+    """Returns the new batch's path."""
+    return "/batches/" + call("POST", "/batches", {"title": "All", "changes": changes}, 201)["id"]
+
+
+def upload_largest():
+    return upload(largest_changes())

@@ -5,28 +5,27 @@ Its arguments are the number of restaurants, and how many of them have the most 
 """
 import sys
 
-from harness import (EQUIPMENT, GROUPS_EACH, MEALS, SAUCES, call, full_id, largest_changes,
-                     log_in_as_owner, start, starting_cents)
+from harness import (GROUPS_EACH, MEALS, SAUCES, Server, call, full_id, put_setup, restaurant_id,
+                     starting_cents, upload_largest)
 
 RESTAURANTS, WITH_MOST_EXCLUSIONS = map(int, sys.argv[1:] or (200, 20))
 
 
-def setup(number):
+def exclusions(number):
     """Restaurant 0 lacks the cheapest sauces, which makes many of its prices wrong."""
-    excluded = [full_id("s", sauce) for sauce in range(90)] if number == 0 else []
-    if 0 < number <= WITH_MOST_EXCLUSIONS:
-        excluded = [full_id("m", (number + meal) % MEALS) for meal in range(2000)]
-    return {"name": "R", "equipment": EQUIPMENT, "excluded": excluded}
+    if number == 0:
+        return [full_id("s", sauce) for sauce in range(90)]
+    if number <= WITH_MOST_EXCLUSIONS:
+        return [full_id("m", (number + meal) % MEALS) for meal in range(2000)]
+    return []
 
 
-server = start()
-try:
-    log_in_as_owner()
+with Server() as server:
     for number in range(RESTAURANTS):
-        call("PUT", f"/restaurants/r{number:04}", setup(number), 201)
+        put_setup(restaurant_id(number), 201, excluded=exclusions(number))
     assert call("GET", "/restaurants?limit=200")["restaurants"]
 
-    batch = "/batches/" + call("POST", "/batches", {"title": "All", "changes": largest_changes()}, 201)["id"]
+    batch = upload_largest()
     assert len(call("GET", f"{batch}/catalog")["items"]) == SAUCES + MEALS
     report = call("GET", f"{batch}/report?limit=200")["restaurants"]
     assert [entry["restaurant"] for entry in report if not entry["passes"]] == ["r0000"]
@@ -36,19 +35,14 @@ try:
 
     outcome = call("POST", f"{batch}/commit")
     assert len(outcome["committed"]) == RESTAURANTS - 1 and len(outcome["held"]) == 1
-    assert len(call("PUT", "/restaurants/r0001", setup(0), 409)["problems"]) == 100
-    call("PUT", "/restaurants/r0001", setup(RESTAURANTS))
+    assert len(put_setup("r0001", 409, excluded=exclusions(0))["problems"]) == 100
+    put_setup("r0001")
 
-    server.kill()
-    server.wait()
-    server = start()
+    server.kill_and_restart()
     listed = call("GET", "/restaurants/r0001/menu")["menu"]["listed"]
     assert [entry["starting_cents"] for entry in listed] == [starting_cents(n) for n in range(MEALS)]
     call("GET", "/restaurants/r0000/menu", status=404)
     one_more = [{"op": "put_item", "id": "extra", "name": "Extra"}]
     call("POST", "/batches", {"title": "Too much", "changes": one_more}, 422)
 
-    server.terminate()
-    assert server.wait(30) == 0, "the server didn't stop cleanly"
-finally:
-    server.kill()
+    server.stop_cleanly()

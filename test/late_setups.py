@@ -3,27 +3,24 @@
 import time
 from concurrent.futures import ThreadPoolExecutor
 
-from harness import EQUIPMENT, call, largest_changes, log_in_as_owner, start
+from harness import Server, call, put_setup, restaurant_id, upload_largest
 
 EARLY, LATE = 300, 1500
 
 
 def timed_put(number, excluded=()):
     began = time.monotonic()
-    details = {"name": "R", "equipment": EQUIPMENT, "excluded": excluded}
-    call("PUT", f"/restaurants/r{number:04}", details, 200 if excluded else 201)
+    put_setup(restaurant_id(number), 200 if excluded else 201, excluded=excluded)
     return time.monotonic() - began
 
 
-server = start()
-try:
-    log_in_as_owner()
+with Server():
     for number in range(EARLY):
         timed_put(number)
-    batch = call("POST", "/batches", {"title": "All", "changes": largest_changes()}, 201)["id"]
+    batch = upload_largest()
 
     began = time.monotonic()
-    commit = ThreadPoolExecutor().submit(call, "POST", f"/batches/{batch}/commit")
+    commit = ThreadPoolExecutor().submit(call, "POST", f"{batch}/commit")
     waits = [timed_put(number) for number in range(EARLY, EARLY + LATE)]
 
     # A steady stream of new setups mustn't keep the commit from ever landing.
@@ -34,7 +31,5 @@ try:
     took = time.monotonic() - began
     outcome = commit.result()
     in_time = max(EARLY, len(outcome["committed"]))  # On a slow disk, it lands before the last.
-    assert outcome == {"committed": [f"r{number:04}" for number in range(in_time)], "held": []}
+    assert outcome == {"committed": [restaurant_id(number) for number in range(in_time)], "held": []}
     assert max(waits) < took / 4, f"a write waited {max(waits):.1f} s of the commit's {took:.1f} s"
-finally:
-    server.kill()

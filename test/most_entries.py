@@ -6,8 +6,8 @@ Its argument is the number of restaurants.
 import sys
 import time
 
-from harness import (EQUIPMENT, GROUPS, MEALS, call, full_id, largest_changes, log_in_as_owner,
-                     sauces_in, start, starting_cents)
+from harness import (GROUPS, MEALS, Server, call, full_id, largest_changes, put_setup,
+                     restaurant_id, sauces_in, starting_cents, upload, upload_largest)
 
 RESTAURANTS, = map(int, sys.argv[1:] or (40,))
 MOST_CENTS = 100_000_000
@@ -30,8 +30,7 @@ def entries(number, prices, extras, defaults):
 
 
 def put(number, local, excluded=(), status=200):
-    details = {"name": "\N{HAMBURGER}" * 80, "equipment": EQUIPMENT, "excluded": excluded, "local": local}
-    return call("PUT", f"/restaurants/r{number:04}", details, status)
+    return put_setup(restaurant_id(number), status, name="\N{HAMBURGER}" * 80, excluded=excluded, local=local)
 
 
 def reopen(number, local, excluded=()):
@@ -46,12 +45,10 @@ def timed_commit():
     return time.monotonic() - began
 
 
-server = start()
-try:
-    log_in_as_owner()
+with Server() as server:
     for number in range(RESTAURANTS):
         put(number, {}, status=201)
-    batch = "/batches/" + call("POST", "/batches", {"title": "All", "changes": largest_changes()}, 201)["id"]
+    batch = upload_largest()
     with_none = timed_commit()
 
     for number in range(RESTAURANTS):
@@ -77,18 +74,14 @@ try:
     dearer = [change for change in largest_changes() if change["op"] == "put_group"]
     for group in dearer:
         max(group["options"], key=lambda option: option["extra_cents"])["extra_cents"] += 1
-    batch = "/batches/" + call("POST", "/batches", {"title": "Dearer", "changes": dearer}, 201)["id"]
+    batch = upload(dearer)
     rows = call("GET", f"{batch}/report?limit=200")["restaurants"]
     assert rows.pop(1)["idle_count"] == 1000 and {row["masked_count"] for row in rows} == {900}
     assert len(call("GET", f"{batch}/report/r0000?skip=100")["masked"]) == 900
 
-    server.kill()
-    server.wait()
-    server = start()
+    server.kill_and_restart()
     assert call("GET", "/restaurants?limit=200")["restaurants"]
     assert call("GET", "/restaurants/r0001")["local"] == longest
     groups = call("GET", "/restaurants/r0000/menu")["menu"]["groups"]
     assert sum(len(group["defaults"]) for group in groups) == 1000
     assert sum(it["extra_cents"] == MOST_CENTS for group in groups for it in group["options"]) == 900
-finally:
-    server.kill()

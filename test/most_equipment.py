@@ -1,6 +1,6 @@
 #!/usr/bin/env python3
 """Uploads the largest catalog to the largest chain, with as many kinds of equipment as can be."""
-from harness import call, full_id, largest_changes, log_in_as_owner, start
+from harness import Server, call, full_id, largest_changes, put_setup, restaurant_id
 
 RESTAURANTS = 5000
 
@@ -9,7 +9,7 @@ def kinds(first, count):
     return [full_id("e", number) for number in range(first, first + count)]
 
 
-def upload(status, declared=()):
+def try_upload(status, declared=()):
     batch = {"title": "All", "changes": changes, "new_equipment": declared}
     return call("POST", "/batches", batch, status)
 
@@ -21,17 +21,12 @@ for number, item in enumerate(items):
 needs = sorted((kind, item["id"]) for item in items for kind in item["requires"])
 entries = [{"equipment": kind, "item": item} for kind, item in needs]
 
-server = start()
-try:
-    log_in_as_owner()
-    assert upload(422)["unknown_equipment"] == entries[:100]
+with Server():
+    assert try_upload(422)["unknown_equipment"] == entries[:100]
 
     # The last 999 restaurants have all but 50 of the kinds that are needed.
     missing = kinds(0, 50)
     for number in range(RESTAURANTS):
-        details = {"name": "R", "equipment": kinds(50 * (RESTAURANTS - number), 50), "excluded": []}
-        call("PUT", f"/restaurants/r{number:04}", details, 201)
-    assert upload(422)["unknown_equipment"] == [it for it in entries if it["equipment"] in missing]
-    upload(201, missing)
-finally:
-    server.kill()
+        put_setup(restaurant_id(number), 201, equipment=kinds(50 * (RESTAURANTS - number), 50))
+    assert try_upload(422)["unknown_equipment"] == [it for it in entries if it["equipment"] in missing]
+    try_upload(201, missing)

@@ -5,29 +5,26 @@ Its argument is the number of restaurants.
 """
 import sys
 
-from harness import (EQUIPMENT, GROUPS, MEALS, call, full_id, groups_in, largest_changes,
-                     log_in_as_owner, sauces_in, start)
+from harness import (GROUPS, MEALS, Server, call, full_id, groups_in, put_setup, restaurant_id,
+                     sauces_in, upload_largest)
 
 RESTAURANTS, = map(int, sys.argv[1:] or (100,))
 
 
 def put(number, excluded=(), status=200):
-    details = {"name": "R", "equipment": EQUIPMENT, "excluded": excluded, "markup_percent": 1 + number % 100}
-    return call("PUT", f"/restaurants/r{number:04}", details, status)
+    return put_setup(restaurant_id(number), status, excluded=excluded, markup_percent=1 + number % 100)
 
 
 def plus_seven_percent(cents):
     return (cents * 107 + 50) // 100
 
 
-server = start()
-try:
-    log_in_as_owner()
+with Server():
     for number in range(RESTAURANTS):
         put(number, status=201)
 
     # Each meal is advertised, and its cheapest order has 181 amounts to round.
-    batch = "/batches/" + call("POST", "/batches", {"title": "All", "changes": largest_changes()}, 201)["id"]
+    batch = upload_largest()
     assert all(row["passes"] for row in call("GET", f"{batch}/report?limit=200")["restaurants"])
     assert len(call("POST", f"{batch}/commit")["committed"]) == RESTAURANTS
 
@@ -39,5 +36,3 @@ try:
     problems = put(6, [full_id("s", sauce) for sauce in range(90)], 409)["problems"]
     assert len(problems) == 100
     assert all(sum(tap["cents"] for tap in it["taps"]) == it["cheapest_cents"] for it in problems)
-finally:
-    server.kill()

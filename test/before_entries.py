@@ -3,21 +3,16 @@
 
 before_entries/ has that data, and what the program that saved it replied at each path.
 """
-from harness import call, log_in_as_owner, restore, start
+from harness import Server, call, put_setup, restore
 
 replies = restore("before_entries")
 
-server = start()
-try:
-    log_in_as_owner()
+with Server():
     for path, reply in replies.items():
         assert call("GET", path) == reply, path
 
     local = {"prices": [{"item": "meal", "advertised_cents": 849}], "extras": [],
              "defaults": [{"group": "side", "items": ["salad"]}]}
-    details = {"name": "Air", "equipment": [], "excluded": [], "local": local}
-    assert call("PUT", "/restaurants/air", details)["local"] == local
+    assert put_setup("air", name="Air", equipment=[], local=local)["local"] == local
     latest = replies["/restaurants/main"]["batch"]
     assert call("POST", f"/batches/{latest}/commit") == {"committed": ["air", "main"], "held": []}
-finally:
-    server.kill()
