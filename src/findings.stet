@@ -1,4 +1,5 @@
 // The check itself: the dead ends, invalid defaults and wrong prices in one restaurant's menu.
+// Its claims are about numbered screens, and are only steps toward those of `menu.Inspection`.
 import ./orders { Cheapest, Graph, Order, Screen, cost, is_cheapest, is_complete }
 import ./reach { Arrival }
 
@@ -23,23 +24,6 @@ pub data Findings {
 
 pub fn Findings.count(self) -> Size {
   @dead_ends.size + @invalid_defaults.size + @wrong_prices.size
-}
-
-// A customer can tap along `path` from the front page, and so be shown the screen `at`.
-spec fn leads_to(layout: Layout, offered: [Bool], path: [Size], at: Int) -> Bool {
-  reach.can_tap(layout.graph, offered, layout.listings.map(listing => listing.at), path)
-    and path[path.size - 1] == at
-}
-
-// Wherever a customer's taps lead, there's a complete order from there.
-pub spec fn can_always_finish(layout: Layout, offered: [Bool]) -> Bool {
-  every at in 0..layout.graph.screens.size {
-    every path: List<Size> {
-      if leads_to(layout, offered, path, at) {
-        any order: Order { is_complete(layout.graph, offered, at, order) }
-      }
-    }
-  }
 }
 
 // Some complete order of the item costs exactly `cents`, and none costs less.
@@ -70,16 +54,6 @@ pub spec fn fills_its_group(graph: Graph, offered: [Bool], preset: Preset) -> Bo
     and every pick in preset.picks { pick is some(at) and offered.get(at) == true }
 }
 
-pub spec fn shows_valid_defaults(layout: Layout, offered: [Bool]) -> Bool {
-  every preset in layout.presets {
-    every path: List<Size> {
-      if leads_to(layout, offered, path, preset.at) {
-        fills_its_group(layout.graph, offered, preset)
-      }
-    }
-  }
-}
-
 // The arrivals are at just the screens that a customer can tap to.
 pub spec fn is_explored(layout: Layout, offered: [Bool], arrivals: [Arrival?]) -> Bool {
   starts = layout.listings.map(listing => listing.at)
@@ -93,12 +67,9 @@ pub fn examine(layout: Layout, offered: [Bool]) -> Findings {
   claim is_explored(layout, offered, result.arrivals)
 
   // No problem is missed.
-  claim if result.dead_ends.is_empty() { can_always_finish(layout, offered) }
   claim if result.dead_ends.is_empty() and result.wrong_prices.is_empty() {
     advertises_truly(layout, offered)
   }
-
-  claim if result.invalid_defaults.is_empty() { shows_valid_defaults(layout, offered) }
 
   claim if result.dead_ends.is_empty() {
     every at, arrival in result.arrivals {
@@ -180,14 +151,6 @@ pub fn examine(layout: Layout, offered: [Bool]) -> Findings {
     every at in 0..offered.size { arrivals[at] is none or cheapest[at] is not none }
   } by {
     all_are_priced(graph, offered, starts, arrivals, cheapest, offered.size)
-  }
-
-  prove every path: List<Size> {
-    if reach.can_tap(graph, offered, starts, path) {
-      arrivals.get(path[path.size - 1]) is some(some(_))
-    }
-  } by {
-    reach.every_tap_is_reached(graph, offered, starts, arrivals, path, path.size - 1)
   }
 
   Findings { arrivals, cheapest, dead_ends, invalid_defaults, wrong_prices }

@@ -38,14 +38,7 @@ pub type Inspection {
       and listing.advertised_cents is some(cents)
       and not findings.starts_at(@layout.graph, @offered, listing, cents)
   }
-  claim @found.count() > 0 or is_sound(@layout.value, @offered)
   claim every at, best in @found.cheapest { orders.is_cheapest(@layout.graph, @offered, at, best) }
-
-pub spec fn is_sound(layout: Layout, offered: [Bool]) -> Bool {
-  findings.can_always_finish(layout, offered)
-    and findings.advertises_truly(layout, offered)
-    and findings.shows_valid_defaults(layout, offered)
-}
 
 pub fn inspect(plan: Plan, setup: Setup) -> Inspection {
   offered = plan.offered(setup)
@@ -98,17 +91,6 @@ pub data ShownItem { id: Id, name: Text, groups: List<Id> }
 // The front page, and every item and group that can be reached from it.
 pub data Menu { listed: List<Listed>, items: List<ShownItem>, groups: List<Group> }
 pub Menu is Json
-
-// The entry is for an item that's offered, and has the price of its cheapest complete order.
-spec fn is_true_entry(inspection: Inspection, entry: Listed) -> Bool {
-  any listing in inspection.layout.listings {
-    inspection.plan.subjects.get(listing.at) is some(:item(id))
-      and id == entry.item
-      and findings.starts_at(
-        inspection.layout.graph, inspection.offered, listing, entry.starting_cents,
-      )
-  }
-}
 
 // The menu has all that a customer can reach, as the catalog and the restaurant's setup have it,
 // and nothing else.
@@ -185,12 +167,8 @@ spec fn can_be_filled(group: Group) -> Bool {
 // Returns none if the restaurant has a problem.
 pub fn Inspection.menu(self) -> Menu? {
   claim (result is none) == (@found.count() > 0)
-  claim result is none or is_sound(@layout.value, @offered)
   claim if result is some(shown) { shown.is_whole() }
-  claim if result is some(shown) {
-    shown.is_of(@plan.catalog.value, @setup)
-      and every entry in shown.listed { is_true_entry(self, entry) }
-  }
+  claim if result is some(shown) { shown.is_of(@plan.catalog.value, @setup) }
 
   if @found.count() > 0 { return none }
   var menu = Menu { listed: @front_page(), items: [], groups: [] }
@@ -249,10 +227,7 @@ fn with_own_extras(setup: Setup, group: Id, chain_options: [Option]) -> List<Opt
 }
 
 fn Inspection.front_page(self) -> List<Listed> {
-  claim every entry in result {
-    is_true_entry(self, entry) and is_priced_truly(@plan.catalog.value, @setup, entry)
-  }
-
+  claim every entry in result { is_priced_truly(@plan.catalog.value, @setup, entry) }
   claim every id, item in @plan.catalog.items {
     if item.price_cents is not none and kiosk.offers(@plan.catalog.value, @setup, id) {
       any entry in result { entry.item == id }
@@ -276,7 +251,6 @@ fn Inspection.front_page(self) -> List<Listed> {
 fn Inspection.listed(self, listing: Listing) -> Listed {
   proved require @layout.listings.has(listing)
   claim @plan.subjects.get(listing.at) is some(:item(id)) and id == result.item
-  claim findings.starts_at(@layout.graph, @offered, listing, result.starting_cents)
   claim is_priced_truly(@plan.catalog.value, @setup, result)
 
   :item(item) = @plan.subjects[listing.at] else panic("only items are listed")

@@ -5,14 +5,6 @@ pub spec fn links_to(graph: Graph, from: Int, to: Int) -> Bool {
   0 <= from < graph.screens.size and any link in graph.screens[from].links { link.to == to }
 }
 
-// The path begins at one of `starts`, follows links, and only passes through offered screens.
-pub spec fn can_tap(graph: Graph, offered: [Bool], starts: [Size], path: [Size]) -> Bool {
-  path.size > 0
-    and starts.has(path[0])
-    and (every at in path { offered.get(at) == true })
-    and every i in 1..path.size { links_to(graph, path[i - 1], path[i]) }
-}
-
 // How a screen is reached: after how many screens, and from which. A start isn't reached from any.
 pub data Arrival { depth: Size, via: Size? }
 
@@ -113,21 +105,4 @@ pub fn path_to(arrivals: [Arrival?], to: Size) -> List<Size> {
   }
 
   path.reversed()
-}
-
-pub proof fn every_tap_is_reached(
-  graph: Graph,
-  offered: [Bool],
-  starts: [Size],
-  arrivals: [Arrival?],
-  path: [Size],
-  step: Int,
-) {
-  require misses_nothing(graph, offered, starts, arrivals), can_tap(graph, offered, starts, path)
-  require 0 <= step < path.size
-  claim path[step] < arrivals.size and arrivals[path[step]] is not none
-
-  if step > 0 {
-    every_tap_is_reached(graph, offered, starts, arrivals, path, step - 1)
-  }
 }

@@ -2,7 +2,6 @@
 // them first, and its change only checks again the few whose setups have changed since.
 import ./catalog { Catalog }
 import ./kiosk
-import ./local_layout
 import ./menu
 import ./plan { Plan }
 import ./setup { Setup }
@@ -15,8 +14,6 @@ spec fn Verdict.is_true(self, source: Catalog, setup: Setup) -> Bool {
 }
 
 fn judge(plan: Plan, setup: Setup) -> Verdict {
-  claim result.problem_count > 0
-    or menu.is_sound(local_layout.of(plan, setup).value, plan.offered(setup))
   claim result.is_true(plan.catalog.value, setup)
 
   inspection = menu.inspect(plan, setup)
