@@ -67,79 +67,97 @@ pub fn State.commit(edit self, tx: Tx, prepared: Rollout) -> Outcome {
 
   stored = @open_catalog(prepared.batch)
   if stored != prepared.plan.catalog { panic("a batch's catalog never changes once it's checked") }
-  proof equal_catalogs.pass_alike(stored.value, prepared.plan.catalog.value)
 
-  (outcome, any_sells) = move_those_that_pass(edit @live, @restaurants, prepared)
+  tally = @tally(prepared)
+  is_draft = @latest != prepared.batch
+  refuse_if_works_nowhere(tally, is_draft)
 
-  // Later batches would otherwise build on a catalog that works nowhere.
-  if outcome.committed.is_empty() {
-    fail error.conflict("No restaurant passes with this batch.", code: "none_pass")
-  }
-
-  if @latest != prepared.batch {
-    // An empty menu passes however broken the catalog is.
-    if not any_sells and not outcome.held.is_empty() {
-      prove outcome.holds(outcome.held[0].restaurant)
-      fail error.conflict(
-        "No restaurant that passes with this batch would have anything to sell on its front page.",
-        code: "none_pass",
-      )
-    }
-
+  // Nothing has changed so far, and nothing refuses the commit from here on.
+  @move_to(prepared.batch, tally.outcome.committed)
+  if is_draft {
     @latest = prepared.batch
     stamp = Stamp { by: tx.user_id, at: tx.now }
     _ = @batches.update(prepared.batch, batch => { batch.committed = stamp })
   }
 
   @remove_unused_catalogs()
-  outcome
+  tally.outcome
 }
 
-// Also returns whether any of them has something to sell.
-fn move_those_that_pass(
-  edit live: store.Table<Text, Text>,
-  restaurants: store.Table<Text, Restaurant>,
-  prepared: Rollout,
-) -> (Outcome, Bool) {
+// What a commit would do. A seller is a restaurant that passes, with an item on its front page.
+data Tally { outcome: Outcome, has_seller: Bool }
+
+fn State.tally(self, prepared: Rollout) -> Tally {
+  spec batch = prepared.batch
+  proved require @catalogs.row(batch) == prepared.plan.catalog
   claim every id: Text {
-    result.0.committed.has(id) == passes(restaurants, prepared, id)
-      and result.0.holds(id)
-        == (restaurants.row(id) is not none and not passes(restaurants, prepared, id))
-      and live.row(id)
-        == if result.0.committed.has(id) { some(prepared.batch) } else { (old live).row(id) }
+    result.outcome.committed.has(id) == @is_due(id, batch)
+      and result.outcome.holds(id) == (@restaurants.row(id) is not none and not @is_due(id, batch))
   }
 
-  claim result.1 == any id in result.0.committed { sells(restaurants, prepared, id) }
+  claim result.outcome.held.is_empty() == @passes_everywhere(batch)
+  claim result.has_seller == @would_sell_somewhere(batch)
 
-  var outcome = Outcome {}, any_sells = false
-  ids = restaurants.all().keys()
+  spec stored = @catalogs.row(batch) else prepared.plan.catalog
+  proof equal_catalogs.pass_alike(stored.value, prepared.plan.catalog.value)
+
+  var outcome = Outcome {}, has_seller = false
+  ids = @restaurants.all().keys()
   for done, id in ids {
     invariant every other: Text {
-      outcome.committed.has(other)
-        == (ids[..done].has(other) and passes(restaurants, prepared, other))
+      outcome.committed.has(other) == (ids[..done].has(other) and @is_due(other, batch))
     }
 
     invariant every other: Text {
-      outcome.holds(other) == (ids[..done].has(other) and not passes(restaurants, prepared, other))
+      outcome.holds(other) == (ids[..done].has(other) and not @is_due(other, batch))
     }
 
-    invariant every other: Text {
-      live.row(other)
-        == if outcome.committed.has(other) { some(prepared.batch) } else { (old live).row(other) }
-    }
+    invariant has_seller == any other in outcome.committed { @would_sell(other, batch) }
 
-    restaurant = restaurants.get(id) else panic("that's one of its keys")
+    restaurant = @restaurants.get(id) else panic("that's one of its keys")
     Verdict { problem_count, sells_anything } = prepared.verdict(id, restaurant.setup)
+    prove (problem_count == 0) == @is_due(id, batch)
+    prove sells_anything == @would_sell(id, batch)
     if problem_count == 0 {
-      live.put(id, prepared.batch)
       outcome.committed.push(id)
-      if sells_anything { any_sells = true }
+      if sells_anything { has_seller = true }
     } else {
       outcome.held.push(Held { restaurant: id, problem_count })
     }
   }
 
-  (outcome, any_sells)
+  prove outcome.held.is_empty() or outcome.holds(outcome.held[0].restaurant)
+  Tally { outcome, has_seller }
+}
+
+// Later batches would otherwise build on a catalog that works nowhere.
+fn refuse_if_works_nowhere(tally: Tally, is_draft: Bool) {
+  if tally.outcome.committed.is_empty() {
+    fail error.conflict("No restaurant passes with this batch.", code: "none_pass")
+  }
+
+  // An empty menu passes however broken the catalog is.
+  if is_draft and not tally.has_seller and not tally.outcome.held.is_empty() {
+    fail error.conflict(
+      "No restaurant that passes with this batch would have anything to sell on its front page.",
+      code: "none_pass",
+    )
+  }
+}
+
+fn State.move_to(edit self, batch: Text, ids: [Text]) {
+  claim identical(self, State { ..old self, live: @live })
+  claim every id: Text {
+    @live.row(id) == if ids.has(id) { some(batch) } else { (old @live).row(id) }
+  }
+
+  for done, id in ids {
+    invariant every other: Text {
+      @live.row(other) == if ids[..done].has(other) { some(batch) } else { (old @live).row(other) }
+    }
+
+    @live.put(id, batch)
+  }
 }
 
 fn State.remove_unused_catalogs(edit self) {

@@ -49,6 +49,7 @@ spec fn State.passes_with(self, batch: Text, restaurant: Restaurant) -> Bool {
   @catalogs.row(batch) is some(stored) and kiosk.passes(stored.value, restaurant.setup.value)
 }
 
+// The restaurant passes with the batch, so a commit has to give it that.
 spec fn State.is_due(self, id: Text, batch: Text) -> Bool {
   @restaurants.row(id) is some(restaurant) and @passes_with(batch, restaurant)
 }
@@ -80,16 +81,6 @@ spec fn State.would_sell_somewhere(self, batch: Text) -> Bool {
 // Some restaurant shows the latest batch, and has something to sell.
 spec fn State.sells_latest(self) -> Bool {
   @latest is some(batch) and any id: Text { @live.row(id) == batch and @would_sell(id, batch) }
-}
-
-spec fn passes(restaurants: store.Table<Text, Restaurant>, prepared: Rollout, id: Text) -> Bool {
-  restaurants.row(id) is some(restaurant)
-    and kiosk.passes(prepared.plan.catalog.value, restaurant.setup.value)
-}
-
-spec fn sells(restaurants: store.Table<Text, Restaurant>, prepared: Rollout, id: Text) -> Bool {
-  restaurants.row(id) is some(restaurant)
-    and kiosk.sells_anything(prepared.plan.catalog.value, restaurant.setup.value)
 }
 
 spec fn State.is_installed(self, kind: Id) -> Bool {
