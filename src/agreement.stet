@@ -308,13 +308,13 @@ pub proof fn same_advertising(plan: Plan, setup: Setup, layout: Layout, offered:
 
   prove every listing in layout.listings {
     if plan.subjects.get(listing.at) is some(:item(id))
-        and listing.advertised_cents is some(cents) {
+        and listing.required_start_cents is some(cents) {
       findings.starts_at(layout.graph, offered, listing, cents)
         == kiosk.starts_at(plan.catalog.value, setup, id, cents)
     }
   } by {
     if plan.subjects.get(listing.at) is some(:item(id))
-        and listing.advertised_cents is some(cents) {
+        and listing.required_start_cents is some(cents) {
       same_start(plan, setup, layout.graph, offered, listing, id, cents)
     }
   }

@@ -31,7 +31,7 @@ proof fn pass_alike_at(a: Catalog, b: Catalog, setup: Setup) {
   }
 
   prove every id: Id {
-    kiosk.advertised_of(a, setup, id) == kiosk.advertised_of(b, setup, id)
+    kiosk.required_start_of(a, setup, id) == kiosk.required_start_of(b, setup, id)
   }
 
   prove every id: Id {

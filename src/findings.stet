@@ -3,8 +3,9 @@
 import ./orders { Cheapest, Graph, Order, Screen, cost, is_cheapest, is_complete }
 import ./reach { Arrival }
 
-// An item on the kiosk's front page.
-pub data Listing { at: Size, price_cents: Size, advertised_cents: Size? }
+// An item on the kiosk's front page. `required_start_cents` is the advertised price that its
+// cheapest order has to match, if there's one to check.
+pub data Listing { at: Size, price_cents: Size, required_start_cents: Size? }
 
 // The screens of a group's defaults. One that isn't among the group's options is none.
 pub data Preset { at: Size, picks: List<Size?> }
@@ -41,7 +42,7 @@ pub spec fn starts_at(graph: Graph, offered: [Bool], listing: Listing, cents: In
 
 pub spec fn advertises_truly(layout: Layout, offered: [Bool]) -> Bool {
   every listing in layout.listings {
-    if offered.get(listing.at) == true and listing.advertised_cents is some(cents) {
+    if offered.get(listing.at) == true and listing.required_start_cents is some(cents) {
       starts_at(layout.graph, offered, listing, cents)
     }
   }
@@ -92,7 +93,7 @@ pub fn examine(layout: Layout, offered: [Bool]) -> Findings {
   claim every listing in result.wrong_prices {
     layout.listings.has(listing)
       and offered.get(listing.at) == true
-      and listing.advertised_cents is some(cents)
+      and listing.required_start_cents is some(cents)
       and not starts_at(layout.graph, offered, listing, cents)
   }
 
@@ -136,9 +137,9 @@ pub fn examine(layout: Layout, offered: [Bool]) -> Findings {
 
   // An item with no complete order has a dead end, and no price to compare with.
   wrong_prices = layout.listings.filter(listing => {
-    listing.advertised_cents is some(advertised)
+    listing.required_start_cents is some(required)
       and cheapest[listing.at] is some(best)
-      and advertised != listing.price_cents + best.cents
+      and required != listing.price_cents + best.cents
   })
 
   prove every at in dead_ends {

@@ -1,13 +1,13 @@
 import ./orders { Link }
 
 // Screen 2 is an item for 500 with an optional choice, 1. That needs screen 0, which costs 30.
-fn optional_topping(advertised_cents: Size, presets: List<Preset>) -> Layout {
+fn optional_topping(required_start_cents: Size, presets: List<Preset>) -> Layout {
   screens: List<Screen> = [
     Screen { min: 0, max: 0, links: [] },
     Screen { min: 1, max: 1, links: [Link { to: 0, cents: 30 }] },
     Screen { min: 0, max: 1, links: [Link { to: 1, cents: 0 }] },
   ]
-  listing = Listing { at: 2, price_cents: 500, advertised_cents }
+  listing = Listing { at: 2, price_cents: 500, required_start_cents }
   Layout { graph: Graph { screens }, listings: [listing], presets }
 }
 

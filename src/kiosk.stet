@@ -73,9 +73,9 @@ pub spec fn price_of(source: Catalog, setup: Setup, id: Id) -> Cents? {
   price_entry(setup.local.prices, id)?.price_cents else raised(chain_cents, setup.markup_percent)
 }
 
-// This is the amount that the starting price has to match. There's none if a markup has moved a
-// right one of the chain's, since that just becomes the new starting price.
-pub spec fn advertised_of(source: Catalog, setup: Setup, id: Id) -> Cents? {
+// The advertised price that the starting price has to match. There's none if nothing is advertised,
+// or if a markup has moved a right one of the chain's, which just becomes the new starting price.
+pub spec fn required_start_of(source: Catalog, setup: Setup, id: Id) -> Cents? {
   item = try source.items.get(id)
   if item.price_cents is none { return none }
   if price_entry(setup.local.prices, id) is some(entry) and entry.advertised_cents is some(own) {
@@ -248,7 +248,7 @@ pub spec fn shows_valid_defaults(source: Catalog, setup: Setup) -> Bool {
 
 pub spec fn advertises_truly(source: Catalog, setup: Setup) -> Bool {
   every id, _ in source.items {
-    if offers(source, setup, id) and advertised_of(source, setup, id) is some(cents) {
+    if offers(source, setup, id) and required_start_of(source, setup, id) is some(cents) {
       starts_at(source, setup, id, cents)
     }
   }

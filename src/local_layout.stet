@@ -72,8 +72,8 @@ fn listings_with(plan: Plan, setup: Setup) -> List<Listing> {
 
     entry = by_screen.get(listing.at)
     own = with_price(listing, entry)
-    was_right =
-      cheapest[own.at] is some(best) and listing.advertised_cents == own.price_cents + best.cents
+    was_right = cheapest[own.at] is some(best)
+      and listing.required_start_cents == own.price_cents + best.cents
     proof agreement.same_without_markup(plan, setup, unraised, offered, own, cheapest[own.at])
     listings.push(with_price(raised_listing(listing, setup.markup_percent, was_right), entry))
   }
@@ -84,11 +84,11 @@ fn listings_with(plan: Plan, setup: Setup) -> List<Listing> {
 // Raising an advertised price that was right could make it wrong, since its parts are rounded and
 // limited one by one, and entries aren't raised. So it follows the starting price, with no check.
 fn raised_listing(listing: Listing, percent: Percent, was_right: Bool) -> Listing {
-  advertised_cents = if was_right { none } else { listing.advertised_cents }
+  required_start_cents = if was_right { none } else { listing.required_start_cents }
   Listing {
     at: listing.at,
     price_cents: markup.raise(listing.price_cents, percent),
-    advertised_cents: advertised_cents.map(cents => markup.raise(cents, percent)),
+    required_start_cents: required_start_cents.map(cents => markup.raise(cents, percent)),
   }
 }
 
@@ -114,10 +114,10 @@ fn with_price(listing: Listing, entry: read LocalPrice?) -> Listing {
   Listing {
     at: listing.at,
     price_cents: own.price_cents else listing.price_cents,
-    advertised_cents: if own.advertised_cents is some(sent) {
+    required_start_cents: if own.advertised_cents is some(sent) {
       sent
     } else {
-      listing.advertised_cents
+      listing.required_start_cents
     },
   }
 }

@@ -35,7 +35,7 @@ pub type Inspection {
   claim every listing in @found.wrong_prices {
     @layout.listings.has(listing)
       and @offered.get(listing.at) == true
-      and listing.advertised_cents is some(cents)
+      and listing.required_start_cents is some(cents)
       and not findings.starts_at(@layout.graph, @offered, listing, cents)
   }
   claim every at, best in @found.cheapest { orders.is_cheapest(@layout.graph, @offered, at, best) }

@@ -91,7 +91,7 @@ spec fn is_chain_listing(source: Catalog, subjects: [Subject], listing: Listing)
   subjects.get(listing.at) is some(:item(id))
     and source.items.get(id) is some(item)
     and item.price_cents == listing.price_cents
-    and item.advertised_cents == listing.advertised_cents
+    and item.advertised_cents == listing.required_start_cents
 }
 
 pub spec fn is_true_listing(
@@ -102,7 +102,7 @@ pub spec fn is_true_listing(
 ) -> Bool {
   subjects.get(listing.at) is some(:item(id))
     and kiosk.price_of(source, setup, id) == listing.price_cents
-    and kiosk.advertised_of(source, setup, id) == listing.advertised_cents
+    and kiosk.required_start_of(source, setup, id) == listing.required_start_cents
 }
 
 pub spec fn is_listed(subjects: [Subject], listings: [Listing], id: Id) -> Bool {
@@ -211,7 +211,7 @@ pub fn Plan.of(source: Frozen<Catalog>) -> Plan {
     item = source.items[id]
     at = draft.place_item(source.value, id, item)
     if item.price_cents is some(price_cents) {
-      listings.push(Listing { at, price_cents, advertised_cents: item.advertised_cents })
+      listings.push(Listing { at, price_cents, required_start_cents: item.advertised_cents })
     }
   }
 

@@ -58,7 +58,7 @@ spec fn is_real(source: Catalog, setup: Setup, problem: Problem) -> Bool {
       and is_flag_for(found.local, any entry in setup.local.defaults { entry.group == found.group })
     :wrong_price(found) => found.taps.first() is some(first)
       and is_first_tap(source, setup, first)
-      and kiosk.advertised_of(source, setup, first.item) == found.advertised_cents
+      and kiosk.required_start_of(source, setup, first.item) == found.advertised_cents
       and kiosk.starts_at(source, setup, first.item, found.cheapest_cents)
       and found.advertised_cents != found.cheapest_cents
       and (found.local == true or not kiosk.is_right_without_markup(source, setup, first.item))
@@ -174,7 +174,8 @@ fn wrong_price(inspection: Inspection, listing: Listing) -> Problem {
   proved require inspection.found.wrong_prices.has(listing)
   claim is_real(inspection.plan.catalog.value, inspection.setup, result)
 
-  advertised_cents = listing.advertised_cents else panic("only an advertised price can be wrong")
+  advertised_cents =
+    listing.required_start_cents else panic("only an advertised price can be wrong")
   best = inspection.found.cheapest[listing.at] else panic("it was compared with the cheapest")
   cheapest_cents = listing.price_cents + best.cents
 
