@@ -56,35 +56,59 @@ fn listings_with(plan: Plan, setup: Setup) -> List<Listing> {
   claim has_true_listings(plan.catalog.value, setup, plan.subjects, result)
 
   by_screen = prices_by_screen(plan, setup.local.prices)
-  if setup.markup_percent == 0 {
-    return plan.layout.listings.map(listing => with_price(listing, by_screen.get(listing.at)))
-  }
-
-  unraised = Graph { screens: screens_with(plan, setup.local.extras, 0) }
-  offered = plan.offered(setup)
-  cheapest = orders.cheapest_orders(unraised, offered)
+  floats = floating_prices(plan, setup, by_screen)
+  chain = plan.layout.listings
   var listings = List<Listing>()
-  for done, listing in plan.layout.listings {
+  for done, listing in chain {
     invariant listings.size == done and every i, it in listings {
-      it.at == plan.layout.listings[i].at
-        and is_true_listing(plan.catalog.value, setup, plan.subjects, it)
+      it.at == chain[i].at and is_true_listing(plan.catalog.value, setup, plan.subjects, it)
     }
 
-    entry = by_screen.get(listing.at)
-    own = with_price(listing, entry)
-    was_right = cheapest[own.at] is some(best)
-      and listing.required_start_cents == own.price_cents + best.cents
-    proof agreement.same_without_markup(plan, setup, unraised, offered, own, cheapest[own.at])
-    listings.push(with_price(raised_listing(listing, setup.markup_percent, was_right), entry))
+    raised = raised_listing(listing, setup.markup_percent, floats[done])
+    listings.push(with_entry(raised, by_screen.get(listing.at)))
   }
 
   listings
 }
 
-// Raising an advertised price that was right could make it wrong, since its parts are rounded and
-// limited one by one, and entries aren't raised. So it follows the starting price, with no check.
-fn raised_listing(listing: Listing, percent: Percent, was_right: Bool) -> Listing {
-  required_start_cents = if was_right { none } else { listing.required_start_cents }
+// For each of the chain's listings, whether its advertised price floats, which means that it
+// follows the starting price with no check. Under a markup, one that was right without it does.
+// Raising it could make it wrong, since its parts are rounded and limited one by one, and entries
+// aren't raised.
+fn floating_prices(plan: Plan, setup: Setup, by_screen: Map<Size, LocalPrice>) -> List<Bool> {
+  proved require finds_prices(plan, setup.local.prices, by_screen)
+  claim result.size == plan.layout.listings.size
+    and every i, listing in plan.layout.listings { result[i] == should_float(plan, setup, listing) }
+
+  chain = plan.layout.listings
+  if setup.markup_percent == 0 { return List.filled(chain.size, false) }
+
+  unraised = Graph { screens: screens_with(plan, setup.local.extras, 0) }
+  offered = plan.offered(setup)
+  cheapest = orders.cheapest_orders(unraised, offered)
+  var floats = List<Bool>()
+  for done, listing in chain {
+    invariant floats.size == done
+      and every i, it in floats { it == should_float(plan, setup, chain[i]) }
+
+    own = with_entry(listing, by_screen.get(listing.at))
+    was_right = cheapest[own.at] is some(best)
+      and listing.required_start_cents == own.price_cents + best.cents
+    proof agreement.same_without_markup(plan, setup, unraised, offered, own, cheapest[own.at])
+    floats.push(was_right)
+  }
+
+  floats
+}
+
+spec fn should_float(plan: Plan, setup: Setup, listing: Listing) -> Bool {
+  setup.markup_percent > 0
+    and plan.subjects.get(listing.at) is some(:item(id))
+    and kiosk.is_right_without_markup(plan.catalog.value, setup, id)
+}
+
+fn raised_listing(listing: Listing, percent: Percent, floats: Bool) -> Listing {
+  required_start_cents = if floats { none } else { listing.required_start_cents }
   Listing {
     at: listing.at,
     price_cents: markup.raise(listing.price_cents, percent),
@@ -92,10 +116,27 @@ fn raised_listing(listing: Listing, percent: Percent, was_right: Bool) -> Listin
   }
 }
 
-fn prices_by_screen(plan: Plan, prices: [LocalPrice]) -> Map<Size, LocalPrice> {
-  claim every at, subject in plan.subjects {
-    if subject is :item(id) { result.get(at) == kiosk.price_entry(prices, id) }
+fn with_entry(listing: Listing, entry: read LocalPrice?) -> Listing {
+  own = entry else return listing
+  Listing {
+    at: listing.at,
+    price_cents: own.price_cents else listing.price_cents,
+    required_start_cents: if own.advertised_cents is some(sent) {
+      sent
+    } else {
+      listing.required_start_cents
+    },
   }
+}
+
+spec fn finds_prices(plan: Plan, prices: [LocalPrice], by_screen: Map<Size, LocalPrice>) -> Bool {
+  every at, subject in plan.subjects {
+    if subject is :item(id) { by_screen.get(at) == kiosk.price_entry(prices, id) }
+  }
+}
+
+fn prices_by_screen(plan: Plan, prices: [LocalPrice]) -> Map<Size, LocalPrice> {
+  claim finds_prices(plan, prices, result)
 
   var by_screen = Map<Size, LocalPrice>()
   for done, entry in prices {
@@ -107,19 +148,6 @@ fn prices_by_screen(plan: Plan, prices: [LocalPrice]) -> Map<Size, LocalPrice> {
   }
 
   by_screen
-}
-
-fn with_price(listing: Listing, entry: read LocalPrice?) -> Listing {
-  own = entry else return listing
-  Listing {
-    at: listing.at,
-    price_cents: own.price_cents else listing.price_cents,
-    required_start_cents: if own.advertised_cents is some(sent) {
-      sent
-    } else {
-      listing.required_start_cents
-    },
-  }
 }
 
 fn presets_with(plan: Plan, defaults: [LocalDefaults]) -> List<Preset> {
