@@ -1,5 +1,6 @@
 // Writes one restaurant's markup and entries into a copy of a plan's layout. That's much quicker
 // than laying out a catalog of its own, which a commit would have to do for every restaurant.
+// Its amounts are worked out only here. The check, menus and taps all read them from the layout.
 import ./agreement
 import ./findings { Layout, Listing, Preset }
 import ./kiosk
@@ -204,7 +205,7 @@ fn defaults_by_screen(plan: Plan, defaults: [LocalDefaults]) -> Map<Size, LocalD
   by_screen
 }
 
-pub proof fn one_more_extra(extras: [LocalExtra], done: Int) {
+proof fn one_more_extra(extras: [LocalExtra], done: Int) {
   require 0 <= done < extras.size
 
   spec entry = extras[done]

@@ -1,13 +1,12 @@
 // One restaurant's menu, as its kiosks get it.
 import json { Json }
 import ./agreement
-import ./catalog { Catalog, Group, Option }
+import ./catalog { Catalog, Cents, Group, Option }
 import ./findings { Findings, Layout, Listing }
 import ./kiosk { Subject }
 import ./local_layout
-import ./markup
 import ./names { Id }
-import ./orders { Order }
+import ./orders { Link, Order }
 import ./plan { Plan, leads_to_option }
 import ./setup { Setup }
 
@@ -189,7 +188,7 @@ pub fn Inspection.menu(self) -> Menu? {
         item = @plan.catalog.items[id]
         menu.items.push(ShownItem { id, name: item.name, groups: item.groups })
       }
-      :group(id) => menu.groups.push(@shown_group(id))
+      :group(id) => menu.groups.push(@shown_group(at, id))
     }
   }
 
@@ -199,31 +198,18 @@ pub fn Inspection.menu(self) -> Menu? {
   menu
 }
 
-fn Inspection.shown_group(self, id: Id) -> Group {
+fn Inspection.shown_group(self, at: Size, id: Id) -> Group {
+  proved require @plan.subjects.get(at) == Subject.group(id)
   claim result.id == id and is_true_group(@plan.catalog.value, @setup, result)
 
   group = @plan.catalog.groups[id]
-  options = with_own_extras(@setup, id, group.options.filter(option => @offers(option.item)))
+  links = @layout.graph.screens[at].links
+  proof keeps_offered_links(@plan, @setup, @offered, id, group.options, links)
+  kept = links.filter(link => @offered[link.to])
+  prove are_links_for(@plan, @setup, id, offered_options(@plan.catalog.value, @setup, group), kept)
+  options = kept.map(link => Option { item: @plan.id_at(link.to), extra_cents: Cents(link.cents) })
   defaults = @setup.local.defaults_for(id)?.items else group.defaults
   Group { ..group, id, options, defaults }
-}
-
-fn with_own_extras(setup: Setup, group: Id, chain_options: [Option]) -> List<Option> {
-  claim are_own_options(setup, group, chain_options, result)
-
-  var options = chain_options.map(option => {
-    Option { ..option, extra_cents: markup.raise(option.extra_cents, setup.markup_percent) }
-  })
-
-  for done, entry in setup.local.extras {
-    proof local_layout.one_more_extra(setup.local.extras, done)
-    if entry.group != group { continue }
-    for at in 0..options.size {
-      if options[at].item == entry.item { options[at].extra_cents = entry.extra_cents }
-    }
-  }
-
-  options
 }
 
 fn Inspection.front_page(self) -> List<Listed> {
@@ -281,6 +267,43 @@ pub fn Inspection.sells_anything(self) -> Bool {
   claim result == kiosk.sells_anything(@plan.catalog.value, @setup)
 
   @layout.listings.any(listing => @offered[listing.at])
+}
+
+// Each link leads to its option's item, and has the restaurant's extra for it.
+spec fn are_links_for(
+  plan: Plan,
+  setup: Setup,
+  group: Id,
+  options: [Option],
+  links: [Link],
+) -> Bool {
+  links.size == options.size and every i, option in options {
+    plan.subjects.get(links[i].to) == Subject.item(option.item)
+      and links[i].cents == kiosk.extra_of(setup, group, option)
+  }
+}
+
+// A group's links still line up with its options once those that aren't offered are left out.
+proof fn keeps_offered_links(
+  plan: Plan,
+  setup: Setup,
+  offered: [Bool],
+  group: Id,
+  options: [Option],
+  links: [Link],
+) {
+  spec source = plan.catalog.value
+
+  require plan.is_offer(setup, offered)
+  require are_links_for(plan, setup, group, options.filter(it => source.items.has(it.item)), links)
+
+  spec kept = options.filter(option => kiosk.offers(source, setup, option.item))
+  claim are_links_for(plan, setup, group, kept, links.filter(link => offered.get(link.to) == true))
+
+  if options.last() is some(last) {
+    earlier = if source.items.has(last.item) { links[..links.size - 1] } else { links }
+    keeps_offered_links(plan, setup, offered, group, options[..options.size - 1], earlier)
+  }
 }
 
 proof fn true_menu_is_whole(menu: Menu, source: Catalog, setup: Setup) {

@@ -4,7 +4,6 @@ import ./agreement
 import ./catalog { Catalog }
 import ./findings { Layout, Listing, Preset }
 import ./kiosk { Subject }
-import ./markup
 import ./menu { Inspection }
 import ./names { Id }
 import ./orders { Link, Order }
@@ -179,7 +178,7 @@ fn wrong_price(inspection: Inspection, listing: Listing) -> Problem {
   best = inspection.found.cheapest[listing.at] else panic("it was compared with the cheapest")
   cheapest_cents = listing.price_cents + best.cents
 
-  var taps: List<Tap> = [front_page_tap(inspection, listing.at)]
+  var taps: List<Tap> = [front_page_tap(inspection, listing)]
   proof agreement.same_start(
     inspection.plan,
     inspection.setup,
@@ -220,7 +219,9 @@ fn taps_to(inspection: Inspection, group_at: Size) -> List<Tap> {
   }
 
   path = reach.path_to(inspection.found.arrivals, group_at)
-  var taps: List<Tap> = [front_page_tap(inspection, path[0])]
+  listing = inspection.layout.listings.first_where(it => it.at == path[0])
+    else panic("a path begins on the front page")
+  var taps: List<Tap> = [front_page_tap(inspection, listing)]
   prove every at in path { inspection.offered.get(at) == true }
   prove every i in 1..path.size {
     reach.links_to(inspection.layout.graph, path[i - 1], path[i])
@@ -281,13 +282,10 @@ fn add_taps(inspection: Inspection, at: Size, order: Order, level: Int, edit tap
   }
 }
 
-fn front_page_tap(inspection: Inspection, at: Size) -> Tap {
-  item = inspection.plan.item_at(at)
-  id = inspection.plan.id_at(at)
-  chain_cents = item.price_cents else panic("an item on the front page has a price")
-  cents = inspection.setup.local.price_for(id)?.price_cents
-    else markup.raise(chain_cents, inspection.setup.markup_percent)
-  Tap { level: 0, group: none, item: id, name: item.name, cents }
+fn front_page_tap(inspection: Inspection, listing: Listing) -> Tap {
+  plan = inspection.plan
+  name = plan.item_at(listing.at).name
+  Tap { level: 0, group: none, item: plan.id_at(listing.at), name, cents: listing.price_cents }
 }
 
 fn option_tap(inspection: Inspection, group_at: Size, link: Link, level: Int) -> Tap {
