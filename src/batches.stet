@@ -6,10 +6,11 @@ import server/verbs { Verbs }
 import ./access { Editor, Manager }
 import ./catalog { Group, Item, Rejection }
 import ./changes { Change }
-import ./equipment { Need, UnknownEquipment }
+import ./equipment { UnknownEquipment }
 import ./inputs
 import ./names { Name }
 import ./paging { Wanted }
+import ./refusals
 import ./rollout { Rollout }
 import ./setup { Equipment }
 import ./state { database, Batch, Stamp, State, Status }
@@ -70,21 +71,14 @@ fn show_catalog(_: SignedIn<Text>, request: Request, id: Str) -> Response {
 type Changes = List<Change> where it.size <= 20_000, "can have at most 20,000 entries"
 data NewBatch is Json { title: Name, changes: Changes, new_equipment: Equipment = [] }
 
-// The library's errors can't carry an id that the client sent, so this has their shape.
-data Refusal is Json { error: Text, message: Text, unknown_equipment: List<Need>? }
-
-fn bad_batch(message: Str, unknown_equipment: List<Need>? = none) -> Response {
-  http.json(422, json.encode(Refusal { error: "bad_batch", message, unknown_equipment }))
-}
-
 fn upload(editor: Editor, request: Request, new: NewBatch) -> Response {
   inputs.refuse_query(request)
   database.write(request, editor.caller, (state, tx) => {
     access.check_role(tx, :editor)
     id = state.upload(edit tx, new.title, new.changes, new.new_equipment) catch failure {
       return match failure {
-        Rejection(why) => bad_batch(why.message())
-        UnknownEquipment(why) => bad_batch(why.message(), why.needs)
+        Rejection(why) => refusals.bad_batch(why.message())
+        UnknownEquipment(why) => refusals.bad_batch(why.message(), why.needs)
         error.Error(other) => fail other
       }
     }

@@ -11,7 +11,7 @@ import ./markup { Percent }
 import ./names { Id, Name }
 import ./notices { EntryName }
 import ./paging { Wanted }
-import ./problems { Problem }
+import ./refusals
 import ./setup { Equipment, Exclusions, Setup }
 import ./state { database, Restaurant, State, WouldBreak }
 
@@ -90,8 +90,6 @@ data Details {
 
 Details is Json { null_is_none = false }
 
-data Refusal is Json { error: Text, message: Text, problems: List<Problem> }
-
 fn put(manager: Manager, request: Request, id: Id, details: Details) -> Response {
   inputs.refuse_query(request)
   database.write(request, manager.caller, (state, tx) => {
@@ -108,9 +106,7 @@ fn put(manager: Manager, request: Request, id: Id, details: Details) -> Response
     restaurant = Restaurant { name: details.name, setup: Frozen.of(setup) }
     status: u16 = if state.restaurants.has(id) { 200 } else { 201 }
     state.put_restaurant(id, restaurant) catch WouldBreak(broken) {
-      message = "The committed menu wouldn't pass with this setup."
-      refusal = Refusal { error: "would_break_menu", message, problems: broken.problems }
-      return http.json(409, json.encode(refusal))
+      return refusals.would_break_menu(broken.problems)
     }
 
     respond(status, state, id, restaurant)
