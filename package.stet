@@ -8,3 +8,5 @@ limits src/main.stet
   may edit ($DATA or data) including $MORE_DATA
   // A change that skipped its proof could save a menu that doesn't pass.
   nobody may use saved_state.Tx.skip_proof
+  // Other routes write through src/writes.stet, so that none can ignore a query.
+  only src/accounts, src/writes may use saved_state.Database.write

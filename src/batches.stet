@@ -7,13 +7,13 @@ import ./access { Editor, Manager }
 import ./catalog { Group, Item, Rejection }
 import ./changes { Change }
 import ./equipment { UnknownEquipment }
-import ./inputs
 import ./names { Name }
 import ./paging { Wanted }
 import ./refusals
 import ./rollout { Rollout }
 import ./setup { Equipment }
 import ./state { database, Batch, Stamp, State, Status }
+import ./writes { Write }
 
 pub fn add_routes(edit router: http.Router<Text>) {
   router.read("GET /batches", list)
@@ -72,8 +72,7 @@ type Changes = List<Change> where it.size <= 20_000, "can have at most 20,000 en
 data NewBatch is Json { title: Name, changes: Changes, new_equipment: Equipment = [] }
 
 fn upload(editor: Editor, request: Request, new: NewBatch) -> Response {
-  inputs.refuse_query(request)
-  database.write(request, editor.caller, (state, tx) => {
+  Write.with_body(request, editor.caller).save((state, tx) => {
     access.check_role(tx, :editor)
     id = state.upload(edit tx, new.title, new.changes, new.new_equipment) catch failure {
       return match failure {
@@ -89,9 +88,7 @@ fn upload(editor: Editor, request: Request, new: NewBatch) -> Response {
 }
 
 fn discard(editor: Editor, request: Request, id: Str, body: Body) -> Response {
-  inputs.refuse_query(request)
-  inputs.refuse_body(body)
-  database.write(request, editor.caller, (state, tx) => {
+  Write.without_body(request, editor.caller, body).save((state, tx) => {
     access.check_role(tx, :editor)
     state.discard(id)
     http.empty(204)
@@ -99,25 +96,24 @@ fn discard(editor: Editor, request: Request, id: Str, body: Body) -> Response {
 }
 
 fn commit(manager: Manager, request: Request, id: Str, body: Body) -> Response {
-  inputs.refuse_query(request)
-  inputs.refuse_body(body)
+  write = Write.without_body(request, manager.caller, body)
   var prepared = database.read(request, state => Frozen.of(state.prepare(id))) catch refusal {
     if refusal.status != 409 { fail refusal }
 
     // This may repeat a commit that landed, and then only a write can give its first reply.
-    return database.write(request, manager.caller, (_, _) => fail refusal)
+    return write.save((_, _) => fail refusal)
   }
 
   // The route's time limit ends this, if setups keep changing faster than they can be checked.
   loop {
-    if commit_if_ready(manager, request, prepared.value) is some(response) { return response }
+    if commit_if_ready(write, prepared.value) is some(response) { return response }
     prepared = database.read(request, state => Frozen.of(state.catch_up(prepared.value)))
   }
 }
 
 // Returns none, and saves nothing, if too many setups have changed since they were checked.
-fn commit_if_ready(manager: Manager, request: Request, prepared: Rollout) -> Response? {
-  database.write(request, manager.caller, (state, tx) => {
+fn commit_if_ready(write: Write, prepared: Rollout) -> Response? {
+  write.save((state, tx) => {
     access.check_role(tx, :manager)
     if not state.is_ready(prepared) {
       tx.rollback()  // so that this request may write again

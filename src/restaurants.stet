@@ -5,7 +5,6 @@ import server/http { Body, Request, Response, SignedIn }
 import server/verbs { Verbs }
 import ./access { Manager }
 import ./etags
-import ./inputs
 import ./local { Local }
 import ./markup { Percent }
 import ./names { Id, Name }
@@ -14,6 +13,7 @@ import ./paging { Wanted }
 import ./refusals
 import ./setup { Equipment, Exclusions, Setup }
 import ./state { database, Restaurant, State, WouldBreak }
+import ./writes { Write }
 
 pub fn add_routes(edit router: http.Router<Text>) {
   router.read("GET /restaurants", list)
@@ -91,8 +91,7 @@ data Details {
 Details is Json { null_is_none = false }
 
 fn put(manager: Manager, request: Request, id: Id, details: Details) -> Response {
-  inputs.refuse_query(request)
-  database.write(request, manager.caller, (state, tx) => {
+  Write.with_body(request, manager.caller).save((state, tx) => {
     access.check_role(tx, :manager)
     saved = state.restaurants.get(id)
     etags.check_match(request, saved)
@@ -114,9 +113,7 @@ fn put(manager: Manager, request: Request, id: Id, details: Details) -> Response
 }
 
 fn remove(manager: Manager, request: Request, id: Id, body: Body) -> Response {
-  inputs.refuse_query(request)
-  inputs.refuse_body(body)
-  database.write(request, manager.caller, (state, tx) => {
+  Write.without_body(request, manager.caller, body).save((state, tx) => {
     access.check_role(tx, :manager)
     etags.check_match(request, error.found(state.restaurants.get(id)))
     state.remove_restaurant(id)
