@@ -111,17 +111,18 @@ fn commit(manager: Manager, request: Request, id: Str, body: Body) -> Response {
   }
 }
 
+const too_early: u16 = 425
+
 // Returns none, and saves nothing, if too many setups have changed since they were checked.
 fn commit_if_ready(write: Write, prepared: Rollout) -> Response? {
-  write.save((state, tx) => {
+  response = write.save((state, tx) => {
     access.check_role(tx, :manager)
-    if not state.is_ready(prepared) {
-      tx.rollback()  // so that this request may write again
-      fail error.conflict(code: "not_ready")
-    }
+    if state.is_ready(prepared) { return http.json_of(200, state.commit(tx, prepared)) }
 
-    http.json_of(200, state.commit(tx, prepared))
-  }) catch error.Error { code: "not_ready", .. } {
-    return none
-  }
+    // A request may only write again after a change that has rolled back and returned a 4xx.
+    tx.rollback()
+    http.empty(too_early)
+  })
+
+  if response.status == too_early { none } else { some(response) }
 }
