@@ -1,18 +1,29 @@
 # Kiosk Menu Batch Check
 
-An HTTP service for one restaurant chain. The menu team uploads a batch of changes to items, prices
-and nested option groups. The service resolves it for each restaurant's equipment, exclusions,
-markup and own prices and defaults, and finds dead ends, invalid defaults and wrong advertised
-prices. A manager commits it to the restaurants that pass. The others keep their menus, and get the
-taps that show each problem.
+This HTTP service checks a restaurant chain's menu changes before they reach its kiosks. Removing one
+sauce can leave a kiosk demanding a choice that no longer exists, at just the restaurants that had no
+other. The service finds such *dead ends*, along with invalid defaults and wrong advertised prices.
 
-## Running it
-Build it with `stet build`, and then start it with a first account:
+It uses these words:
+- The *catalog* has the chain's items, their prices and their nested groups of options.
+- A *batch* is a list of changes to the catalog. It's a *draft* from when the menu team uploads it
+  until a manager *commits* it.
+- A restaurant's *setup* says what equipment it has and which items it excludes. It can also have a
+  markup, and *entries*, which each replace a price, an option's extra charge or a group's defaults.
+- A restaurant's *menu* is what its kiosks show, which is a committed catalog with its setup applied.
+  Its *front page* lists the items that have a price.
+- A restaurant *passes* a batch if its menu would have no problem. A commit gives the whole batch to
+  each restaurant that passes. The others are *held back*, which means that they keep their menus.
 
+## Checking and committing a batch
+Build the server, and start it with a first account:
+
+    stet build
     OWNER_NAME=olga OWNER_PASSWORD='a long password' tmp/main
 
-It listens on `HOST` and `PORT` (127.0.0.1:8080), and keeps its data in `DATA` (data/). In another
-shell, set up two restaurants, and give both a first menu:
+It listens on `HOST` and `PORT` (127.0.0.1:8080), and keeps its data in `DATA` (data/). The examples
+on this page start from no data and build on each other, so run them in order, in one other shell.
+They need curl and Python. First log in, set up two restaurants, and give both a menu:
 
 ```sh
 field() { python3 -c "import json, sys; print(json.load(sys.stdin)['$1'])"; }
@@ -30,49 +41,37 @@ BATCH=$(api POST /batches '{"title":"Opening","changes":[
   {"op":"put_item","id":"mustard","name":"Mustard"}]}' | field id)
 api POST /batches/$BATCH/commit
 api GET /restaurants/airport/menu
-
-# Now remove the airport's only sauce.
-BATCH=$(api POST /batches '{"title":"No mustard","changes":[{"op":"remove_item","id":"mustard"}]}' | field id)
-api POST /batches/$BATCH/commit
-api GET /batches/$BATCH/report/airport
 ```
 
-The last two replies are:
+Now upload a batch that removes the airport's only sauce. Read its report there, and commit it:
+
+```sh
+BATCH=$(api POST /batches '{"title":"No mustard","changes":[{"op":"remove_item","id":"mustard"}]}' | field id)
+api GET /batches/$BATCH/report/airport
+api POST /batches/$BATCH/commit
+```
+
+The report has the taps that show the problem, and the commit holds the airport back:
 
 ```json
-{"committed":["main"],"held":[{"restaurant":"airport","problem_count":1}]}
 {"restaurant":"airport","passes":false,"problem_count":1,"problems":[
   {"kind":"dead_end","message":"Sauce needs 1 choice, and offers 0.",
    "taps":[{"level":0,"item":"nuggets","name":"Nuggets","cents":450}],"group":"sauce",
    "unavailable":[{"item":"bbq","why":"excluded"},{"item":"mustard","why":"removed"}]}]}
+{"committed":["main"],"held":[{"restaurant":"airport","problem_count":1}]}
 ```
 
 For a `dead_end` or an `invalid_default`, the taps lead to the item that opens the group. For a
 `wrong_price`, they're the whole of the cheapest order. `level` is how deeply a tap is nested.
 
-## Routes
-The roles are viewer, editor, manager and owner, and each includes those before it. A list takes
-`limit` (50 by default, and up to 200), and `from`, which is the `next` of the page before. A page of
-large rows can be short, so go on until there's no `next`. A write to a batch or a restaurant that's
-sent again with the same `idempotency-key` header isn't done twice.
+Once the airport offers the other sauce, the same batch can be committed again, and both get it:
 
-A write under `/batches` or `/restaurants` gets 400 if it has any query parameter, or a field that it
-doesn't take. A commit or a `DELETE` there takes no body, or else an empty JSON object.
+```sh
+api PUT /restaurants/airport '{"name":"Airport","equipment":["fryer"],"excluded":[]}'
+api POST /batches/$BATCH/commit
+```
 
-| Route | Role | |
-|-|-|-|
-| `POST /login`, `/logout`, `/password` | anyone | The last takes `old_password` and `new_password` |
-| `GET`, `POST /accounts`, `DELETE /accounts/:id` | owner | An account has a `name`, `password` and `role` |
-| `GET /restaurants`, `/restaurants/:id` | viewer | Its setup, the batch that it shows, and its idle entries |
-| `GET /restaurants/:id/menu` | viewer | The committed menu, for its kiosks |
-| `PUT`, `DELETE /restaurants/:id` | manager | 412 if `if-match` isn't met. 409, with taps, if the setup would break its menu |
-| `POST /batches`, `DELETE /batches/:id` | editor | Uploads a draft, or discards one |
-| `GET /batches`, `/batches/:id` | viewer | Its status is draft, stale, latest or superseded |
-| `GET /batches/:id/catalog` | viewer | Every item and group, once the batch is applied |
-| `GET /batches/:id/report` | viewer | Each restaurant's verdict and first 5 problems |
-| `GET /batches/:id/report/:restaurant` | viewer | Its problems, 100 at a time, after `skip` |
-| `POST /batches/:id/commit` | manager | Commit the latest again for new or mended restaurants |
-
+## Batches
 A batch's changes are made in order, to the last batch that was committed. `?` marks an optional field.
 
 | `op` | Fields |
@@ -82,15 +81,22 @@ A batch's changes are made in order, to the last batch that was committed. `?` m
 | `set_price` | `id`, `price_cents`, `advertised_cents`?, which stays if it's left out and is withdrawn by null |
 | `remove_item`, `remove_group` | `id` |
 
-**A batch that works nowhere.** A commit gets 409 `none_pass` if no restaurant passes. A draft's also
-gets it if some restaurant fails, and none that passes would have an item on its front page. An
-empty menu still passes, and gets the batch when a commit goes ahead. This has a limit: one passing
-restaurant that sells anything is enough, however many others fail.
+The last batch to be committed is the *latest*, and those before it are *superseded*. Committing one
+draft makes all the others *stale*, and they have to be uploaded again. Only a draft or the latest
+batch can be committed. A commit checks the setups as they are then, so it can differ from an earlier
+report.
 
-**Equipment.** An upload gets 422 `bad_batch`, and saves nothing, if any item needs unknown equipment
-once all of its changes are made, even an item that's only an option. A kind is *known* to a batch
-if a restaurant has it at the moment of the upload, an item in the catalog that the batch builds on
-needs it, or the batch declares it. So for a machine that's yet to be installed, send
+### A batch that works nowhere
+A commit gets 409 `none_pass` if no restaurant passes. A draft's also gets it if some restaurant
+fails, and none that passes would have an item on its front page. An empty menu still passes, and
+gets the batch when a commit goes ahead. This has a limit: one passing restaurant that sells
+anything is enough, however many others fail.
+
+### Equipment
+An upload gets 422 `bad_batch`, and saves nothing, if any item needs unknown equipment once all of
+its changes are made, even an item that's only an option. A kind is *known* to a batch if a
+restaurant has it at the moment of the upload, an item in the catalog that the batch builds on needs
+it, or the batch declares it. So for a machine that's yet to be installed, send
 `"new_equipment":["oven"]` beside `title` and `changes`. That takes up to 50 ids, counts for that
 batch alone, and gives no restaurant any equipment.
 
@@ -98,13 +104,21 @@ The refusal's `unknown_equipment` has the first 100 unknown kinds by id, each wi
 id that needs it, as in `[{"equipment":"fryr","item":"nuggets"}]`. Only an upload is judged so. This
 doesn't catch naming the wrong one of two known kinds, or a typing error in a restaurant's setup.
 
-**Editing a restaurant safely.** `GET /restaurants/:id` and a successful `PUT` reply with an `etag`
-header. Send it back, quotes and all, as `if-match` on your `PUT` or `DELETE`:
+## Setups
+`PUT /restaurants/:id` takes a `name`, and the lists `equipment` and `excluded`. A new setup changes
+the restaurant's menu at once. If that menu would have a problem, the setup gets 409 with the taps
+that show it, and the kiosks go on as they were. To get through, exclude the affected items in the
+same request.
+
+### Editing a restaurant safely
+`GET /restaurants/:id` and a successful `PUT` reply with an `etag` header. Send it back, quotes and
+all, as `if-match` on your `PUT` or `DELETE`:
 
 ```sh
-at_main() { curl -s 127.0.0.1:8080/restaurants/main -H "Authorization: Bearer $TOKEN" "$@"; }
-at_main -D headers.txt  # Prints the setup to edit.
-ETAG=$(sed -n 's/^etag: //p' headers.txt | tr -d '\r')
+at_main() { curl -s 127.0.0.1:8080/restaurants/main -H "Authorization: Bearer $TOKEN" "$@"; echo; }
+SEEN=$(at_main -i)
+echo "$SEEN"
+ETAG=$(echo "$SEEN" | sed -n 's/^etag: //p' | tr -d '\r')
 at_main -X PUT -H "if-match: $ETAG" --json '{"name":"Main Street","equipment":["fryer"],"excluded":["bacon"]}'
 ```
 
@@ -113,8 +127,10 @@ saved, so read it again and redo your edit. A commit or a restart doesn't change
 `if-match: *` asks only that the restaurant exists. With either, putting a missing one gets 412, and
 deleting it 404. Without `if-match`, the last write wins.
 
-**A restaurant's own values.** `PUT /restaurants/:id` takes `local`, with up to three lists of
-entries. Sending it replaces them all, so `{}` clears them, and leaving it out keeps them.
+### A restaurant's own values
+`PUT /restaurants/:id` takes `local`, with up to three lists of entries. Sending it replaces them
+all, so `{}` clears them, and leaving it out keeps them. An entry is *idle* if the catalog has
+nothing for it to replace.
 
 | List | An entry | Is idle with a catalog if |
 |-|-|-|
@@ -126,7 +142,7 @@ Menus, reports, commits, taps and the check of a new setup all use these values.
 `invalid_default` about a restaurant's own defaults, or a `wrong_price` about its own advertised
 price, has `"local":true`.
 
-No batch alters an entry. An *idle* one does nothing until a batch supplies what it names. One is
+No batch alters an entry. An idle one does nothing until a batch supplies what it names. One is
 *masked* in a batch if a chain value that it replaces differs between that batch's catalog and the
 one that the restaurant shows, and it's idle with neither. That's a change that the restaurant won't
 see. Neither holds it back. A restaurant's replies list its `idle` entries, its report lists `idle`
@@ -134,14 +150,23 @@ and `masked` for that batch, and its row of the whole report has `idle_count` an
 Each is left out if there are none. Entries are named as in `[{"item":"meal"},
 {"group":"side","item":"fries"},{"group":"side"}]`: prices, extras and defaults, in the order sent.
 
-**When its own entry holds a restaurant back.** A new setup has to pass with the menu that the
-restaurant shows now, so it can't take a value that's only right for the next. Say that the airport
-advertises its nuggets at 475, and a batch makes them start at 505. Advertising 505 gets 409. So
-advertise nothing, commit the batch again, and then advertise the new price:
+### When its own entry holds a restaurant back
+A new setup has to pass with the menu that the restaurant shows now, so it can't take a value that's
+only right for the next. Here the airport advertises its nuggets at 475, and a batch makes them
+start at 505. The commit holds the airport back, and advertising 505 there would get 409:
 
 ```sh
-advertise() { api PUT /restaurants/airport '{"name":"Airport","equipment":["fryer"],"excluded":["bbq"],
+advertise() { api PUT /restaurants/airport '{"name":"Airport","equipment":["fryer"],"excluded":[],
   "local":{"prices":[{"item":"nuggets","advertised_cents":'$1'}]}}'; }
+advertise 475
+BATCH=$(api POST /batches '{"title":"Dearer nuggets","changes":[
+  {"op":"set_price","id":"nuggets","price_cents":480,"advertised_cents":505}]}' | field id)
+api POST /batches/$BATCH/commit
+```
+
+So advertise nothing, commit the batch again, and then advertise the new price:
+
+```sh
 advertise null
 api POST /batches/$BATCH/commit
 advertise 505
@@ -149,32 +174,61 @@ advertise 505
 
 Send its other entries each time too, to keep them. For defaults, go by way of `"items":[]`.
 
-**A markup.** `PUT /restaurants/:id` also takes `markup_percent`, a whole number from 0 to 100.
-Leaving it out keeps it, and 0 clears it. A restaurant's replies show it unless it's 0.
+### A markup
+`PUT /restaurants/:id` also takes `markup_percent`, a whole number from 0 to 100. Leaving it out
+keeps it, and 0 clears it. A restaurant's replies show it unless it's 0.
 
 ```sh
-api PUT /restaurants/airport '{"name":"Airport","equipment":["fryer"],"excluded":["bbq"],"markup_percent":10}'
+api PUT /restaurants/airport '{"name":"Airport","equipment":["fryer"],"excluded":[],
+  "local":{},"markup_percent":10}'
+api GET /restaurants/airport/menu
 ```
 
 That raises each price and extra that the restaurant takes from the chain, at once and in every
 later batch. Each is rounded to the nearest cent, with a half going up, and stops at 100,000,000.
-So nuggets at 450 with a sauce at 25 now start at 495 + 28.
+So nuggets at 480 with a sauce at 25 now start at 528 + 28, which is 556.
 
 The chain's advertised prices go up too. One that's right at the restaurant without its markup
 becomes the new starting price, however the parts round. Any other is raised as a price is, and is a
 `wrong_price` unless that's the starting price.
 
 Entries are used as written, so a restaurant that advertises a price of its own has to send the new
-one with its markup. A markup isn't an entry: it's never idle or masked, and makes no problem `local`.
+one with its markup, or clear that entry as the example does. A markup isn't an entry: it's never
+idle or masked, and makes no problem `local`.
 
-**Limits.** An id is up to 64 of `a-z`, `0-9`, `-` and `_`, a name 80 characters, and a price
-100,000,000 cents. There can be 5,000 restaurants, each with 50 kinds of equipment and 2,000
-exclusions, and 50 drafts, each of 20,000 changes or 16 MiB. A catalog can have 5,000 items, 5,000
-groups and 50,000 options and defaults. An item can need 10 kinds of equipment, have 20 groups of
-200 options, nest 16 levels deep and demand 200 taps. Committing a catalog at those totals to 5,000
-restaurants took 48 s, and the server used 1 GB. Groups that demand nearly 200 choices can double
-that time, and a server that's full with kiosks' requests took five times as long. Each draft, and
-each older catalog that's still shown, is a whole copy, which is 22 MB at those totals.
+## Routes
+The roles are viewer, editor, manager and owner, and each includes those before it. A list takes
+`limit` (50 by default, and up to 200), and `from`, which is the `next` of the page before. A page of
+large rows can be short, so go on until there's no `next`. A write to a batch or a restaurant that's
+sent again with the same `idempotency-key` header isn't done twice.
+
+A write under `/batches` or `/restaurants` gets 400 if it has any query parameter, or a field that it
+doesn't take. A commit or a `DELETE` there takes no body, or else an empty JSON object.
+
+| Route | Role | What it does |
+|-|-|-|
+| `POST /login` | anyone | It takes a `name` and a `password`, and gives a `token`. |
+| `POST /logout`, `/password` | viewer | They end a login, or take an `old_password` and a `new_password`. |
+| `GET`, `POST /accounts`, `DELETE /accounts/:id` | owner | They manage accounts, which each have a `name`, `password` and `role`. |
+| `GET /restaurants`, `/restaurants/:id` | viewer | They give a restaurant's setup, the batch that it shows, and its idle entries. |
+| `GET /restaurants/:id/menu` | viewer | It gives the committed menu, for the kiosks. |
+| `PUT`, `DELETE /restaurants/:id` | manager | They save a setup, or remove the restaurant. |
+| `POST /batches`, `DELETE /batches/:id` | editor | They upload a draft, or discard a batch that was never committed. |
+| `GET /batches`, `/batches/:id` | viewer | They give a batch's status, and who uploaded and committed it. The newest is first. |
+| `GET /batches/:id/catalog` | viewer | It gives every item and group, once the batch is applied. |
+| `GET /batches/:id/report` | viewer | It says whether each restaurant passes, with its first 5 problems. |
+| `GET /batches/:id/report/:restaurant` | viewer | It gives one restaurant's problems, 100 at a time, after `skip`. |
+| `POST /batches/:id/commit` | manager | It gives the batch to each restaurant that passes. |
+
+## Limits
+An id is up to 64 of `a-z`, `0-9`, `-` and `_`, a name 80 characters, and a price 100,000,000 cents.
+There can be 5,000 restaurants, each with 50 kinds of equipment and 2,000 exclusions, and 50 drafts,
+each of 20,000 changes or 16 MiB. A catalog can have 5,000 items, 5,000 groups and 50,000 options
+and defaults. An item can need 10 kinds of equipment, have 20 groups of 200 options, nest 16 levels
+deep and demand 200 taps. Committing a catalog at those totals to 5,000 restaurants took 48 s, and
+the server used 1 GB. Groups that demand nearly 200 choices can double that time, and a server
+that's full with kiosks' requests took five times as long. Each draft, and each older catalog that's
+still shown, is a whole copy, which is 22 MB at those totals.
 
 A restaurant can have 1,000 entries, with 200 items in a group's defaults and 1,000 in all of them.
 This is what committing the largest catalog to 5,000 restaurants took (slow/most_entries.sh):
@@ -187,6 +241,11 @@ This is what committing the largest catalog to 5,000 restaurants took (slow/most
 
 A restaurant with a markup takes about twice as long to check, since it's priced both with and
 without. With one at each of the 5,000, that commit took 94 s (slow/most_markups.sh).
+
+A commit that's within all of these limits can still run out of time. It then gets 503 after five
+minutes and saves nothing, so a draft stays a draft. That was measured on four cores, with 5,000
+restaurants at a 10% markup and 4,000 meals that share 250 groups, each demanding 199 of 200 options.
+The commit took 187 s alone, and got 503 while 16 kiosks fetched menus without a pause.
 
 Two pages of `GET /batches/:id/report` are worked out at once, and one for each account. The others
 wait their turn, and get 429 after 20 s.
@@ -250,26 +309,28 @@ or run out of time or memory. Each write is proved to keep committed menus passi
 checks the saved data when the server starts.
 
 **Only tested:**
-- Against plain models, on drawn catalogs and histories: applying a batch's changes to the right
-  base, that a good batch is accepted, a bad batch's other refusals, that each unknown kind of
-  equipment is listed in order with its first item, a batch's status, which entries are listed as
-  idle or masked, that a setup without `local` or `markup_percent` keeps it, and that each route
-  passes on what it was sent and sends what it worked out. So are a commit that races with two other
-  writes, writes that are sent again, and writes with a query or a body that they don't take.
-- Against a plain kiosk that tries every order: that every problem is listed, and just once; that
-  its taps are the fewest; that a wrong price's taps are the whole cheapest order; why an option is
-  unavailable; and the order of the front page.
-- On drawn setups, and with three writers at once: that a write with an etag lands just if the setup
-  is the one that was read.
-- By examples and simulations: the messages, the limits, paging, logins, each route's role, and that
+- Drawn catalogs and histories are compared with plain models. That tests applying a batch's changes
+  to the right base, that a good batch is accepted, a bad batch's other refusals, that each unknown
+  kind of equipment is listed in order with its first item, and a batch's status. It tests which
+  entries are listed as idle or masked, that a setup without `local` or `markup_percent` keeps it,
+  and that each route passes on what it was sent and sends what it worked out. It also covers a
+  commit that races with two other writes, writes that are sent again, and writes with a query or a
+  body that they don't take.
+- A plain kiosk tries every order. That tests that every problem is listed just once, that its taps
+  are the fewest, that a wrong price's taps are the whole cheapest order, why an option is
+  unavailable, and the order of the front page.
+- Drawn setups, and three writers at once, test that a write with an etag lands just if the setup is
+  the one that was read.
+- Examples and simulations test the messages, the limits, paging, logins, each route's role, and that
   a commit lands whole or not at all through crashes and a failing disk.
-- On the built server: the largest catalog and setup, data that was saved before there were entries
-  or markups, that a refusal stops at 100 kinds of equipment, and that a commit lands while setups
-  keep changing or a kiosk asks for many reports. Nothing proves that a commit ever catches up with
-  the setups.
+- Scripts run the built server on the largest catalog and setup, and on data that was saved before
+  there were entries or markups. They test that a refusal stops at 100 kinds of equipment, and that a
+  commit lands while setups keep changing or a kiosk asks for many reports. Nothing proves that a
+  commit ever catches up with the setups.
 
 **Checked as it runs:** Every write checks that there are at most 5,000 restaurants. Every commit
 makes sure that the catalog it checked is the stored one, and its proof rests on that. A menu is
 checked again each time that it's served.
 
-NOTES.md has the decisions that the spec left open.
+`stet prove` checks the proofs, and `stet test --scripts` runs the tests. NOTES.md has the rules that
+must always hold, and the smaller ones that this page leaves out. AGENTS.md says where the code is.
