@@ -74,7 +74,7 @@ test "logging out ends one login, and removing the account ends them all" with s
     owner = log_in("olga")
     id = add_account(owner, "val", "viewer").text_at("id")
     logins = [log_in("val"), log_in("val")]
-    expect logins[0].post("/logout", "").status() < 300
+    expect logins[0].post("/logout", "").status() == 204
     expect logins.map(it => it.get("/restaurants").status()) == [401, 200]
 
     kill()
