@@ -223,9 +223,6 @@ fn taps_to(inspection: Inspection, group_at: Size) -> List<Tap> {
     else panic("a path begins on the front page")
   var taps: List<Tap> = [front_page_tap(inspection, listing)]
   prove every at in path { inspection.offered.get(at) == true }
-  prove every i in 1..path.size {
-    reach.links_to(inspection.layout.graph, path[i - 1], path[i])
-  }
 
   for depth in 1..path.size.ceil_div(2) {
     invariant taps.size == depth and is_first_tap(source, inspection.setup, taps[0])

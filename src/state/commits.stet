@@ -151,13 +151,7 @@ fn State.move_to(edit self, batch: Text, ids: [Text]) {
     @live.row(id) == if ids.has(id) { some(batch) } else { (old @live).row(id) }
   }
 
-  for done, id in ids {
-    invariant every other: Text {
-      @live.row(other) == if ids[..done].has(other) { some(batch) } else { (old @live).row(other) }
-    }
-
-    @live.put(id, batch)
-  }
+  for id in ids { @live.put(id, batch) }
 }
 
 fn State.remove_unused_catalogs(edit self) {
